@@ -1,0 +1,144 @@
+// What one listing says about one drive, whichever dialect it was written in.
+import ./decoding
+import ./sizes { ByteCount }
+
+pub data File { name: Text, size: ByteCount }
+
+pub table Separator | text: Str {
+  slash             | "/"
+  backslash         | `\`
+}
+
+// `path` is spelled as in the listing, and `names` are the folders along it.
+pub data Folder { path: Text, separator: Separator, names: List<Text>, files: List<File> = [] }
+
+pub fn Folder.path_of(self, name: Str) -> Text {
+  "{@path.trim_suffix(@separator.text)}{@separator.text}{name}"
+}
+
+// A reason to think that the drive may hold files that its listing doesn't show.
+pub type Flaw =
+  | cut_short
+  | unreadable(line_number: Int)
+  | wrong_total(line_number: Int)
+  | unlisted_folder(path: Text)
+
+pub fn Flaw.message(self) -> Text {
+  match self {
+    :cut_short => "it was cut short"
+    :unreadable(line_number) => "line {line_number} can't be read"
+    :wrong_total(line_number) => "the files don't add up to the total on line {line_number}"
+    :unlisted_folder(path) => "the contents of {path} are missing"
+  }
+}
+
+pub type Listing { pub readonly folders: List<Folder>, pub readonly flaws: List<Flaw> }
+
+pub fn Listing.is_complete(self) -> Bool { @flaws.is_empty() }
+
+// A listing that a dialect's reader is still filling in. Files go in the folder that's open.
+pub type Draft {
+  separator: Separator,
+  folders: List<Folder> = [],
+  flaws: List<Flaw> = [],
+  subfolders: List<Text> = [],  // The paths whose contents have to follow.
+  pub readonly is_folder_open: Bool = false,
+  pub readonly has_ended: Bool = false,
+}
+
+pub fn Draft.new(separator: Separator) -> Draft { Draft { separator } }
+
+pub fn Draft.report(edit self, take flaw: Flaw) { @flaws.push(flaw) }
+
+pub fn Draft.open_folder(edit self, path: Str, line_number: Int) {
+  @has_ended = false
+  @is_folder_open = false
+  names = names_along(path, @separator) else return @report(:unreadable(line_number))
+  @folders.push(Folder { path, separator: @separator, names })
+  @is_folder_open = true
+}
+
+pub fn Draft.close_folder(edit self) { @is_folder_open = false }
+
+pub fn Draft.add_file(edit self, name: Str, size: ByteCount, line_number: Int) {
+  if not @is_folder_open or not is_name(name, @separator) {
+    return @report(:unreadable(line_number))
+  }
+
+  @folders[@folders.size - 1].files.push(File { name, size })
+}
+
+// Systems keep these to themselves, so their contents are missing from most listings.
+const system_folders: List<Text> = [
+  "System Volume Information",
+  "$RECYCLE.BIN",
+  "$Recycle.Bin",
+  "lost+found",
+]
+
+// Notes that the open folder has a subfolder, whose contents a complete listing has to show.
+pub fn Draft.add_subfolder(edit self, name: Str, line_number: Int) {
+  if name == "." or name == ".." or system_folders.has(name) { return }
+  if not @is_folder_open or not is_name(name, @separator) {
+    return @report(:unreadable(line_number))
+  }
+
+  @subfolders.push(@folders[@folders.size - 1].path_of(name))
+}
+
+// Notes the line that a dialect prints last.
+pub fn Draft.end(edit self) {
+  @is_folder_open = false
+  @has_ended = true
+}
+
+// `unended` is the flaw to report if the listing's last line never came.
+pub fn Draft.finish(take self, take unended: Flaw) -> Listing {
+  // A listing is only complete if its end was seen, and no flaw was reported on the way.
+  claim if result.is_complete() { old @has_ended and (old @flaws).is_empty() }
+
+  var flaws = List<Flaw>()
+  if not @has_ended { flaws.push(unended) }
+  flaws.append(take @flaws)
+
+  listed = Set.of(@folders.map(folder => folder.path))
+  flaws.append(@subfolders.filter(path => not listed.has(path)).map(path => :unlisted_folder(path)))
+  Listing { folders: take @folders, flaws }
+}
+
+// A path may start with `..`, but one further on could lead a copy out of its folder.
+fn names_along(path: Str, separator: Separator) -> List<Text>? {
+  var names = List<Text>()
+  for name in path.split_text(separator.text) {
+    if name == "" or name == "." or (name == ".." and names.is_empty()) { continue }
+    if not is_name(name, separator) { return none }
+    names.push(name)
+  }
+
+  names
+}
+
+// Names end up in copy lists and on terminals, so they can't hold tabs or other control characters.
+fn is_name(name: Str, separator: Separator) -> Bool {
+  not (name == "" or name == "." or name == "..")
+    and not name.has('/')
+    and not name.contains(separator.text)
+    and not name.has_controls()
+    and not name.contains(decoding.lost_character)
+}
+
+test names_along {
+  `E:\Mis cursos\C`, :backslash => ["E:", "Mis cursos", "C"]
+  "../usb//./a", :slash         => ["usb", "a"]
+  ".", :slash                   => []
+  "a/../b", :slash              => none
+}
+
+test "a name that could mislead a copy list is a flaw, and not a file" {
+  var draft = Draft(:backslash)
+  draft.open_folder(`E:\`, 1)
+  draft.add_file(each("", "..", "a/b", `a\b`, "a\tb", "a\u{1b}b", "a\u{fffd}o"), 5, 2)
+  draft.end()
+  listing = draft.finish(:cut_short)
+  expect listing.flaws == [:unreadable(2)] and listing.folders[0].files.is_empty()
+}

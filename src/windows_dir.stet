@@ -1,0 +1,138 @@
+// Reads the output of `dir /s`. It gives a total for each folder and for the whole listing, so lost
+// lines show wherever they were.
+import ./dates
+import ./listing { Draft, Listing }
+import ./sizes { ByteCount }
+
+data Total { files: Int = 0, bytes: i128 = 0 }
+
+fn Total.add(edit self, size: ByteCount) {
+  @files += 1
+  @bytes += size
+}
+
+type Line =
+  | heading(path: Str)
+  | file(name: Str, size: ByteCount)
+  | subfolder(name: Str)
+  | file_link
+  | folder_link
+  | total(Total)
+  | grand_total_heading
+  | free_space
+  | filler
+  | other
+
+pub fn read(lines: [Str]) -> Listing {
+  var draft = Draft(:backslash), in_folder = Total {}, in_all = Total {}
+  var has_begun = false, is_summing_up = false, has_grand_total = false
+  for index, line in lines {
+    line_number = index + 1
+    match parse_line(line) {
+      :heading(path) => {
+        if draft.is_folder_open { draft.report(:unreadable(line_number)) }
+        draft.open_folder(path, line_number)
+        in_folder = Total {}
+        has_begun = true
+        is_summing_up = false
+        has_grand_total = false
+      }
+      :file(name, size) => {
+        draft.add_file(name, size, line_number)
+        in_folder.add(size)
+        in_all.add(size)
+      }
+      :subfolder(name) => draft.add_subfolder(name, line_number)
+      :file_link => {  // The totals count it as an empty file.
+        in_folder.add(0)
+        in_all.add(0)
+      }
+      :total(total) => {
+        counted = if is_summing_up { replace(edit in_all, Total {}) } else { in_folder }
+        if total != counted { draft.report(:wrong_total(line_number)) }
+        draft.close_folder()
+        has_grand_total = is_summing_up
+      }
+      :grand_total_heading => is_summing_up = true
+      :free_space => if has_grand_total { draft.end() }
+      :folder_link | :filler => {}
+      // A prompt or a greeting may come before the listing.
+      :other => if has_begun { draft.report(:unreadable(line_number)) }
+    }
+  }
+
+  draft.finish(:cut_short)
+}
+
+const filler_starts: List<Text> = [
+  "Volume in drive",
+  "Volume Serial Number",
+  "El volumen de la unidad",
+  "El número de serie",
+]
+
+fn parse_line(line: Str) -> Line {
+  if dates.after_windows_date(line) is some(rest) { return parse_entry(rest) else :other }
+
+  text = line.trim_start()
+  heading = text.strip_prefix("Directory of ") else text.strip_prefix("Directorio de ")
+  if heading is some(path) { return :heading(path) }
+  if parse_total(text) is some(total) { return :total(total) }
+  if is_last_line(text) { return :free_space }
+  if text.starts_with("Total Files Listed") or text.starts_with("Total de archivos") {
+    return :grand_total_heading
+  }
+
+  if text.is_empty() or filler_starts.any(start => text.starts_with(start)) {
+    :filler
+  } else {
+    :other
+  }
+}
+
+// Whether this is the line that gives the drive's free space.
+pub fn is_last_line(line: Str) -> Bool {
+  text = line.trim()
+  (text.contains(" Dir(s) ") and text.ends_with(" bytes free"))
+    or (text.contains(" dir") and text.ends_with(" bytes libres"))
+}
+
+const file_words: List<Text> = [" File(s) ", " archivos ", " archivo(s) ", " archivo "]
+
+fn parse_total(text: Str) -> Total? {
+  word = try file_words.first_where(word => text.contains(word))
+  (files, rest) = text.cut_text(word)
+  bytes = try (try rest).trim().strip_suffix(" bytes")
+  Total { files: try sizes.parse_exact(files), bytes: try sizes.parse_exact(bytes) }
+}
+
+// Reads what follows an entry's date.
+fn parse_entry(columns: Str) -> Line? {
+  text = columns.trim_start()
+  if text.strip_prefix("<DIR> ") is some(name) { return :subfolder(name.trim_start()) }
+  if text.starts_with("<SYMLINK> ") { return :file_link }
+  if text.starts_with("<SYMLINKD> ") or text.starts_with("<JUNCTION> ") { return :folder_link }
+
+  (size, name) = try (split_at_column(columns) else split_at_space(text))
+  if name.starts_with("  ") { return none }  // `dir /x` puts a column of short names here.
+  :file(name, size)
+}
+
+// How many characters after the time a size ends.
+const size_width = 18
+
+// If digits are grouped by spaces, only the column tells `1 234 notes.txt` from `234 notes.txt`.
+fn split_at_column(columns: Str) -> (ByteCount, Str)? {
+  field = columns.first_chars(size_width)
+  (try sizes.parse_exact(field.trim_start()), try columns[field.size..].strip_prefix(" "))
+}
+
+// This is for a listing whose columns have slipped. It gives up if the size might go on.
+fn split_at_space(text: Str) -> (ByteCount, Str)? {
+  (size, some(name)) = text.cut(' ') else return none
+  if name.cut(' ') is (group, some(_)) and sizes.parse_exact("{size} {group}") is not none {
+    return none
+  }
+
+  (try sizes.parse_exact(size), name)
+}

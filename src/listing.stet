@@ -19,6 +19,8 @@ pub fn Folder.path_of(self, name: Str) -> Text {
 // A reason to think that the drive may hold files that its listing doesn't show.
 pub type Flaw =
   | cut_short
+  | no_end_mark
+  | rounded_size(line_number: Int)
   | unreadable(line_number: Int)
   | wrong_total(line_number: Int)
   | unlisted_folder(path: Text)
@@ -26,22 +28,30 @@ pub type Flaw =
 pub fn Flaw.message(self) -> Text {
   match self {
     :cut_short => "it was cut short"
+    :no_end_mark => "it has no last line END or FIN, so it may have been cut short"
+    :rounded_size(line_number) => "line {line_number} has a rounded size, so list it without -h"
     :unreadable(line_number) => "line {line_number} can't be read"
     :wrong_total(line_number) => "the files don't add up to the total on line {line_number}"
     :unlisted_folder(path) => "the contents of {path} are missing"
   }
 }
 
+// Members add this line in the dialects that have no last line of their own.
+pub fn is_end_mark(line: Str) -> Bool { line.trim_end() is "END" | "FIN" }
+
 pub type Listing { pub readonly folders: List<Folder>, pub readonly flaws: List<Flaw> }
 
 pub fn Listing.is_complete(self) -> Bool { @flaws.is_empty() }
+
+// A folder that was named in its parent, so its own contents have to follow.
+data Subfolder { path: Text, names: List<Text> }
 
 // A listing that a dialect's reader is still filling in. Files go in the folder that's open.
 pub type Draft {
   separator: Separator,
   folders: List<Folder> = [],
   flaws: List<Flaw> = [],
-  subfolders: List<Text> = [],  // The paths whose contents have to follow.
+  subfolders: List<Subfolder> = [],
   pub readonly is_folder_open: Bool = false,
   pub readonly has_ended: Bool = false,
 }
@@ -83,7 +93,8 @@ pub fn Draft.add_subfolder(edit self, name: Str, line_number: Int) {
     return @report(:unreadable(line_number))
   }
 
-  @subfolders.push(@folders[@folders.size - 1].path_of(name))
+  parent = @folders[@folders.size - 1]
+  @subfolders.push(Subfolder { path: parent.path_of(name), names: parent.names + [name] })
 }
 
 // Notes the line that a dialect prints last.
@@ -101,8 +112,11 @@ pub fn Draft.finish(take self, take unended: Flaw) -> Listing {
   if not @has_ended { flaws.push(unended) }
   flaws.append(take @flaws)
 
-  listed = Set.of(@folders.map(folder => folder.path))
-  flaws.append(@subfolders.filter(path => not listed.has(path)).map(path => :unlisted_folder(path)))
+  listed = Set.of(@folders.map(folder => folder.names))
+  for subfolder in @subfolders {
+    if not listed.has(subfolder.names) { flaws.push(:unlisted_folder(subfolder.path)) }
+  }
+
   Listing { folders: take @folders, flaws }
 }
 

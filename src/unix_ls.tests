@@ -1,0 +1,65 @@
+import ./helpers { files_of }
+
+const gnu = """
+  Aquí va mi lista:
+
+  .:
+  total 12
+  drwx------ 2 root root 16384 ene  5  2019 lost+found
+  drwxr-xr-x 2 beto beto  4096 mar 15 14:30 mis cursos
+  lrwxrwxrwx 1 beto beto    10 mar 15 14:30 atajo -> mis cursos
+  -rw-r--r-- 1 beto beto    12 mar 15 14:30 notas:
+
+  ./mis cursos:
+  total 1.208
+  -rw-r--r-- 1 beto beto 1.234.567 ago  1  2023  dos  espacios.pdf
+  FIN
+  """
+
+test "a GNU listing, with a greeting, a link and misleading names" {
+  listing = read(gnu.lines())
+  expect listing.is_complete()
+  expect files_of(listing) == [("./notas:", 12), ("./mis cursos/ dos  espacios.pdf", 1_234_567)]
+}
+
+test "the size is found whatever the owner and date look like" {
+  owner = each("ana users", "1000 1000", "mar mar", "ana", "", "ana domain users", "10 15")
+  date = each("Mar 15 14:30", "15 mar  2024", "dic. 5 2019", "2024-03-15 14:30")
+  expect parse_line("-rw-r--r--+ 1 {owner} 15 {date} 20 may 2020 x") is :file("20 may 2020 x", 15)
+}
+
+test "a BSD listing's top folder is named by the heading after it" {
+  listing = read([
+    "total 8",
+    "-rw-r--r--@ 1 eva staff 7 Mar 15 14:30 a",
+    "drwxr-xr-x  2 eva staff 64 Mar 15 14:30 b",
+    "",
+    "/Volumes/USB/b:",
+    "total 0",
+    "END",
+  ])
+
+  expect listing.is_complete() and files_of(listing) == [("/Volumes/USB/a", 7)]
+}
+
+test "without its end mark, a listing has its files but isn't complete" {
+  listing = read(gnu.trim_suffix("FIN").lines())
+  expect listing.flaws == [:no_end_mark] and files_of(listing).size == 2
+}
+
+test "a folder that couldn't be read is a flaw, with or without a heading" {
+  last_lines = each(List<Str>(), ["", "./mis cursos:"])
+  expect read(gnu.lines()[..8] + last_lines + ["END"]).flaws == [:unlisted_folder("./mis cursos")]
+}
+
+test "a rounded size is a flaw, and never a file's size" {
+  text = gnu.replace("1.234.567", "1,2M")
+  listing = read(text.lines())
+  expect listing.flaws == [:rounded_size(12)] and files_of(listing) == [("./notas:", 12)]
+}
+
+test "files whose heading was lost don't join another folder" {
+  text = gnu.replace("./mis cursos:\n", "")
+  listing = read(text.lines())
+  expect not listing.is_complete() and files_of(listing) == [("./notas:", 12)]
+}

@@ -1,0 +1,70 @@
+// Reads the output of `Get-ChildItem -Recurse`. It prints nothing for an empty folder, so a folder
+// whose contents never follow is no sign of a flaw here.
+import ./dates
+import ./listing { Draft, Listing }
+import ./sizes { ByteCount }
+
+type Line =
+  | heading(path: Str)
+  | file(name: Str, size: ByteCount)
+  | end_mark
+  | filler  // A blank line, the column titles, a subfolder or a link.
+  | other
+
+pub fn read(lines: [Str]) -> Listing {
+  var draft = Draft(:backslash), has_begun = false
+  for index, text in lines {
+    line_number = index + 1
+    match parse_line(text) {
+      :heading(path) => {
+        has_begun = true
+        if is_wrapped(lines, index) {
+          draft.close_folder()
+        } else {
+          draft.open_folder(path, line_number)
+        }
+      }
+      :file(name, size) => if not is_wrapped(lines, index) {
+        draft.add_file(name, size, line_number)
+      }
+      :end_mark => draft.end()
+      :filler => {}
+      // A prompt or a greeting may come before the listing.
+      :other => if has_begun { draft.report(:unreadable(line_number)) }
+    }
+  }
+
+  draft.finish(:no_end_mark)
+}
+
+// A narrow window wraps a long name, and nothing shows whether there was a space at the break. So
+// the name is left out, and the line with the rest of it is reported as unreadable.
+fn is_wrapped(lines: [Str], index: Size) -> Bool {
+  lines.get(index + 1) is some(next) and next.starts_with(" ") and parse_line(next) is :other
+}
+
+const mode_letters = ascii_set("darhsl-")
+
+fn parse_line(line: Str) -> Line {
+  text = line.trim()
+  if listing.is_end_mark(line) { return :end_mark }
+  if text.bytes.all(c => c is '-' | ' ') { return :filler }
+  if line.starts_with("Mode ") and text.ends_with("Length Name") { return :filler }
+
+  heading = text.strip_prefix("Directory:") else text.strip_prefix("Directorio:")
+  if heading is some(path) { return :heading(path.trim_start()) }
+  parse_entry(line.trim_end()) else :other
+}
+
+fn parse_entry(line: Str) -> Line? {
+  (mode, some(after_mode)) = line.cut(' ') else return none
+  if not (5 <= mode.size <= 6 and mode.bytes.all(c => mode_letters.has(c))) { return none }
+
+  columns = try dates.after_windows_date(after_mode)
+
+  // Version 7 starts a link's mode with l. Version 5 ends it with l, as it does a OneDrive file's.
+  if mode[0] is 'd' | 'l' { return :filler }
+  (length, some(name)) = columns.trim_start().cut(' ') else return none
+  size = try sizes.parse_exact(length)
+  if mode.ends_with("l") and size == 0 { :filler } else { :file(name, size) }
+}

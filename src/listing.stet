@@ -18,6 +18,7 @@ pub fn Folder.path_of(self, name: Str) -> Text {
 
 // A reason to think that the drive may hold files that its listing doesn't show.
 pub type Flaw =
+  | unknown_dialect
   | cut_short
   | no_end_mark
   | rounded_size(line_number: Int)
@@ -27,6 +28,7 @@ pub type Flaw =
 
 pub fn Flaw.message(self) -> Text {
   match self {
+    :unknown_dialect => "it doesn't look like a listing from dir /s, ls -lR or Get-ChildItem"
     :cut_short => "it was cut short"
     :no_end_mark => "it has no last line END or FIN, so it may have been cut short"
     :rounded_size(line_number) => "line {line_number} has a rounded size, so list it without -h"
@@ -42,6 +44,17 @@ pub fn is_end_mark(line: Str) -> Bool { line.trim_end() is "END" | "FIN" }
 pub type Listing { pub readonly folders: List<Folder>, pub readonly flaws: List<Flaw> }
 
 pub fn Listing.is_complete(self) -> Bool { @flaws.is_empty() }
+
+// A listing that shows nothing, for this reason.
+pub fn Listing.unusable(take flaw: Flaw) -> Listing { Listing { folders: [], flaws: [flaw] } }
+
+// Notes that the text stopped in the middle of a line, which settles any doubt about its end.
+pub fn Listing.mark_cut_short(edit self) {
+  claim not @is_complete()
+
+  @flaws.retain(flaw => flaw is not :cut_short | :no_end_mark)
+  @flaws.insert(0, :cut_short)
+}
 
 // A folder that was named in its parent, so its own contents have to follow.
 data Subfolder { path: Text, names: List<Text> }

@@ -93,8 +93,11 @@ fn parse_line(line: Str) -> Line {
 // Whether this is the line that gives the drive's free space.
 pub fn is_last_line(line: Str) -> Bool {
   text = line.trim()
-  (text.contains(" Dir(s) ") and text.ends_with(" bytes free"))
-    or (text.contains(" dir") and text.ends_with(" bytes libres"))
+  is_counted_by(text, " Dir(s) ", " bytes free") or is_counted_by(text, " dir", " bytes libres")
+}
+
+fn is_counted_by(text: Str, word: Str, ending: Str) -> Bool {
+  text.ends_with(ending) and sizes.parse_exact(text.cut_text(word).0) is not none
 }
 
 const file_words: List<Text> = [" File(s) ", " archivos ", " archivo(s) ", " archivo "]

@@ -1,0 +1,35 @@
+import ./helpers { files_of }
+
+const ana: [u8] = embed "../examples/club/ana.txt"
+const beto: [u8] = embed "../examples/club/beto.txt"
+const carla: [u8] = embed "../examples/club/carla.txt"
+const dani: [u8] = embed "../examples/club/dani.txt"
+
+fn summary(bytes: [u8]) -> (Dialect, Encoding, Int, List<listing.Flaw>) {
+  drive = Drive.read("member", bytes)
+  (drive.dialect, drive.encoding, files_of(drive.listing).size, drive.listing.flaws)
+}
+
+test summary {
+  ana                                   => (:dir_spanish, :cp850, 5, [])
+  beto                                  => (:ls, :utf8, 4, [])
+  carla                                 => (:powershell_english, :utf16, 1, [])
+  dani                                  => (:dir_english, :cp850, 3, [:cut_short])
+  ""                                    => (:unknown, :utf8, 0, [:unknown_dialect])
+  "Hola\n"                              => (:unknown, :utf8, 0, [:unknown_dialect])
+  "Directory of films:\ntotal 0\nEND\n" => (:ls, :utf8, 0, [])
+  "  Directorio: E:\\\nFIN\n"           => (:powershell_spanish, :utf8, 0, [])
+}
+
+test "a listing that's cut at any byte is incomplete, and invents no file" {
+  // All that `dir` may lose is its last line break.
+  (bytes, spare) = each((ana, 2), (beto, 0), (carla, 0))
+  all_files = files_of(Drive.read("member", bytes).listing)
+  for size in 0..bytes.size - spare {
+    listing = Drive.read("member", bytes[..size]).listing
+    expect not listing.is_complete()
+    expect files_of(listing).all(file => all_files.has(file))
+  }
+}
+
+expect Drive.read("ana", ana[..ana.size - 2]).listing.is_complete()

@@ -1,3 +1,4 @@
+import ./drive { Drive }
 import ./listing { Listing }
 
 // Returns each file's path and size, for the readers' tests to compare.
@@ -5,4 +6,19 @@ pub fn files_of(listing: Listing) -> List<(Text, Int)> {
   listing.folders.flat_map(
     folder => folder.files.map(file => (folder.path_of(file.name), file.size))
   )
+}
+
+// Makes a drive from an `ls` listing of these paths and sizes.
+pub fn drive_with(member: Str, files: [(Text, Int)], is_complete: Bool = true) -> Drive {
+  Drive.read(member, ls_listing(files, is_complete))
+}
+
+pub fn ls_listing(files: [(Text, Int)], is_complete: Bool = true) -> Text {
+  var text = ".:\ntotal 0\n"
+  for (path, size) in files {
+    (folder, name) = path.cut_last('/')
+    text.add("\n./{folder}:\n-rw-r--r-- 1 a a {size} Mar 15 14:30 {name else panic("no folder")}\n")
+  }
+
+  if is_complete { text + "END\n" } else { text }
 }

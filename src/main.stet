@@ -13,8 +13,14 @@ import ./reports
 //   Linux, Mac   (ls -lAR && echo END) > ~/ana.txt
 type Command =
   | check(listings: Listings)  // show each listing's dialect, and whether it's complete
+  | catalog(listings: Listings, CatalogOptions)  // show who holds each file
+
+data CatalogOptions {
+  search: Text?,  // only files with this in their path, whatever its case and accents
+}
 
 Command is cli.Cli
+CatalogOptions is cli.Cli { search as "-s --search TEXT" }
 
 type Listings = List<cli.File> where it.size > 0
 
@@ -40,12 +46,25 @@ fn main() -> u8 {
 fn run(command: Command) -> u8 {
   match command {
     :check(listings) => check(read_drives(listings))
+    :catalog(listings, options) => show_catalog(read_drives(listings), options)
   }
 }
 
 fn check(drives: [Drive]) -> u8 {
   print(reports.drives_table(drives) + drives.map(drive => reports.flaws(drive)).join(""))
   if drives.all(drive => drive.listing.is_complete()) { 0 } else { has_gaps }
+}
+
+fn show_catalog(drives: [Drive], options: CatalogOptions) -> u8 {
+  warn_of_flaws(drives)
+  io.with_stdout(add => reports.write_catalog(drives, options.search, add))
+  0
+}
+
+fn warn_of_flaws(drives: [Drive]) {
+  for drive in drives {
+    if not drive.listing.is_complete() { io.print_error(reports.flaws(drive).trim_end()) }
+  }
 }
 
 fn print(text: Str) { io.with_stdout(add => add(text)) }

@@ -3,6 +3,7 @@ import server/scenarios { CommandResult, run_command, write_file }
 
 const club = embed "../examples/club/"
 const mine: [u8] = embed "../examples/mine.txt"
+const dani_warning = "dani's listing is incomplete:\n  it was cut short\n"
 const everyone = "dani.txt ana.txt beto.txt carla.txt"
 
 fn with_club(scene: fn()) {
@@ -48,6 +49,33 @@ test "a listing has to exist, and to have a name of its own" with scenarios {
     expect run_command("check ana.txt Ana.lst")
       == refused("two listings are named for Ana, so rename one")
     expect run_command("check").exit_code == 2
+  })
+}
+
+test "the catalog keeps sizes apart, and absent apart from unknown" with scenarios {
+  stdout = """
+    guía.pdf, 980,112 bytes (this name has 2 sizes)
+      beto: ./cursos/Python básico/guía.pdf
+      absent from ana, carla
+      unknown for dani
+    guía.pdf, 1,204,551 bytes (this name has 2 sizes)
+      ana: E:\\Tutoriales\\Python básico\\guía.pdf
+      absent from beto, carla
+      unknown for dani
+
+    """
+  with_club(() => {
+    expect run_command("catalog -s GUIA {everyone}")
+      == CommandResult { stdout, stderr: dani_warning }
+    all = run_command("catalog {everyone}").stdout
+    expect all.contains(stdout) and all.count(" bytes") == 9
+  })
+}
+
+test "a search that finds nothing doesn't rule out a cut listing" with scenarios {
+  with_club(() => {
+    expect run_command("catalog -s inkscape {everyone}").stdout
+      == "No listed file matches.\n  absent from ana, beto, carla\n  unknown for dani\n"
   })
 }
 

@@ -1,0 +1,77 @@
+// Who holds what. This is the only module that decides that two files are copies.
+import unicode
+import ./drive { Drive }
+import ./sizes { ByteCount }
+
+// One line of a listing. `drive` is a position in the list of drives.
+pub data Source { drive: Size, path: Text, size: ByteCount }
+
+// A name at one size, with all its copies. `name` is spelled as the first of them spells it.
+pub type Version {
+  pub readonly key: Text,
+  pub readonly name: Text,
+  pub readonly size: ByteCount,
+  pub readonly sources: List<Source> = [],
+}
+  // Files of different sizes are never copies.
+  claim every source in @sources { source.size == @size }
+
+// Returns the positions of the drives that hold it, in order.
+pub fn Version.holders(self) -> List<Size> {
+  var holders = @sources.map(source => source.drive).sorted()
+  holders.dedup()
+  holders
+}
+
+pub type Catalog {
+  pub readonly versions: List<Version> = [],
+  positions: Map<(Text, ByteCount), Size> = Map(),
+}
+  claim every identity, position in @positions {
+    position < @versions.size and (@versions[position].key, @versions[position].size) == identity
+  }
+
+pub fn Catalog.new() -> Catalog { Catalog {} }
+
+// Files the source with its copies, and returns the position of their version.
+pub fn Catalog.add(edit self, key: Str, name: Str, take source: Source) -> ignorable Size {
+  claim result < @versions.size and @versions[result].key == key
+  claim @versions[result].sources.last() == old source
+
+  position = @positions.get_or_insert((key, source.size), @versions.size)
+  if position == @versions.size { @versions.push(Version { key, name, size: source.size }) }
+  @versions[position].sources.push(source)
+  position
+}
+
+// Catalogs every file by its name, whatever folder it's in.
+pub fn Catalog.of(drives: [Drive]) -> Catalog {
+  var catalog = Catalog()
+  for index, drive in drives {
+    for folder in drive.listing.folders {
+      for file in folder.files {
+        source = Source { drive: index, path: folder.path_of(file.name), size: file.size }
+        catalog.add(key_of(file.name), file.name, source)
+      }
+    }
+  }
+
+  catalog
+}
+
+// Windows ignores case, and a Mac spells an accented letter as two characters.
+pub fn key_of(name: Str) -> Text { unicode.name_key(name) }
+
+pub type Presence = held | absent | unknown
+
+// Says whether the drive at `index` has the file whose copies are `sources`.
+pub fn presence(sources: [Source], drives: [Drive], index: Size) -> Presence {
+  require index < drives.size
+  claim (result == :held) == any source in sources { source.drive == index }
+  claim if result != :held {
+    (result == :absent) == drives[index].listing.flaws.is_empty()
+  }
+
+  if sources.any(source => source.drive == index) { return :held }
+  if drives[index].listing.is_complete() { :absent } else { :unknown }
+}

@@ -1,0 +1,79 @@
+// Where copies go on the borrower's drive. No two get the same place, even on a disk that ignores
+// case, and none gets the place of a file that's already there.
+import ./catalog { key_of }
+import ./sizes { ByteCount }
+
+// A file that can't have its own name is saved as in `guide (1234 bytes).pdf`.
+fn size_tag(size: ByteCount) -> Text { " ({size} bytes)" }
+
+fn tagged(name: Str, size: ByteCount) -> Text {
+  match name.cut_last('.') {
+    (stem, some(extension)) if not stem.is_empty() => "{stem}{size_tag(size)}.{extension}"
+    else => name + size_tag(size)
+  }
+}
+
+// Returns the name that a file had before a plan tagged it, so that it isn't fetched again.
+pub fn untagged(name: Str, size: ByteCount) -> Text {
+  plain = name.replace(size_tag(size), "")
+  if plain is "" | "." | ".." { name } else { plain }
+}
+
+// The paths that are in use, by their keys. Paths have a slash between their names.
+pub type Destinations { files: Set<Text> = Set(), folder_spellings: Map<Text, Text> = Map() }
+
+pub fn Destinations.new() -> Destinations { Destinations {} }
+
+// Takes the place of a file that's already on the drive.
+pub fn Destinations.reserve(edit self, path: Str) {
+  _ = @make_folders(path.cut_last('/').0)
+  @files.add(key_of(path))
+}
+
+// Returns how this path of folders is spelled on the drive, which is as it was first seen. Do this
+// for every file before placing any, so that it's a file that gives way and not a whole folder.
+pub fn Destinations.make_folders(edit self, path: Str) -> Text {
+  var made = ""
+  for name in path.split('/') {
+    var folder = if made.is_empty() { "{name}" } else { "{made}/{name}" }
+    while @files.has(key_of(folder)) { folder.add(" (folder)") }
+    made = @folder_spellings.get_or_insert(key_of(folder), folder)
+  }
+
+  made
+}
+
+// Returns a free place for a file, in a folder that `make_folders` returned.
+pub fn Destinations.place(edit self, folder: Str, name: Str, size: ByteCount) -> Text {
+  // The place was free, and from now on it and all the earlier ones are taken.
+  claim not (old @files).has(key_of(result)) and not @folder_spellings.has(key_of(result))
+  claim @files.has(key_of(result)) and @files.has_all(old @files)
+
+  var free_name = "{name}"
+  loop {
+    path = "{folder}/{free_name}"
+    key = key_of(path)
+    if not @folder_spellings.has(key) and @files.add(key) { return path }
+    free_name = tagged(free_name, size)
+  }
+}
+
+test "a tag can be taken off again" {
+  name = each("guía.pdf", "README", ".profile", "a.tar.gz", "a (7 bytes).txt", " (5 bytes)x.")
+  expect untagged(tagged(tagged(name, 6), 6), 6) == name
+}
+
+expect untagged(".. (5 bytes)", 5) == ".. (5 bytes)"
+
+test "a file gives way to files and folders that are already there" {
+  var places = Destinations()
+  places.reserve("Python/guía.pdf")
+  places.reserve("Python/guía (5 bytes).pdf")
+  places.reserve("Python/docs/a")
+  folder = places.make_folders("PYTHON")
+  expect places.place(folder, "GUÍA.pdf", 5) == "Python/GUÍA (5 bytes) (5 bytes).pdf"
+  expect places.place(folder, "docs", 1) == "Python/docs (1 bytes)"
+  expect places.place(folder, "new", 1) == "Python/new"
+  expect places.place(folder, "New", 2) == "Python/New (2 bytes)"
+  expect places.make_folders("python/new/a") == "Python/new (folder)/a"
+}

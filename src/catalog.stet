@@ -33,13 +33,21 @@ pub type Catalog {
 
 pub fn Catalog.new() -> Catalog { Catalog {} }
 
+// Returns the position of the version with this key and size, which is added if it's new.
+pub fn Catalog.position_or_new(edit self, key: Str, name: Str, size: ByteCount) -> Size {
+  claim result < @versions.size and @versions[result].key == key and @versions[result].size == size
+
+  position = @positions.get_or_insert((key, size), @versions.size)
+  if position == @versions.size { @versions.push(Version { key, name, size }) }
+  position
+}
+
 // Files the source with its copies, and returns the position of their version.
 pub fn Catalog.add(edit self, key: Str, name: Str, take source: Source) -> ignorable Size {
   claim result < @versions.size and @versions[result].key == key
   claim @versions[result].sources.last() == old source
 
-  position = @positions.get_or_insert((key, source.size), @versions.size)
-  if position == @versions.size { @versions.push(Version { key, name, size: source.size }) }
+  position = @position_or_new(key, name, source.size)
   @versions[position].sources.push(source)
   position
 }

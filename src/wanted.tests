@@ -1,0 +1,55 @@
+import ./helpers { drive_with }
+
+fn wishes_of(texts: [Text]) -> List<Wish> {
+  texts.map(text => Wish.parse(text) else panic("no name"))
+}
+
+fn needs_of(collection: Collection) -> List<(Text, Int, List<Size>)> {
+  collection.needs.map(need => (need.destination, need.version.size, need.version.holders()))
+}
+
+test "a wish is a path of names, with no drive letter" {
+  expect Wish.parse(each(`E:\Cursos\C\`, "./Cursos//C"))?.label == "Cursos/C"
+  expect Wish.parse(each("", ".", "/", `E:\`, "E:")) is none
+}
+
+test "a folder is pieced together from wherever members keep it" {
+  lenders = [
+    drive_with("ana", [("cursos/Python/1/a", 5), ("cursos/Python/2/a", 5), ("Python 2/a", 5)]),
+    drive_with("beto", [("PYTHON/1/A", 5), ("PYTHON/b", 6), ("other/Python", 1)]),
+  ]
+
+  expect needs_of(collect(wishes_of(["python"]), lenders, none))
+    == [("Python/1/a", 5, [0, 1]), ("Python/2/a", 5, [0]), ("Python/b", 6, [1])]
+  expect needs_of(collect(wishes_of(["cursos/python/1"]), lenders, none))
+    == [("cursos/Python/1/a", 5, [0])]
+}
+
+test "owning one size of a file doesn't stand for another" {
+  lenders = [
+    drive_with("ana", [("C/a.pdf", 1), ("C/b.pdf", 1)]),
+    drive_with("beto", [("C/b.pdf", 2)]),
+  ]
+  own = drive_with("me", [("x/C/a.pdf", 3), ("x/C/b (2 bytes).pdf", 2)]).listing
+  collection = collect(wishes_of(["C"]), lenders, own)
+  expect needs_of(collection) == [("C/a (1 bytes).pdf", 1, [0]), ("C/b.pdf", 1, [0])]
+  expect collection.folders[0].owned_count == 2
+}
+
+test "the larger of two sizes keeps the plain name" {
+  lenders = [drive_with("ana", [("C/a", 1)]), drive_with("beto", [("C/a", 2)])]
+  expect needs_of(collect(wishes_of(["C"]), lenders, none))
+    == [("C/a", 2, [1]), ("C/a (1 bytes)", 1, [0])]
+}
+
+test "a file in two wanted folders is fetched once" {
+  lenders = [drive_with("ana", [("A/B/x", 1), ("A/y", 1)]), drive_with("beto", [("B/z", 1)])]
+  collection = collect(wishes_of(["B", "A", "A/B"]), lenders, none)
+  expect collection.needs.map(need => need.destination) == ["A/B/x", "B/z", "A/y"]
+  expect collection.folders.map(folder => folder.needs) == [[0, 1], [0, 2], [0]]
+}
+
+test "the borrower's own listing has to be complete" {
+  own = drive_with("me", [], is_complete: false).listing
+  expect collect(wishes_of(["C"]), [], own) fails OwnListingIncomplete {}
+}

@@ -13,9 +13,17 @@ fn tagged(name: Str, size: ByteCount) -> Text {
   }
 }
 
-// Returns the name that a file had before a plan tagged it, so that it isn't fetched again.
-pub fn untagged(name: Str, size: ByteCount) -> Text {
-  plain = name.replace(size_tag(size), "")
+// A folder gets this after its name if one of the borrower's files has that name.
+const folder_tag = " (folder)"
+
+// Returns the path that a file had before a plan tagged it, so that it isn't fetched again.
+pub fn untagged_path(folder: Str, name: Str, size: ByteCount) -> Text {
+  folders = folder.split('/').map(part => untagged(part, folder_tag))
+  "{folders.join("/")}/{untagged(name, size_tag(size))}"
+}
+
+fn untagged(name: Str, tag: Str) -> Text {
+  plain = name.replace(tag, "")
   if plain is "" | "." | ".." { name } else { plain }
 }
 
@@ -36,7 +44,7 @@ pub fn Destinations.make_folders(edit self, path: Str) -> Text {
   var made = ""
   for name in path.split('/') {
     var folder = if made.is_empty() { "{name}" } else { "{made}/{name}" }
-    while @files.has(key_of(folder)) { folder.add(" (folder)") }
+    while @files.has(key_of(folder)) { folder.add(folder_tag) }
     made = @folder_spellings.get_or_insert(key_of(folder), folder)
   }
 
@@ -60,10 +68,10 @@ pub fn Destinations.place(edit self, folder: Str, name: Str, size: ByteCount) ->
 
 test "a tag can be taken off again" {
   name = each("guía.pdf", "README", ".profile", "a.tar.gz", "a (7 bytes).txt", " (5 bytes)x.")
-  expect untagged(tagged(tagged(name, 6), 6), 6) == name
+  expect untagged_path("A/d (folder)", tagged(tagged(name, 6), 6), 6) == "A/d/{name}"
 }
 
-expect untagged(".. (5 bytes)", 5) == ".. (5 bytes)"
+expect untagged_path(".. (folder)", ".. (5 bytes)", 5) == ".. (folder)/.. (5 bytes)"
 
 test "a file gives way to files and folders that are already there" {
   var places = Destinations()

@@ -54,7 +54,7 @@ pub fn collect(wishes: [Wish], lenders: [Drive], own: Listing?) -> Collection {
 // A listed file that's in a wanted folder. `folder` is its folder's path from the wanted one down.
 data Match { wish: Size, folder: Text, name: Text, path: Text, size: ByteCount }
 
-fn Match.plain_path(self) -> Text { "{@folder}/{destinations.untagged(@name, @size)}" }
+fn Match.plain_path(self) -> Text { destinations.untagged_path(@folder, @name, @size) }
 
 // Passes `visit` each wanted file's matches, starting with that of the outermost wanted folder.
 fn each_wanted_file(listing: Listing, wishes: [Wish], visit: fn([Match])) {

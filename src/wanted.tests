@@ -53,3 +53,8 @@ test "the borrower's own listing has to be complete" {
   own = drive_with("me", [], is_complete: false).listing
   expect collect(wishes_of(["C"]), [], own) fails OwnListingIncomplete {}
 }
+
+test "a folder that gave way to a file isn't fetched again" {
+  own = drive_with("me", [("A/d", 1), ("A/d (folder)/x", 2)]).listing
+  expect collect(wishes_of(["A"]), [drive_with("ana", [("A/d/x", 2)])], own).needs.is_empty()
+}

@@ -1,26 +1,48 @@
 // The command line, and all reading and writing of files.
 import cli
+import error
+import file_trees
 import io
 import printf
+import system
 import unicode
 import ./drive { Drive }
+import ./plan { Plan }
 import ./reports
+import ./sizes
+import ./space { Room }
+import ./wanted { Wish }
 
-// Reads listings of members' drives, and plans which drives to borrow. Each listing is a file
-// that's named for its member, as in ana.txt. To make one, run this at the top of the drive:
-//
-//   Windows      dir /s /a > C:\ana.txt
-//   Linux, Mac   (ls -lAR && echo END) > ~/ana.txt
+// Reads listings of members' drives, and plans which drives to borrow.
+// A listing is a file that's named for its member, such as ana.txt.
+// Make one with `dir /s /a`, or with `ls -lAR && echo END`.
 type Command =
   | check(listings: Listings)  // show each listing's dialect, and whether it's complete
   | catalog(listings: Listings, CatalogOptions)  // show who holds each file
+  | plan(listings: Listings, PlanOptions)  // choose drives to borrow, and write their copy lists
 
 data CatalogOptions {
   search: Text?,  // only files with this in their path, whatever its case and accents
 }
 
+data PlanOptions {
+  want: List<Text>,      // a folder to complete. Repeat this, with the most wanted first
+  free: Text,            // your free space, as in 700MB, 1,5GB or 1.234.567
+  have: cli.File?,       // a listing of your own drive
+  cluster: Text = "4K",  // your disk's cluster size, or 1 to count only the files' bytes
+  out: cli.File?,        // a new folder for the copy lists. Without it, the plan is only shown
+} where not want.is_empty(), "name at least one folder with --want"
+
 Command is cli.Cli
 CatalogOptions is cli.Cli { search as "-s --search TEXT" }
+
+PlanOptions is cli.Cli {
+  want as "-w --want FOLDER",
+  free as "-f --free SIZE",
+  have as "--have LISTING",
+  cluster as "--cluster SIZE",
+  out as "-o --out FOLDER"
+}
 
 type Listings = List<cli.File> where it.size > 0
 
@@ -47,6 +69,7 @@ fn run(command: Command) -> u8 {
   match command {
     :check(listings) => check(read_drives(listings))
     :catalog(listings, options) => show_catalog(read_drives(listings), options)
+    :plan(listings, options) => make_plan(listings, options)
   }
 }
 
@@ -59,6 +82,61 @@ fn show_catalog(drives: [Drive], options: CatalogOptions) -> u8 {
   warn_of_flaws(drives)
   io.with_stdout(add => reports.write_catalog(drives, options.search, add))
   0
+}
+
+fn make_plan(listings: [cli.File], options: PlanOptions) -> u8 {
+  room = room_of(options)
+  wishes = options.want.map(text => {
+    Wish.parse(text) else fail Refusal { message: "--want needs a folder's name" }
+  })
+
+  own = options.have.map(listing => read_drive(listing))
+
+  // The borrower's listing is often in the same folder as the others, and so among the arguments.
+  drives = read_drives(listings.filter(listing => {
+    not (options.have is some(have) and io.is_same_file(have.path(), listing.path()))
+  }))
+
+  warn_of_flaws(drives)
+  collection = wanted.collect(wishes, drives, own?.listing) catch _ {
+    if own is some(drive) { warn_of_flaws([drive]) }
+    fail Refusal { message: "your own listing can't show which files you lack, so make it again" }
+  }
+
+  plan = Plan.of(collection, room)
+  if options.out is some(folder) { save_copy_lists(plan, drives, folder.path()) }
+  print(reports.plan_summary(plan, room.free, drives))
+  if plan.has_gaps() { has_gaps } else { 0 }
+}
+
+fn room_of(options: PlanOptions) -> Room {
+  free = sizes.parse_free_space(options.free)
+    else fail Refusal { message: "--free needs a size, such as 700MB" }
+  cluster = space.parse_cluster(options.cluster)
+    else fail Refusal { message: "--cluster needs a power of two, such as 32K" }
+  Room { free, cluster }
+}
+
+// The folder has to be new or empty, and appears whole or not at all. Lists from two plans could
+// exceed the free space together, and a list could replace the listing that has the same name.
+fn save_copy_lists(plan: Plan, drives: [Drive], folder: Path) {
+  options = system.TreeOptions {
+    max_total_bytes: Size.largest(),
+    mode: 0o666,
+    allow_empty_target: true,
+  }
+
+  file_trees.save_tree_with(folder, options, tree => {
+    for lender in plan.lenders.drives {
+      member = drives[lender].member
+      tree.add_file(
+        "{member}.txt",
+        fill: add => add(reports.copy_list(member, plan.transfers_from(lender))),
+      )
+    }
+  }) catch error.Error(failure) {
+    fail Refusal { message: "--out needs a new or empty folder that can be written: {failure}" }
+  }
 }
 
 fn warn_of_flaws(drives: [Drive]) {

@@ -1,5 +1,7 @@
 // These tests run the real main on a simulated machine.
-import server/scenarios { CommandResult, run_command, write_file }
+import server/scenarios {
+  CommandResult, check_all_or_nothing, check_concurrent, read_file, run_command, write_file,
+}
 
 const club = embed "../examples/club/"
 const mine: [u8] = embed "../examples/mine.txt"
@@ -77,6 +79,100 @@ test "a search that finds nothing doesn't rule out a cut listing" with scenarios
     expect run_command("catalog -s inkscape {everyone}").stdout
       == "No listed file matches.\n  absent from ana, beto, carla\n  unknown for dani\n"
   })
+}
+
+const big_plan = "plan {everyone} mine.txt --have mine.txt -w 'python básico' -w GIMP -w Blender -w Inkscape -f 600MB"
+
+test "a plan says what to borrow and what's left, and writes a list for each lender"
+    with scenarios {
+  stdout = """
+    Borrow 3 drives:
+      ana: 3 files, 381,579,113 bytes
+      beto: 2 files, 73,884,430 bytes
+      dani: 1 file, 95,000,120 bytes
+    The copies take up 550,490,112 bytes of the 600,000,000 that are free.
+
+    python básico: 1 already yours, 4 to copy
+    GIMP: 0 already yours, 1 to copy
+    Blender: 0 already yours, 1 to copy, no room for 1 (402,653,184 bytes)
+      no room: Blender/blender-4.1.zip, 402,653,184 bytes
+    Inkscape: no files listed
+      absent from ana, beto, carla
+      unknown for dani
+
+    These folders may have more files than are listed. Ask dani for a complete listing.
+
+    """
+  from_beto = """
+    # Copy from beto's drive: 2 files, 73,884,430 bytes
+    # bytes\tfrom\tto
+    72904318\t./cursos/Python básico/03 Funciones.mp4\tPython básico/03 Funciones.mp4
+    980112\t./cursos/Python básico/guía.pdf\tPython básico/guía (980112 bytes).pdf
+
+    """
+  with_club(() => {
+    expect run_command("{big_plan} -o lists")
+      == CommandResult { exit_code: 1, stdout, stderr: dani_warning }
+    expect read_file("lists/beto.txt") == from_beto
+    expect ["ana", "carla", "dani"].map(name => read_file("lists/{name}.txt")?.count("\n"))
+      == [some(5), none, some(3)]
+  })
+}
+
+test "a plan may use the last free byte, and no more" with scenarios {
+  with_club(() => {
+    expect run_command("plan carla.txt -w gimp --cluster 1 -f 318.504.112").exit_code == 0
+    result = run_command("plan carla.txt -w gimp --cluster 1 -f 318.504.111")
+    expect result.exit_code == 1 and result.stdout.starts_with("Borrow no drives.\n")
+    expect run_command("plan carla.txt -w gimp -f 318.504.112").exit_code == 1
+  })
+}
+
+test "a listing that's among the arguments as the borrower's isn't a lender" with scenarios {
+  with_club(() => {
+    expect run_command("plan ana.txt ./mine.txt --have mine.txt -w C -f 1GB").stdout
+      == "Borrow no drives.\n\nC: no files listed\n  absent from ana\n"
+  })
+}
+
+test "no plan is made from bad options, or from the borrower's cut listing" with scenarios {
+  with_club(() => {
+    expect run_command("plan ana.txt -w GIMP -f lots")
+      == refused("--free needs a size, such as 700MB")
+    expect run_command("plan ana.txt -w / -f 1GB") == refused("--want needs a folder's name")
+    expect run_command("plan ana.txt -w GIMP -f 1GB --cluster 0")
+      == refused("--cluster needs a power of two, such as 32K")
+    expect run_command("plan ana.txt -f 1GB").exit_code == 2
+
+    stderr =
+      dani_warning + "drives: your own listing can't show which files you lack, so make it again\n"
+    expect run_command("plan ana.txt --have dani.txt -w GIMP -f 1GB -o lists")
+      == CommandResult { exit_code: 2, stderr }
+    expect read_file("lists/ana.txt") is none
+  })
+}
+
+test "the lists of two plans never mix" with scenarios {
+  with_club(() => {
+    expect run_command("plan ana.txt -w GIMP -f 1GB -o lists").exit_code == 0
+    expect run_command("plan beto.txt -w GIMP -f 1GB -o lists")
+      == refused("--out needs a new or empty folder that can be written: it already exists")
+    expect read_file("lists/beto.txt") is none
+  })
+}
+
+test "two plans at once act as if one came after the other" with scenarios {
+  with_club(
+    () => check_concurrent(
+      "plan ana.txt -w GIMP -f 1GB -o lists",
+      "plan beto.txt -w GIMP -f 1GB -o lists",
+      busy: ["busy"],
+    )
+  )
+}
+
+test "whatever fails, there are all of the copy lists or none" with scenarios {
+  with_club(() => check_all_or_nothing("plan ana.txt beto.txt -w 'Python básico' -f 1GB -o lists"))
 }
 
 test member_name {

@@ -39,6 +39,10 @@ pub fn Plan.of(collection: Collection, room: Room) -> Plan {
   }
 }
 
+pub fn Plan.transfers_from(self, drive: Size) -> List<Transfer> {
+  @transfers.filter(transfer => transfer.source.drive == drive)
+}
+
 pub fn Plan.has_gaps(self) -> Bool {
   @outcomes.any(outcome => not outcome.is_found() or not outcome.left_out.is_empty())
 }

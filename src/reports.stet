@@ -4,6 +4,7 @@ import text_search
 import unicode
 import ./catalog { Catalog, Presence, Source, Version }
 import ./drive { Drive }
+import ./plan { Outcome, Plan, Transfer }
 
 // A damaged listing can have a flaw on every line, and the first few show what's wrong.
 const flaws_shown = 3
@@ -32,8 +33,7 @@ pub fn flaws(drive: Drive) -> Text {
 
   var text = "{drive.member}'s listing is incomplete:\n"
   for flaw in all.first_items(flaws_shown) { text.add("  {flaw.message()}\n") }
-  if all.size > flaws_shown { text.add("  and {grouped(all.size - flaws_shown)} more\n") }
-  text
+  text + and_more(all.size - flaws_shown)
 }
 
 // Passes `add` an entry for each file that has `search` in one of its paths, or for every file.
@@ -84,8 +84,79 @@ fn members_with(presence: Presence, sources: [Source], drives: [Drive]) -> List<
   names
 }
 
-fn bytes(count: i128) -> Text {
-  if count == 1 { "1 byte" } else { "{grouped(count)} bytes" }
+pub fn plan_summary(plan: Plan, free: Int, drives: [Drive]) -> Text {
+  var text = borrowing(plan, free, drives) + "\n"
+  for outcome in plan.outcomes { text.add(folder_outcome(outcome, drives)) }
+
+  unsure = members_with(:unknown, [], drives)
+  if not unsure.is_empty() {
+    text.add("\nThese folders may have more files than are listed. Ask {unsure.join(", ")} ")
+    text.add("for a complete listing.\n")
+  }
+
+  text
+}
+
+fn borrowing(plan: Plan, free: Int, drives: [Drive]) -> Text {
+  lenders = plan.lenders.drives
+  if lenders.is_empty() { return "Borrow no drives.\n" }
+
+  var text = "Borrow {counted(lenders.size, "drive")}:\n"
+  for lender in lenders {
+    text.add("  {drives[lender].member}: {amount(plan.transfers_from(lender))}\n")
+  }
+
+  if not plan.lenders.is_fewest {
+    text.add("Fewer might do, but there were too many combinations to try them all.\n")
+  }
+
+  text + "The copies take up {bytes(plan.used)} of the {grouped(free)} that are free.\n"
+}
+
+const left_out_shown = 10
+
+fn folder_outcome(outcome: Outcome, drives: [Drive]) -> Text {
+  if not outcome.is_found() {
+    return "{outcome.label}: no files listed\n" + non_holders([], drives)
+  }
+
+  left_out = outcome.left_out
+  var text = "{outcome.label}: {grouped(outcome.owned_count)} already yours, "
+  text.add("{grouped(outcome.copied_count)} to copy")
+  if left_out.is_empty() { return text + "\n" }
+
+  total = left_out.sum(need => i128(need.version.size))
+  text.add(", no room for {grouped(left_out.size)} ({bytes(total)})\n")
+  for need in left_out.first_items(left_out_shown) {
+    text.add("  no room: {need.destination}, {bytes(need.version.size)}\n")
+  }
+
+  text + and_more(left_out.size - left_out_shown)
+}
+
+// Has a row of tab-separated columns for each file, so that a person or a script can follow it.
+pub fn copy_list(member: Str, transfers: [Transfer]) -> Text {
+  var text = "# Copy from {member}'s drive: {amount(transfers)}\n# bytes\tfrom\tto\n"
+  for transfer in transfers {
+    text.add("{transfer.source.size}\t{transfer.source.path}\t{transfer.destination}\n")
+  }
+
+  text
+}
+
+fn amount(transfers: [Transfer]) -> Text {
+  total = transfers.sum(transfer => i128(transfer.source.size))
+  "{counted(transfers.size, "file")}, {bytes(total)}"
+}
+
+fn and_more(count: Int) -> Text {
+  if count > 0 { "  and {grouped(count)} more\n" } else { "" }
+}
+
+fn bytes(count: i128) -> Text { counted(count, "byte") }
+
+fn counted(count: i128, noun: Str) -> Text {
+  if count == 1 { "1 {noun}" } else { "{grouped(count)} {noun}s" }
 }
 
 fn grouped(number: i128) -> Text { number.text().with_commas() }

@@ -1,4 +1,5 @@
-// Sizes in bytes, as listings print them.
+// Sizes in bytes, as listings print them and as people type them.
+import settings
 
 pub type ByteCount = Int where it >= 0
 
@@ -25,6 +26,26 @@ pub fn is_rounded(text: Str) -> Bool {
 }
 
 const unit_letters = ascii_set("kKMGTPEiB")
+
+// Reads free space as a person gives it, such as 1.234.567, 700MB or 1,5GB. Where that's ambiguous
+// it takes the smaller meaning, so a GB is a billion bytes, and 1.500MB is one and a half MB.
+pub fn parse_free_space(text: Str) -> ByteCount? {
+  if parse_exact(text) is some(exact) { return exact }
+  ByteCount.of(try settings.SizeBase.decimal.parse_size(text.upper_ascii().replace(",", ".")))
+}
+
+test parse_free_space {
+  "0"              => 0
+  "1.500"          => 1_500
+  "12,884,901,888" => 12_884_901_888
+  "700m"           => 700_000_000
+  "1,5 GB"         => 1_500_000_000
+  "1.500MB"        => 1_500_000
+  "2GiB"           => 2_147_483_648
+  "1,5"            => none
+  "-1"             => none
+  "lots"           => none
+}
 
 test parse_exact {
   "0"                   => 0

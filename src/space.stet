@@ -1,9 +1,16 @@
 // Chooses the files that fit in the free space.
+import settings
 import ./sizes { ByteCount }
 import ./wanted { Collection, Need }
 
 // A disk hands out space in whole clusters. At 1, only the files' own bytes count.
 pub type ClusterSize = Int where it >= 1
+
+// Reads a size such as 32K. Clusters are powers of two, so a K is 1,024 bytes here.
+pub fn parse_cluster(text: Str) -> ClusterSize? {
+  size = try ClusterSize.of(try settings.SizeBase.binary.parse_size(text))
+  if (size & (size - 1)) == 0 { size } else { none }
+}
 
 pub data Room { free: ByteCount, cluster: ClusterSize }
 

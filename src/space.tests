@@ -28,3 +28,10 @@ test "the largest sizes don't overflow" {
   expect chosen(files, most, 1) == (["A/1"], most)
   expect chosen(files, most, 4096) == ([], 0)
 }
+
+test parse_cluster {
+  "1"    => 1
+  "32K"  => 32_768
+  "0"    => none
+  "4000" => none
+}

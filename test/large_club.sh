@@ -1,0 +1,34 @@
+#!/bin/sh
+# Runs each command on a club of 40 drives, which list 400,000 files between them.
+set -eu
+
+# Of 1,000 courses, each member has the 100 whose numbers end as theirs does. So ten drives are needed.
+awk 'BEGIN {
+  for (member = 0; member < 40; member++) {
+    file = "member" member ".txt"
+    for (course = member % 10; course < 1000; course += 10) {
+      printf " Directorio de E:\\Cursos\\Curso %d\r\n\r\n", course > file
+      for (lesson = 0; lesson < 100; lesson++) {
+        printf "15/03/2024  14:30         1.000.000 Lección %d de %d.mp4\r\n", lesson, course > file
+      }
+      printf "             100 archivos    100.000.000 bytes\r\n\r\n" > file
+    }
+    printf "     Total de archivos en la lista:\r\n" > file
+    printf "           10000 archivos 10.000.000.000 bytes\r\n" > file
+    printf "               0 dirs  1.024 bytes libres\r\n" > file
+    close(file)
+  }
+}'
+
+"$PROGRAM" check member*.txt > /dev/null
+[ "$("$PROGRAM" catalog member*.txt | grep -c '^Lección')" -eq 100000 ]
+[ "$("$PROGRAM" catalog member*.txt --search 'leccion 7 de 999' | grep -c '^  member')" -eq 4 ]
+
+"$PROGRAM" plan member*.txt --want Cursos --free 100GB --cluster 1 --out all > summary
+grep -q '^Borrow 10 drives' summary
+[ "$(cat all/* | grep -vc '^#')" -eq 100000 ]
+
+code=0
+"$PROGRAM" plan member*.txt --want Cursos --free 50GB --cluster 1 --out half > summary || code=$?
+[ "$code" -eq 1 ]
+[ "$(cat half/* | grep -vc '^#')" -eq 50000 ]

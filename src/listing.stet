@@ -84,9 +84,7 @@ pub fn Draft.open_folder(edit self, path: Str, line_number: Int) {
 pub fn Draft.close_folder(edit self) { @is_folder_open = false }
 
 pub fn Draft.add_file(edit self, name: Str, size: ByteCount, line_number: Int) {
-  if not @is_folder_open or not is_name(name, @separator) {
-    return @report(:unreadable(line_number))
-  }
+  if not @is_folder_open or not is_name(name) { return @report(:unreadable(line_number)) }
 
   @folders[@folders.size - 1].files.push(File { name, size })
 }
@@ -102,9 +100,7 @@ const system_folders: List<Text> = [
 // Notes that the open folder has a subfolder, whose contents a complete listing has to show.
 pub fn Draft.add_subfolder(edit self, name: Str, line_number: Int) {
   if name == "." or name == ".." or system_folders.has(name) { return }
-  if not @is_folder_open or not is_name(name, @separator) {
-    return @report(:unreadable(line_number))
-  }
+  if not @is_folder_open or not is_name(name) { return @report(:unreadable(line_number)) }
 
   parent = @folders[@folders.size - 1]
   @subfolders.push(Subfolder { path: parent.path_of(name), names: parent.names + [name] })
@@ -138,7 +134,7 @@ fn names_along(path: Str, separator: Separator) -> List<Text>? {
   var names = List<Text>()
   for name in path.split_text(separator.text) {
     if name == "" or name == "." or (name == ".." and names.is_empty()) { continue }
-    if not is_name(name, separator) { return none }
+    if not is_name(name) { return none }
     names.push(name)
   }
 
@@ -146,10 +142,11 @@ fn names_along(path: Str, separator: Separator) -> List<Text>? {
 }
 
 // Names end up in copy lists and on terminals, so they can't hold tabs or other control characters.
-fn is_name(name: Str, separator: Separator) -> Bool {
+// A backslash is legal on Linux, but would start a new folder if the borrower uses Windows.
+fn is_name(name: Str) -> Bool {
   not (name == "" or name == "." or name == "..")
     and not name.has('/')
-    and not name.contains(separator.text)
+    and not name.has('\\')
     and not name.has_controls()
     and not name.contains(decoding.lost_character)
 }
@@ -162,8 +159,8 @@ test names_along {
 }
 
 test "a name that could mislead a copy list is a flaw, and not a file" {
-  var draft = Draft(:backslash)
-  draft.open_folder(`E:\`, 1)
+  var draft = Draft(each(Separator.all))
+  draft.open_folder("top", 1)
   draft.add_file(each("", "..", "a/b", `a\b`, "a\tb", "a\u{1b}b", "a\u{fffd}o"), 5, 2)
   draft.end()
   listing = draft.finish(:cut_short)

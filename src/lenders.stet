@@ -2,7 +2,7 @@
 // the search has a budget, and settles for the best answer so far if that runs out.
 import bitset { BitSet }
 
-// How many sets of holders a search may look at, which takes a few seconds.
+// How many sets of holders a search may look at, which takes about a second.
 pub const usual_budget = 10_000_000
 
 // `drives` has the one that holds the most files first. None of them can be left out, even if

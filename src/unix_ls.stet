@@ -15,6 +15,9 @@ type Line =
   | other
 
 pub fn read(lines: [Str]) -> Listing {
+  // A listing that lost its end mark is never complete.
+  claim if result.is_complete() { any line in lines { listing.is_end_mark(line) } }
+
   var draft = Draft(:slash), has_begun = false
 
   // `ls` may print the heading of a folder that it then can't read, so a heading alone opens

@@ -19,3 +19,33 @@
 5. Every wanted file that I lack is on exactly one copy list, or I'm told that there's no room for it.
 6. Following a plan never puts one file on top of another.
 7. I'm never sent to borrow a drive that the plan could do without.
+
+## Other rules
+Listings
+- A member is named by their listing's file name, less its extension. Two with one name are refused.
+- A listing is also incomplete if a line can't be read, a size is rounded (`ls -h`), a `dir` total is
+  wrong, or a subfolder's contents are missing from `dir` or `ls`. System folders such as `lost+found`
+  may be missing. A file in no known dialect is an incomplete listing with no files.
+- Only `dir` has totals, so whole lines lost from the start or middle of the others can go unnoticed.
+  So can hidden files that a listing was made without.
+- Text before a listing, such as a greeting, is ignored. Links and empty folders aren't copied.
+- A name with a control character, a backslash or undecodable bytes, or one that PowerShell wrapped,
+  counts as an unreadable line. Quotes and marks that `ls` adds to names are taken as part of them.
+
+Copies
+- Names are compared without regard to case or to spaces at their ends, but accents count. Dates don't.
+- In the catalog, copies have the same name and size. In a plan they also have the same path from the
+  wanted folder down, wherever each drive keeps that folder.
+- `--want` takes a folder's name, or several names in a row such as `Cursos/Python`, at any depth. All
+  folders that match are merged. A file in two wanted folders is fetched once, into the outer one.
+- Of two sizes, yours keeps the plain name, or else the larger does. A folder that has the name of one
+  of your files gets ` (folder)` after it. Later plans recognize both kinds of renaming.
+
+Plans
+- In `--free`, a GB is 10⁹ bytes and a GiB is 2³⁰. With a unit, a point or a comma starts a fraction.
+- Each folder on the way to a copy counts as one cluster, except with `--cluster 1`. A folder of very
+  many names, or the file system's own records, can take more than that.
+- Files are chosen first, and then the fewest drives that hold them. If that search is too long, the
+  plan says that fewer might do, though none of its drives can simply be left out.
+- The summary names the first ten files of each folder that there's no room for, and counts the rest.
+- `--out` has to be a new or empty folder. Your `--have` listing is never treated as a lender's.

@@ -16,7 +16,9 @@ type Line =
 
 pub fn read(lines: [Str]) -> Listing {
   // A listing that lost its end mark is never complete.
-  claim if result.is_complete() { any line in lines { listing.is_end_mark(line) } }
+  claim if result.is_complete() {
+    any line in lines { listing.is_end_mark(line) }
+  }
 
   var draft = Draft(:slash), has_begun = false
 

@@ -25,7 +25,9 @@ type Line =
 
 pub fn read(lines: [Str]) -> Listing {
   // A listing that lost its last line is never complete.
-  claim if result.is_complete() { any line in lines { is_last_line(line.trim_start()) } }
+  claim if result.is_complete() {
+    any line in lines { is_last_line(line.trim_start()) }
+  }
 
   var draft = Draft(:backslash), in_folder = Total {}, in_all = Total {}
   var has_begun = false, is_summing_up = false, has_grand_total = false

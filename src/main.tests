@@ -181,3 +181,29 @@ test member_name {
   "v1.0/ana"     => "ana"
   ".txt"         => ".txt"
 }
+
+test "each kind of damage is named" with scenarios {
+  dir = " Directory of E:\\\n"
+  end = "Total Files Listed:\n0 File(s) 0 bytes\n0 Dir(s) 0 bytes free\n"
+  (text, message) = each(
+    ("Hola\n", "it doesn't look like a listing from dir /s, ls -lR or Get-ChildItem"),
+    ("total 0\n", "it has no last line END or FIN, so it may have been cut short"),
+    (
+      "total 4K\n-rw-r--r-- 1 a a 4K mar 15 14:30 x\nEND\n",
+      "line 2 has a rounded size, so list it without -h",
+    ),
+    ("total 0\ndrwxr-xr-x 1 a a 4 mar 15 14:30 x\nEND\n", "the contents of ./x are missing"),
+    ("total 0\n-rw-r--r-- 1 a a 4 März 15 14:30 x\nEND\n", "line 2 can't be read"),
+    ("total 0\n./x:\ntotal 0\nEND\n", "line 2 can't be read"),
+    ("a/../b:\ntotal 0\nEND\n", "line 1 can't be read"),
+    ("{dir}1 File(s) 5 bytes\n{end}", "the files don't add up to the total on line 2"),
+    ("{dir}03/15/2024  02:30 PM  12\n{end}", "line 2 can't be read"),
+    ("Directory: E:\\\n-a----  3/15/2024  2:30 PM  12\nEND\n", "line 2 can't be read"),
+  )
+
+  with_club(() => {
+    write_file("eva.txt", text)
+    result = run_command("check eva.txt")
+    expect result.exit_code == 1 and result.stdout.ends_with("incomplete:\n  {message}\n")
+  })
+}

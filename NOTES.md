@@ -28,6 +28,7 @@ Listings
   may be missing. A file in no known dialect is an incomplete listing with no files.
 - Only `dir` has totals, so whole lines lost from the start or middle of the others can go unnoticed.
   So can hidden files that a listing was made without.
+- Only blank lines may follow the closing line, unless they're followed by another whole listing.
 - Text before a listing, such as a greeting, is ignored. Links and empty folders aren't copied.
 - A name with a control character, a backslash or undecodable bytes, or one that PowerShell wrapped,
   counts as an unreadable line. Quotes and marks that `ls` adds to names are taken as part of them.

@@ -1,6 +1,6 @@
 // A member's drive, as known from the bytes of its listing.
 import ./decoding { Encoding }
-import ./listing { Listing }
+import ./listing { Listing, final_line, is_end_mark }
 import ./powershell
 import ./unix_ls
 import ./windows_dir
@@ -25,6 +25,11 @@ pub fn Drive.read(member: Str, bytes: [u8]) -> Drive {
 fn read_text(text: Str) -> (Dialect, Listing) {
   // A text that stops in the middle of a line is never a complete listing.
   claim if is_cut_mid_line(text) { not result.1.is_complete() }
+
+  // Nor is one that has anything but blank lines after its closing line.
+  claim if result.1.is_complete() {
+    final_line(text.lines()) is some(last) and (is_end_mark(last) or windows_dir.is_last_line(last))
+  }
 
   is_cut = is_cut_mid_line(text)
   var lines = text.lines()

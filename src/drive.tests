@@ -33,3 +33,18 @@ test "a listing that's cut at any byte is incomplete, and invents no file" {
 }
 
 expect Drive.read("ana", ana[..ana.size - 2]).listing.is_complete()
+
+test "a whole listing doesn't vouch for a second one that was cut" {
+  whole = decoding.decode(each(ana, beto, carla)).1
+  lines = whole.lines()
+  var second = ""
+  for line in lines[..lines.size - 1] {
+    second.add("{line}\n")
+    expect read_text(whole + second).1.is_complete() == second.is_blank()
+  }
+
+  expect read_text(whole + whole).1.is_complete()
+  expect read_text(whole + "\n  \n").1.is_complete()
+}
+
+expect summary(".:\ntotal 0\nEND\n.:\n") == (:ls, :utf8, 0, [:no_end_mark])

@@ -41,6 +41,12 @@ pub fn Flaw.message(self) -> Text {
 // Members add this line in the dialects that have no last line of their own.
 pub fn is_end_mark(line: Str) -> Bool { line.trim_end() is "END" | "FIN" }
 
+// The last line that isn't blank.
+pub spec fn final_line(lines: [Str]) -> Str? {
+  last = try lines.last()
+  if last.is_blank() { final_line(lines[..lines.size - 1]) } else { last }
+}
+
 pub type Listing { pub readonly folders: List<Folder>, pub readonly flaws: List<Flaw> }
 
 pub fn Listing.is_complete(self) -> Bool { @flaws.is_empty() }
@@ -74,7 +80,6 @@ pub fn Draft.new(separator: Separator) -> Draft { Draft { separator } }
 pub fn Draft.report(edit self, take flaw: Flaw) { @flaws.push(flaw) }
 
 pub fn Draft.open_folder(edit self, path: Str, line_number: Int) {
-  @has_ended = false
   @is_folder_open = false
   names = names_along(path, @separator) else return @report(:unreadable(line_number))
   @folders.push(Folder { path, separator: @separator, names })
@@ -111,6 +116,9 @@ pub fn Draft.end(edit self) {
   @is_folder_open = false
   @has_ended = true
 }
+
+// Notes a line that isn't blank. An end that came before it wasn't the end of the whole text.
+pub fn Draft.resume(edit self) { @has_ended = false }
 
 // `unended` is the flaw to report if the listing's last line never came.
 pub fn Draft.finish(take self, take unended: Flaw) -> Listing {

@@ -12,14 +12,19 @@ type Line =
   | other
 
 pub fn read(lines: [Str]) -> Listing {
-  // A listing that lost its end mark is never complete.
+  // A listing is only complete if its end mark comes last.
   claim if result.is_complete() {
-    any line in lines { listing.is_end_mark(line) }
+    listing.final_line(lines) is some(last) and listing.is_end_mark(last)
   }
 
   var draft = Draft(:backslash), has_begun = false
   for index, text in lines {
+    invariant if draft.has_ended {
+      listing.final_line(lines[..index]) is some(last) and listing.is_end_mark(last)
+    }
+
     line_number = index + 1
+    if not text.is_blank() { draft.resume() }
     match parse_line(text) {
       :heading(path) => {
         has_begun = true
@@ -51,6 +56,8 @@ fn is_wrapped(lines: [Str], index: Size) -> Bool {
 const mode_letters = ascii_set("darhsl-")
 
 fn parse_line(line: Str) -> Line {
+  claim if result is :end_mark { listing.is_end_mark(line) }
+
   text = line.trim()
   if listing.is_end_mark(line) { return :end_mark }
   if text.bytes.all(c => c is '-' | ' ') { return :filler }

@@ -15,9 +15,9 @@ type Line =
   | other
 
 pub fn read(lines: [Str]) -> Listing {
-  // A listing that lost its end mark is never complete.
+  // A listing is only complete if its end mark comes last.
   claim if result.is_complete() {
-    any line in lines { listing.is_end_mark(line) }
+    listing.final_line(lines) is some(last) and listing.is_end_mark(last)
   }
 
   var draft = Draft(:slash), has_begun = false
@@ -26,7 +26,12 @@ pub fn read(lines: [Str]) -> Listing {
   // nothing.
   var heading: Str? = none
   for index, text in lines {
+    invariant if draft.has_ended {
+      listing.final_line(lines[..index]) is some(last) and listing.is_end_mark(last)
+    }
+
     line_number = index + 1
+    if not text.is_blank() { draft.resume() }
     line = parse_line(text)
     if is_content(line) {
       if heading.take() is some(path) {
@@ -79,6 +84,8 @@ fn unnamed_top(lines: [Str]) -> Str {
 }
 
 fn parse_line(line: Str) -> Line {
+  claim if result is :end_mark { listing.is_end_mark(line) }
+
   if line.is_blank() { return :blank }
   if listing.is_end_mark(line) { return :end_mark }
   if is_mode(line.cut(' ').0) { return parse_entry(line) else :other }

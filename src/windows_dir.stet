@@ -24,15 +24,20 @@ type Line =
   | other
 
 pub fn read(lines: [Str]) -> Listing {
-  // A listing that lost its last line is never complete.
+  // A listing is only complete if the line that gives the free space comes last.
   claim if result.is_complete() {
-    any line in lines { is_last_line(line.trim_start()) }
+    listing.final_line(lines) is some(last) and is_last_line(last)
   }
 
   var draft = Draft(:backslash), in_folder = Total {}, in_all = Total {}
   var has_begun = false, is_summing_up = false, has_grand_total = false
   for index, line in lines {
+    invariant if draft.has_ended {
+      listing.final_line(lines[..index]) is some(last) and is_last_line(last)
+    }
+
     line_number = index + 1
+    if not line.is_blank() { draft.resume() }
     match parse_line(line) {
       :heading(path) => {
         if draft.is_folder_open { draft.report(:unreadable(line_number)) }
@@ -77,22 +82,21 @@ const filler_starts: List<Text> = [
 ]
 
 fn parse_line(line: Str) -> Line {
+  claim if result is :free_space { is_last_line(line) and not line.is_blank() }
+
+  if line.is_blank() { return :filler }
   if dates.after_windows_date(line) is some(rest) { return parse_entry(rest) else :other }
 
   text = line.trim_start()
   heading = text.strip_prefix("Directory of ") else text.strip_prefix("Directorio de ")
   if heading is some(path) { return :heading(path) }
   if parse_total(text) is some(total) { return :total(total) }
-  if is_last_line(text) { return :free_space }
+  if is_last_line(line) { return :free_space }
   if text.starts_with("Total Files Listed") or text.starts_with("Total de archivos") {
     return :grand_total_heading
   }
 
-  if text.is_empty() or filler_starts.any(start => text.starts_with(start)) {
-    :filler
-  } else {
-    :other
-  }
+  if filler_starts.any(start => text.starts_with(start)) { :filler } else { :other }
 }
 
 // Whether this is the line that gives the drive's free space.

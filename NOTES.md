@@ -4,6 +4,10 @@
 - **What shows that an `ls` or PowerShell listing wasn't cut short?** Neither prints a closing line, so
   a cut between two lines leaves no trace. We ask for a last line `END` or `FIN`. Without one, the
   listing's files count, but it never shows that a file is absent.
+- **What shows that such a listing didn't lose its start?** Its first folder has to be the top of the
+  drive, so one that starts at `./Python` or `E:\Python` is incomplete, even if that was meant. Any other
+  path, such as `/media/usb`, is taken for the top if all later folders are inside it. So a listing of
+  such a path can lose all but its last folder unnoticed. Should those be called incomplete too?
 - **Which of two sizes of a file is the wanted one?** A listing can't tell, so a plan fetches both,
   under different names.
 - **What if not everything fits?** Whole folders go first, in the order that they were asked for. The
@@ -26,8 +30,10 @@ Listings
 - A listing is also incomplete if a line can't be read, a size is rounded (`ls -h`), a `dir` total is
   wrong, or a subfolder's contents are missing from `dir` or `ls`. System folders such as `lost+found`
   may be missing. A file in no known dialect is an incomplete listing with no files.
-- Only `dir` has totals, so whole lines lost from the start or middle of the others can go unnoticed.
+- Only `dir` has totals, so whole lines lost from the middle of the others can go unnoticed.
   So can hidden files that a listing was made without.
+- An `ls` listing with no first heading, as on a Mac, is only complete if its next heading names a
+  subfolder of the first folder. If that names another folder, the first one's files are left out.
 - Only blank lines may follow the closing line, unless they're followed by another whole listing.
 - Text before a listing, such as a greeting, is ignored. Links and empty folders aren't copied.
 - A name with a control character, a backslash or undecodable bytes, or one that PowerShell wrapped,

@@ -48,3 +48,19 @@ test "a whole listing doesn't vouch for a second one that was cut" {
 }
 
 expect summary(".:\ntotal 0\nEND\n.:\n") == (:ls, :utf8, 0, [:no_end_mark])
+
+test "a listing that lost its first lines is only complete if it lost no file" {
+  text = decoding.decode(each(ana, beto, carla)).1
+  whole = read_text(text).1
+  lines = text.lines()
+  for lost in 1..lines.size {
+    rest = read_text(lines[lost..].join("\n") + "\n").1
+    if rest.is_complete() { expect rest.folders == whole.folders }
+  }
+}
+
+test "a listing that was cut isn't made whole by another drive's" {
+  text = decoding.decode(carla).1
+  first_folder = text.lines()[..9].join("\n") + "\n"
+  expect not read_text(first_folder + text.replace("G:", each("G:", "H:"))).1.is_complete()
+}

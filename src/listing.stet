@@ -9,8 +9,31 @@ pub table Separator | text: Str {
   backslash         | `\`
 }
 
+// The programs that make listings. Totals show a lost file wherever it was, even at the start.
+pub table Lister | separator: Separator | has_totals: Bool {
+  dir            | :backslash           | true
+  ls             | :slash               | false
+  powershell     | :backslash           | false
+}
+
 // `path` is spelled as in the listing, and `names` are the folders along it.
 pub data Folder { path: Text, separator: Separator, names: List<Text>, files: List<File> = [] }
+
+// Whether its path shows that it's below the top of the drive, as `./Python` and `E:\Python` do. A
+// path such as `/media/usb` doesn't show where the top is.
+pub fn Folder.is_below_top(self) -> Bool {
+  match @separator {
+    :slash => @path.starts_with("./") and not @names.is_empty()
+    :backslash => @names.size > 1 and @names[0].ends_with(":")
+  }
+}
+
+// Whether it's that folder, or is somewhere inside it.
+pub fn Folder.is_within(self, outer: Folder) -> Bool {
+  claim result == outer.names.is_prefix_of(@names)
+
+  @names.first_items(outer.names.size) == outer.names
+}
 
 pub fn Folder.path_of(self, name: Str) -> Text {
   "{@path.trim_suffix(@separator.text)}{@separator.text}{name}"
@@ -21,6 +44,7 @@ pub type Flaw =
   | unknown_dialect
   | cut_short
   | no_end_mark
+  | no_start
   | rounded_size(line_number: Int)
   | unreadable(line_number: Int)
   | wrong_total(line_number: Int)
@@ -31,6 +55,7 @@ pub fn Flaw.message(self) -> Text {
     :unknown_dialect => "it doesn't look like a listing from dir /s, ls -lR or Get-ChildItem"
     :cut_short => "it was cut short"
     :no_end_mark => "it has no last line END or FIN, so it may have been cut short"
+    :no_start => "it doesn't start at the top of the drive, so its first lines may be lost"
     :rounded_size(line_number) => "line {line_number} has a rounded size, so list it without -h"
     :unreadable(line_number) => "line {line_number} can't be read"
     :wrong_total(line_number) => "the files don't add up to the total on line {line_number}"
@@ -51,6 +76,17 @@ pub type Listing { pub readonly folders: List<Folder>, pub readonly flaws: List<
 
 pub fn Listing.is_complete(self) -> Bool { @flaws.is_empty() }
 
+// Some folder is listed, and each is within a listed one that may be the top of the drive.
+pub spec fn has_top(folders: [Folder]) -> Bool { folders.size > 0 and are_rooted(folders) }
+
+pub spec fn are_rooted(folders: [Folder]) -> Bool {
+  every at in 0..folders.size {
+    any top in 0..=at {
+      not folders[top].is_below_top() and folders[top].names.is_prefix_of(folders[at].names)
+    }
+  }
+}
+
 // A listing that shows nothing, for this reason.
 pub fn Listing.unusable(take flaw: Flaw) -> Listing { Listing { folders: [], flaws: [flaw] } }
 
@@ -67,24 +103,46 @@ data Subfolder { path: Text, names: List<Text> }
 
 // A listing that a dialect's reader is still filling in. Files go in the folder that's open.
 pub type Draft {
-  separator: Separator,
+  pub readonly lister: Lister,
   folders: List<Folder> = [],
   flaws: List<Flaw> = [],
   subfolders: List<Subfolder> = [],
   pub readonly is_folder_open: Bool = false,
   pub readonly has_ended: Bool = false,
+  // The position of the first folder since the last end, as one text may hold several listings.
+  first: Size? = none,
+  lacks_start: Bool = false,
 }
+  claim if @first is some(first) {
+    first < @folders.size and (@lacks_start or not @folders[first].is_below_top())
+  }
+  claim @lacks_start or are_rooted(@folders)
+  claim if @has_ended { @lacks_start or @folders.size > 0 }
 
-pub fn Draft.new(separator: Separator) -> Draft { Draft { separator } }
+pub fn Draft.new(lister: Lister) -> Draft { Draft { lister } }
 
 pub fn Draft.report(edit self, take flaw: Flaw) { @flaws.push(flaw) }
 
 pub fn Draft.open_folder(edit self, path: Str, line_number: Int) {
   @is_folder_open = false
-  names = names_along(path, @separator) else return @report(:unreadable(line_number))
-  @folders.push(Folder { path, separator: @separator, names })
+  separator = @lister.separator
+  names = names_along(path, separator) else return @report(:unreadable(line_number))
+  folder = Folder { path, separator, names }
+  if @first is some(first) {
+    // If it isn't inside the first, then that wasn't the top, or another listing has started.
+    top = @folders[first]
+    if not folder.is_within(top) or folder.names == top.names { @lacks_start = true }
+  } else {
+    if folder.is_below_top() { @lacks_start = true }
+    @first = @folders.size
+  }
+
+  @folders.push(folder)
   @is_folder_open = true
 }
+
+// Notes that nothing shows where the listing started.
+pub fn Draft.doubt_start(edit self) { @lacks_start = true }
 
 pub fn Draft.close_folder(edit self) { @is_folder_open = false }
 
@@ -113,6 +171,8 @@ pub fn Draft.add_subfolder(edit self, name: Str, line_number: Int) {
 
 // Notes the line that a dialect prints last.
 pub fn Draft.end(edit self) {
+  if @first is none { @lacks_start = true }
+  @first = none
   @is_folder_open = false
   @has_ended = true
 }
@@ -124,9 +184,11 @@ pub fn Draft.resume(edit self) { @has_ended = false }
 pub fn Draft.finish(take self, take unended: Flaw) -> Listing {
   // A listing is only complete if its end was seen, and no flaw was reported on the way.
   claim if result.is_complete() { old @has_ended and (old @flaws).is_empty() }
+  claim if result.is_complete() and not (old @lister).has_totals { has_top(result.folders) }
 
   var flaws = List<Flaw>()
   if not @has_ended { flaws.push(unended) }
+  if @lacks_start and not @lister.has_totals { flaws.push(:no_start) }
   flaws.append(take @flaws)
 
   listed = Set.of(@folders.map(folder => folder.names))
@@ -167,7 +229,7 @@ test names_along {
 }
 
 test "a name that could mislead a copy list is a flaw, and not a file" {
-  var draft = Draft(each(Separator.all))
+  var draft = Draft(each(Lister.all))
   draft.open_folder("top", 1)
   draft.add_file(each("", "..", "a/b", `a\b`, "a\tb", "a\u{1b}b", "a\u{fffd}o"), 5, 2)
   draft.end()

@@ -39,8 +39,8 @@ test "check names each dialect, and says what's wrong with a listing" with scena
 
 test "only the first few flaws are shown" with scenarios {
   with_club(() => {
-    write_file("eva.txt", "total 0\n?\n?\n?\n?\n")
-    expect run_command("check eva.txt").stdout.ends_with("  line 3 can't be read\n  and 2 more\n")
+    write_file("eva.txt", ".:\ntotal 0\n?\n?\n?\n?\n")
+    expect run_command("check eva.txt").stdout.ends_with("  line 4 can't be read\n  and 2 more\n")
   })
 }
 
@@ -183,19 +183,24 @@ test member_name {
 }
 
 test "each kind of damage is named" with scenarios {
+  ls = ".:\ntotal 0\n"
   dir = " Directory of E:\\\n"
   end = "Total Files Listed:\n0 File(s) 0 bytes\n0 Dir(s) 0 bytes free\n"
   (text, message) = each(
     ("Hola\n", "it doesn't look like a listing from dir /s, ls -lR or Get-ChildItem"),
-    ("total 0\n", "it has no last line END or FIN, so it may have been cut short"),
+    ("{ls}", "it has no last line END or FIN, so it may have been cut short"),
     (
-      "total 4K\n-rw-r--r-- 1 a a 4K mar 15 14:30 x\nEND\n",
-      "line 2 has a rounded size, so list it without -h",
+      "./x:\ntotal 0\nEND\n",
+      "it doesn't start at the top of the drive, so its first lines may be lost",
     ),
-    ("total 0\ndrwxr-xr-x 1 a a 4 mar 15 14:30 x\nEND\n", "the contents of ./x are missing"),
-    ("total 0\n-rw-r--r-- 1 a a 4 März 15 14:30 x\nEND\n", "line 2 can't be read"),
-    ("total 0\n./x:\ntotal 0\nEND\n", "line 2 can't be read"),
-    ("a/../b:\ntotal 0\nEND\n", "line 1 can't be read"),
+    (
+      ".:\ntotal 4K\n-rw-r--r-- 1 a a 4K mar 15 14:30 x\nEND\n",
+      "line 3 has a rounded size, so list it without -h",
+    ),
+    ("{ls}drwxr-xr-x 1 a a 4 mar 15 14:30 x\nEND\n", "the contents of ./x are missing"),
+    ("{ls}-rw-r--r-- 1 a a 4 März 15 14:30 x\nEND\n", "line 3 can't be read"),
+    ("{ls}./x:\ntotal 0\nEND\n", "line 3 can't be read"),
+    ("{ls}\na/../b:\ntotal 0\nEND\n", "line 4 can't be read"),
     ("{dir}1 File(s) 5 bytes\n{end}", "the files don't add up to the total on line 2"),
     ("{dir}03/15/2024  02:30 PM  12\n{end}", "line 2 can't be read"),
     ("Directory: E:\\\n-a----  3/15/2024  2:30 PM  12\nEND\n", "line 2 can't be read"),
@@ -205,5 +210,13 @@ test "each kind of damage is named" with scenarios {
     write_file("eva.txt", text)
     result = run_command("check eva.txt")
     expect result.exit_code == 1 and result.stdout.ends_with("incomplete:\n  {message}\n")
+  })
+}
+
+test "a listing that lost its start doesn't show that a file is absent" with scenarios {
+  with_club(() => {
+    write_file("eva.txt", "./Python:\ntotal 8\n-rw-r--r-- 1 a a 5 Mar 15 14:30 b.mp4\nEND\n")
+    expect run_command("catalog carla.txt eva.txt -s gimp").stdout
+      == "gimp-setup.exe, 318,504,112 bytes\n  carla: G:\\GIMP\\gimp-setup.exe\n  unknown for eva\n"
   })
 }

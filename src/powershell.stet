@@ -17,7 +17,10 @@ pub fn read(lines: [Str]) -> Listing {
     listing.final_line(lines) is some(last) and listing.is_end_mark(last)
   }
 
-  var draft = Draft(:backslash), has_begun = false
+  // It isn't complete if its paths show that the top of the drive is missing.
+  claim if result.is_complete() { listing.has_top(result.folders) }
+
+  var draft = Draft(:powershell), has_begun = false
   for index, text in lines {
     invariant if draft.has_ended {
       listing.final_line(lines[..index]) is some(last) and listing.is_end_mark(last)

@@ -29,14 +29,15 @@ test "a Spanish listing from version 5, with padded names and a link" {
   expect files_of(listing) == [(`G:\1 nota.txt`, 12), (`G:\2024 cursos\guía larga.pdf`, 1_234_567)]
 }
 
-test "an English listing from version 7, with no end mark" {
+test "an English listing from version 7, with no start and no end mark" {
   listing = read([
     `    Directory: G:\x`,
     `-a---           3/15/2024  2:30 PM              7 a b`,
     `la---           3/15/2024  2:30 PM              0 c -> a b`,
   ])
 
-  expect listing.flaws == [:no_end_mark] and files_of(listing) == [(`G:\x\a b`, 7)]
+  expect listing.flaws == [:no_end_mark, :no_start]
+  expect files_of(listing) == [(`G:\x\a b`, 7)]
 }
 
 test "part of a wrapped name or heading is never taken for the whole" {

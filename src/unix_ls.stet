@@ -20,7 +20,10 @@ pub fn read(lines: [Str]) -> Listing {
     listing.final_line(lines) is some(last) and listing.is_end_mark(last)
   }
 
-  var draft = Draft(:slash), has_begun = false
+  // It isn't complete if its paths show that the top of the drive is missing.
+  claim if result.is_complete() { listing.has_top(result.folders) }
+
+  var draft = Draft(:ls), has_begun = false
 
   // `ls` may print the heading of a folder that it then can't read, so a heading alone opens
   // nothing.
@@ -37,7 +40,7 @@ pub fn read(lines: [Str]) -> Listing {
       if heading.take() is some(path) {
         draft.open_folder(path, line_number - 1)
       } else if line is :total and not has_begun {
-        draft.open_folder(unnamed_top(lines[index..]), line_number)
+        open_unnamed_top(edit draft, lines[index..], line_number)
       }
 
       has_begun = true
@@ -72,15 +75,27 @@ fn is_content(line: Line) -> Bool {
   line is :total | :file(_, _) | :rounded_file | :subfolder(_) | :special
 }
 
-// BSD's `ls` gives the top folder no heading, but the next heading starts with its path.
-fn unnamed_top(lines: [Str]) -> Str {
-  for line in lines {
-    if parse_line(line) is :heading(path) and path.cut_last('/') is (parent, some(_)) {
-      return parent
+// BSD's `ls` gives the top folder no heading, and nor does a listing that lost its start. Only the
+// next heading can tell them apart, by naming one of this folder's subfolders. If it names some
+// other folder, nobody knows where these files are, so they're left out.
+fn open_unnamed_top(edit draft: Draft, lines: [Str], line_number: Int) {
+  var subfolders = List<Str>()
+  for text in lines {
+    line = parse_line(text)
+    if line is :subfolder(name) { subfolders.push(name) }
+    if line is :heading(path) and path.cut_last('/') is (parent, some(name)) {
+      if subfolders.has(name) {
+        draft.open_folder(parent, line_number)
+      } else {
+        draft.doubt_start()
+      }
+
+      return
     }
   }
 
-  "."
+  draft.doubt_start()
+  draft.open_folder(".", line_number)
 }
 
 fn parse_line(line: Str) -> Line {

@@ -63,3 +63,23 @@ test "files whose heading was lost don't join another folder" {
   listing = read(text.lines())
   expect not listing.is_complete() and files_of(listing) == [("./notas:", 12)]
 }
+
+const lesson = "-rw-r--r-- 1 a a 5 Mar 15 14:30 b.mp4"
+
+test "a listing that starts below the top has its files but isn't complete" {
+  listing = read(["./Python:", "total 8", lesson, "END"])
+  expect listing.flaws == [:no_start] and files_of(listing) == [("./Python/b.mp4", 5)]
+}
+
+test "a listing may start at any other path, if it stays inside it" {
+  expect read(["/media/usb:", "total 0", "", "/media/usb/b:", "total 0", "END"]).is_complete()
+  expect read(["/media/usb/a:", "total 0", "", "/media/usb/b:", "total 0", "END"]).flaws
+    == [:no_start]
+}
+
+test "a folder whose heading was lost isn't taken for the top of a BSD listing" {
+  listing = read(["total 8", lesson, "", "./cursos/Zig:", "total 0", "END"])
+  expect listing.flaws == [:no_start, :unreadable(2)] and files_of(listing).is_empty()
+  expect read(["total 8", lesson, "END"]).flaws == [:no_start]
+  expect read(["lrwxrwxrwx 1 a a 1 Mar 15 14:30 a -> b", "END"]).flaws == [:no_start]
+}

@@ -29,7 +29,7 @@ pub fn read(lines: [Str]) -> Listing {
     listing.final_line(lines) is some(last) and is_last_line(last)
   }
 
-  var draft = Draft(:backslash), in_folder = Total {}, in_all = Total {}
+  var draft = Draft(:dir), in_folder = Total {}, in_all = Total {}
   var has_begun = false, is_summing_up = false, has_grand_total = false
   for index, line in lines {
     invariant if draft.has_ended {

@@ -18,9 +18,11 @@ const folder_tag = " (folder)"
 
 // Returns the path that a file had before a plan tagged it, so that it isn't fetched again.
 pub fn untagged_path(folder: Str, name: Str, size: ByteCount) -> Text {
-  folders = folder.split('/').map(part => untagged(part, folder_tag))
+  folders = folder.split('/').map(part => untagged_folder(part))
   "{folders.join("/")}/{untagged(name, size_tag(size))}"
 }
+
+pub fn untagged_folder(name: Str) -> Text { untagged(name, folder_tag) }
 
 fn untagged(name: Str, tag: Str) -> Text {
   plain = name.replace(tag, "")
@@ -30,12 +32,11 @@ fn untagged(name: Str, tag: Str) -> Text {
 // The paths that are in use, by their keys. Paths have a slash between their names.
 pub type Destinations { files: Set<Text> = Set(), folder_spellings: Map<Text, Text> = Map() }
 
-pub fn Destinations.new() -> Destinations { Destinations {} }
-
-// Takes the place of a file that's already on the drive.
-pub fn Destinations.reserve(edit self, path: Str) {
-  _ = @make_folders(path.cut_last('/').0)
-  @files.add(key_of(path))
+// Starts with the paths of the files that are already on the drive.
+pub fn Destinations.new(taken: [Text]) -> Destinations {
+  var files = Set<Text>()
+  for path in taken { files.put(key_of(path)) }
+  Destinations { files }
 }
 
 // Returns how this path of folders is spelled on the drive, which is as it was first seen. Do this
@@ -74,10 +75,8 @@ test "a tag can be taken off again" {
 expect untagged_path(".. (folder)", ".. (5 bytes)", 5) == ".. (folder)/.. (5 bytes)"
 
 test "a file gives way to files and folders that are already there" {
-  var places = Destinations()
-  places.reserve("Python/guía.pdf")
-  places.reserve("Python/guía (5 bytes).pdf")
-  places.reserve("Python/docs/a")
+  var places = Destinations(["Python/guía.pdf", "Python/guía (5 bytes).pdf", "Python/docs/a"])
+  _ = places.make_folders("Python/docs")
   folder = places.make_folders("PYTHON")
   expect places.place(folder, "GUÍA.pdf", 5) == "Python/GUÍA (5 bytes) (5 bytes).pdf"
   expect places.place(folder, "docs", 1) == "Python/docs (1 bytes)"

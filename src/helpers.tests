@@ -14,11 +14,14 @@ pub fn drive_with(member: Str, files: [(Text, Int)], is_complete: Bool = true) -
 }
 
 pub fn ls_listing(files: [(Text, Int)], is_complete: Bool = true) -> Text {
-  var text = ".:\ntotal 0\n"
+  var top = ".:\ntotal 0\n", below = ""
   for (path, size) in files {
-    (folder, name) = path.cut_last('/')
-    text.add("\n./{folder}:\n-rw-r--r-- 1 a a {size} Mar 15 14:30 {name else panic("no folder")}\n")
+    columns = "-rw-r--r-- 1 a a {size} Mar 15 14:30"
+    match path.cut_last('/') {
+      (folder, some(name)) => below.add("\n./{folder}:\n{columns} {name}\n")
+      (name, none) => top.add("{columns} {name}\n")
+    }
   }
 
-  if is_complete { text + "END\n" } else { text }
+  top + below + if is_complete { "END\n" } else { "" }
 }

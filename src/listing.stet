@@ -17,7 +17,22 @@ pub table Lister | separator: Separator | has_totals: Bool {
 }
 
 // `path` is spelled as in the listing, and `names` are the folders along it.
-pub data Folder { path: Text, separator: Separator, names: List<Text>, files: List<File> = [] }
+pub data Folder {
+  path: Text,
+  separator: Separator,
+  names: List<Text>,
+  start_depth: Size = 0,  // How many of the names lead to the folder that the listing starts at.
+  files: List<File> = [],
+} where start_depth <= names.size
+
+// Its path from the top of the drive, with a slash after each name. If the listing was made of a
+// path such as `/media/usb` or `Cursos`, the top may be at either end of that, so there are two.
+pub fn Folder.paths_from_top(self) -> List<Text> {
+  has_letter = @separator == :backslash and @names.first() is some(name) and name.ends_with(":")
+  var depths: List<Size> = [@start_depth]
+  depths.push_unique(if has_letter { 1 } else { 0 })
+  depths.map(depth => @names[depth..].map(name => "{name}/").join(""))
+}
 
 // Whether its path shows that it's below the top of the drive, as `./Python` and `E:\Python` do. A
 // path such as `/media/usb` doesn't show where the top is.
@@ -127,12 +142,14 @@ pub fn Draft.open_folder(edit self, path: Str, line_number: Int) {
   @is_folder_open = false
   separator = @lister.separator
   names = names_along(path, separator) else return @report(:unreadable(line_number))
-  folder = Folder { path, separator, names }
+  var folder = Folder { path, separator, names }
   if @first is some(first) {
     // If it isn't inside the first, then that wasn't the top, or another listing has started.
     top = @folders[first]
     if not folder.is_within(top) or folder.names == top.names { @lacks_start = true }
+    if folder.is_within(top) { folder.start_depth = top.names.size }
   } else {
+    folder.start_depth = folder.names.size
     if folder.is_below_top() { @lacks_start = true }
     @first = @folders.size
   }

@@ -18,8 +18,11 @@ pub fn Wish.parse(text: Str) -> Wish? {
   path = if text.bytes is [_, ':'] | [_, ':', '/' | '\\', ..] { text[2..] } else { text }
   names = path.split_in(separators).filter(name => name is not "" | ".")
   if names.is_empty() { return none }
-  Wish { label: names.join("/"), keys: names.map(name => key_of(name)) }
+  Wish { label: names.join("/"), keys: names.map(name => folder_key(name)) }
 }
+
+// A wanted folder is still itself after it has given way to a file of the same name.
+fn folder_key(name: Str) -> Text { key_of(destinations.untagged_folder(name)) }
 
 // Returns where the wanted folder first starts in a path.
 fn Wish.start_in(self, keys: [Text]) -> Size? {
@@ -48,7 +51,31 @@ pub fn collect(wishes: [Wish], lenders: [Drive], own: Listing?) -> Collection {
   var survey = Survey { contents: List.filled(wishes.size, Set<Size>()) }
   for index, lender in lenders { survey.add_lender(index, lender.listing, wishes) }
   if own is some(listing) { survey.add_own(listing, wishes) }
-  survey.finish(wishes)
+  survey.finish(wishes, places_on(own, wishes))
+}
+
+// Records what's on the borrower's drive, whether or not it's wanted. A wanted file also takes the
+// place that a copy of it would get, so that the borrower can merge the two folders.
+fn places_on(own: Listing?, wishes: [Wish]) -> Destinations {
+  listing = own else return Destinations([])
+  var files = List<Text>(), folders = Set<Text>()
+  for folder in listing.folders {
+    for path in folder.paths_from_top() {
+      if path.strip_suffix("/") is some(below_top) { folders.add(below_top) }
+      for file in folder.files { files.push(path + file.name) }
+    }
+  }
+
+  each_wanted_file(listing, wishes, matches => {
+    for found in matches {
+      folders.add(found.folder)
+      files.push("{found.folder}/{found.name}")
+    }
+  })
+
+  var places = Destinations(files)
+  for folder in folders { _ = places.make_folders(folder) }
+  places
 }
 
 // A listed file that's in a wanted folder. `folder` is its folder's path from the wanted one down.
@@ -59,7 +86,7 @@ fn Match.plain_path(self) -> Text { destinations.untagged_path(@folder, @name, @
 // Passes `visit` each wanted file's matches, starting with that of the outermost wanted folder.
 fn each_wanted_file(listing: Listing, wishes: [Wish], visit: fn([Match])) {
   for folder in listing.folders {
-    keys = folder.names.map(name => key_of(name))
+    keys = folder.names.map(name => folder_key(name))
     var starts = List<(Size, Size)>()
     for position, wish in wishes {
       if wish.start_in(keys) is some(start) { starts.push((start, position)) }
@@ -84,7 +111,6 @@ type Survey {
   catalog: Catalog = Catalog(),
   contents: List<Set<Size>>,  // What's in each wanted folder.
   owned: Set<Size> = Set(),
-  places: Destinations = Destinations(),
   // If both A and B are wanted, then fetching A/B/x also brings B/x. This maps B/x to A/B/x.
   brought_by: Map<Size, Size> = Map(),
 }
@@ -107,7 +133,6 @@ fn Survey.add_lender(edit self, drive: Size, listing: Listing, wishes: [Wish]) {
 fn Survey.add_own(edit self, listing: Listing, wishes: [Wish]) {
   each_wanted_file(listing, wishes, matches => {
     for found in matches {
-      @places.reserve("{found.folder}/{found.name}")
       path = found.plain_path()
       position = @catalog.position_or_new(key_of(path), path, found.size)
       @contents[found.wish].add(position)
@@ -124,7 +149,7 @@ fn Survey.to_fetch(self, position: Size) -> Size? {
   none
 }
 
-fn Survey.finish(take self, wishes: [Wish]) -> Collection {
+fn Survey.finish(take self, wishes: [Wish], take places: Destinations) -> Collection {
   versions = @catalog.versions
   var numbers = Map<Size, Size>(), folders = List<WantedFolder>()
   for index, wish in wishes {
@@ -140,7 +165,7 @@ fn Survey.finish(take self, wishes: [Wish]) -> Collection {
   }
 
   needed = numbers.keys().map(position => versions[position])
-  Collection { folders, needs: with_destinations(needed, take @places) }
+  Collection { folders, needs: with_destinations(needed, places) }
 }
 
 fn with_destinations(take versions: List<Version>, take places: Destinations) -> List<Need> {

@@ -1,4 +1,4 @@
-import ./helpers { drive_with }
+import ./helpers { drive_with, ls_listing }
 
 fn wishes_of(texts: [Text]) -> List<Wish> {
   texts.map(text => Wish.parse(text) else panic("no name"))
@@ -57,4 +57,38 @@ test "the borrower's own listing has to be complete" {
 test "a folder that gave way to a file isn't fetched again" {
   own = drive_with("me", [("A/d", 1), ("A/d (folder)/x", 2)]).listing
   expect collect(wishes_of(["A"]), [drive_with("ana", [("A/d/x", 2)])], own).needs.is_empty()
+}
+
+fn destinations_for(want: Str, lent: Str, own: Str) -> List<Text> {
+  lenders = [drive_with("ana", [(lent, 5)])]
+  collect(wishes_of([want]), lenders, Drive.read("me", own).listing).needs
+    .map(need => need.destination)
+}
+
+test "a wanted folder gives way to a file at the top of the borrower's drive" {
+  entry = "total 8\n-rw-r--r-- 1 a a 7 Mar 15 14:30 python\nEND\n"
+  total = "1 File(s) 7 bytes\n"
+  own = each(
+    ".:\n{entry}",
+    "/media/usb:\n{entry}",
+    "Directory: E:\\\n-a----  3/15/2024  2:30 PM  7 Python\nEND\n",
+    " Directory of E:\\\n03/15/2024  02:30 PM  7 Python\n{total}Total Files Listed:\n{total}"
+      + "0 Dir(s) 0 bytes free\n",
+  )
+
+  expect destinations_for("Python", "Python/b.mp4", own) == ["Python (folder)/b.mp4"]
+}
+
+test "each name of a wanted path gives way, and is recognized afterward" {
+  (file, destination) = each(
+    ("Cursos", "Cursos (folder)/Python/b.mp4"),
+    ("Cursos/Python", "Cursos/Python (folder)/b.mp4"),
+    ("cursos/notas", "cursos/Python/b.mp4"),
+    ("Python", "Cursos/Python/b.mp4"),
+    ("bin/Cursos", "Cursos/Python/b.mp4"),
+  )
+
+  lent = "Cursos/Python/b.mp4"
+  expect destinations_for("Cursos/Python", lent, ls_listing([(file, 7)])) == [destination]
+  expect destinations_for("Cursos/Python", lent, ls_listing([(file, 7), (destination, 5)])) == []
 }

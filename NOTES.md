@@ -45,7 +45,8 @@ Copies
   wanted folder down, wherever each drive keeps that folder.
 - `--want` takes a folder's name, or several names in a row such as `Cursos/Python`, at any depth. All
   folders that match are merged. A file in two wanted folders is fetched once, into the outer one.
-- Copies go in the wanted folder at the top of your drive, and keep clear of everything in your listing.
+- Copies go in the wanted folder at the top of your drive, and keep clear of the files, links and folders
+  in your listing. Without `--have`, your drive is taken to be empty.
 - Of two sizes, yours keeps the plain name, or else the larger does. A folder that has the name of one
   of your files gets ` (folder)` after it. Later plans recognize both kinds of renaming.
 

@@ -10,10 +10,10 @@ pub table Separator | text: Str {
 }
 
 // The programs that make listings. Totals show a lost file wherever it was, even at the start.
-pub table Lister | separator: Separator | has_totals: Bool {
-  dir            | :backslash           | true
-  ls             | :slash               | false
-  powershell     | :backslash           | false
+pub table Lister | separator: Separator | has_totals: Bool | lists_empty_folders: Bool {
+  dir            | :backslash           | true             | true
+  ls             | :slash               | false            | true
+  powershell     | :backslash           | false            | false
 }
 
 // `path` is spelled as in the listing, and `names` are the folders along it.
@@ -23,6 +23,9 @@ pub data Folder {
   names: List<Text>,
   start_depth: Size = 0,  // How many of the names lead to the folder that the listing starts at.
   files: List<File> = [],
+  subfolders: List<Text> = [],
+  // The names of links and devices, which take up a place but aren't copied.
+  links: List<Text> = [],
 } where start_depth <= names.size
 
 // Its path from the top of the drive, with a slash after each name. If the listing was made of a
@@ -113,15 +116,11 @@ pub fn Listing.mark_cut_short(edit self) {
   @flaws.insert(0, :cut_short)
 }
 
-// A folder that was named in its parent, so its own contents have to follow.
-data Subfolder { path: Text, names: List<Text> }
-
 // A listing that a dialect's reader is still filling in. Files go in the folder that's open.
 pub type Draft {
   pub readonly lister: Lister,
   folders: List<Folder> = [],
   flaws: List<Flaw> = [],
-  subfolders: List<Subfolder> = [],
   pub readonly is_folder_open: Bool = false,
   pub readonly has_ended: Bool = false,
   // The position of the first folder since the last end, as one text may hold several listings.
@@ -169,6 +168,17 @@ pub fn Draft.add_file(edit self, name: Str, size: ByteCount, line_number: Int) {
   @folders[@folders.size - 1].files.push(File { name, size })
 }
 
+// Notes a link or a device. Its name may be followed by `mark` and a target. A name can have that
+// mark in it too, so every name that it might have is noted.
+pub fn Draft.add_link(edit self, text: Str, mark: Str, line_number: Int) {
+  if not @is_folder_open { return @report(:unreadable(line_number)) }
+
+  parts = text.split_text(mark)
+  for count in 1..=parts.size {
+    @folders[@folders.size - 1].links.push(parts[..count].join(mark))
+  }
+}
+
 // Systems keep these to themselves, so their contents are missing from most listings.
 const system_folders: List<Text> = [
   "System Volume Information",
@@ -177,13 +187,11 @@ const system_folders: List<Text> = [
   "lost+found",
 ]
 
-// Notes that the open folder has a subfolder, whose contents a complete listing has to show.
 pub fn Draft.add_subfolder(edit self, name: Str, line_number: Int) {
   if name == "." or name == ".." or system_folders.has(name) { return }
   if not @is_folder_open or not is_name(name) { return @report(:unreadable(line_number)) }
 
-  parent = @folders[@folders.size - 1]
-  @subfolders.push(Subfolder { path: parent.path_of(name), names: parent.names + [name] })
+  @folders[@folders.size - 1].subfolders.push(name)
 }
 
 // Notes the line that a dialect prints last.
@@ -207,13 +215,23 @@ pub fn Draft.finish(take self, take unended: Flaw) -> Listing {
   if not @has_ended { flaws.push(unended) }
   if @lacks_start and not @lister.has_totals { flaws.push(:no_start) }
   flaws.append(take @flaws)
+  if @lister.lists_empty_folders { flaws.append(unlisted_folders(@folders)) }
+  Listing { folders: take @folders, flaws }
+}
 
-  listed = Set.of(@folders.map(folder => folder.names))
-  for subfolder in @subfolders {
-    if not listed.has(subfolder.names) { flaws.push(:unlisted_folder(subfolder.path)) }
+// Finds the folders that were named in their parents, but whose own contents never came.
+fn unlisted_folders(folders: [Folder]) -> List<Flaw> {
+  listed = Set.of(folders.map(folder => folder.names))
+  var flaws = List<Flaw>()
+  for folder in folders {
+    for name in folder.subfolders {
+      if not listed.has(copy folder.names + [name]) {
+        flaws.push(:unlisted_folder(folder.path_of(name)))
+      }
+    }
   }
 
-  Listing { folders: take @folders, flaws }
+  flaws
 }
 
 // A path may start with `..`, but one further on could lead a copy out of its folder.

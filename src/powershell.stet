@@ -7,8 +7,10 @@ import ./sizes { ByteCount }
 type Line =
   | heading(path: Str)
   | file(name: Str, size: ByteCount)
+  | subfolder(name: Str)
+  | link(name: Str)
   | end_mark
-  | filler  // A blank line, the column titles, a subfolder or a link.
+  | filler  // A blank line, or the column titles.
   | other
 
 pub fn read(lines: [Str]) -> Listing {
@@ -40,6 +42,8 @@ pub fn read(lines: [Str]) -> Listing {
       :file(name, size) => if not is_wrapped(lines, index) {
         draft.add_file(name, size, line_number)
       }
+      :subfolder(name) => draft.add_subfolder(name, line_number)
+      :link(name) => draft.add_link(name, " -> ", line_number)
       :end_mark => draft.end()
       :filler => {}
       // A prompt or a greeting may come before the listing.
@@ -78,8 +82,9 @@ fn parse_entry(line: Str) -> Line? {
   columns = try dates.after_windows_date(after_mode)
 
   // Version 7 starts a link's mode with l. Version 5 ends it with l, as it does a OneDrive file's.
-  if mode[0] is 'd' | 'l' { return :filler }
+  if mode[0] == 'd' { return :subfolder(columns.trim_start()) }
+  if mode[0] == 'l' { return :link(columns.trim_start().trim_prefix("0 ")) }
   (length, some(name)) = columns.trim_start().cut(' ') else return none
   size = try sizes.parse_exact(length)
-  if mode.ends_with("l") and size == 0 { :filler } else { :file(name, size) }
+  if mode.ends_with("l") and size == 0 { :link(name) } else { :file(name, size) }
 }

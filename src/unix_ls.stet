@@ -9,7 +9,7 @@ type Line =
   | file(name: Str, size: ByteCount)
   | rounded_file
   | subfolder(name: Str)
-  | special  // A link, a device, a pipe or a socket, which holds nothing to copy.
+  | special(name: Str)  // A link, a device, a pipe or a socket, which holds nothing to copy.
   | end_mark
   | blank
   | other
@@ -54,7 +54,8 @@ pub fn read(lines: [Str]) -> Listing {
       :file(name, size) => draft.add_file(name, size, line_number)
       :rounded_file => draft.report(:rounded_size(line_number))
       :subfolder(name) => draft.add_subfolder(name, line_number)
-      :total | :special => {}
+      :special(name) => draft.add_link(name, " -> ", line_number)
+      :total => {}
       :end_mark => draft.end()
       :blank => {
         draft.close_folder()
@@ -72,7 +73,7 @@ pub fn read(lines: [Str]) -> Listing {
 pub fn is_typical(line: Str) -> Bool { is_content(parse_line(line)) }
 
 fn is_content(line: Line) -> Bool {
-  line is :total | :file(_, _) | :rounded_file | :subfolder(_) | :special
+  line is :total | :file(_, _) | :rounded_file | :subfolder(_) | :special(_)
 }
 
 // BSD's `ls` gives the top folder no heading, and nor does a listing that lost its start. Only the
@@ -121,8 +122,6 @@ fn is_mode(word: Str) -> Bool {
 // The owner and the group may be left out or have spaces, so the size is found by the date after
 // it.
 fn parse_entry(line: Str) -> Line? {
-  if line[0] is not '-' | 'd' { return :special }
-
   words = line.words().list()
   for index in 2..words.size {
     size = sizes.parse_exact(words[index])
@@ -131,6 +130,7 @@ fn parse_entry(line: Str) -> Line? {
     date_words = dates.unix_date_words(words[index + 1..]) else continue
     name = try after_words(line, index + 1 + date_words)
     if line[0] == 'd' { return :subfolder(name) }
+    if line[0] != '-' { return :special(name) }
     return if size is some(exact) { :file(name, exact) } else { :rounded_file }
   }
 

@@ -81,5 +81,6 @@ test "a folder whose heading was lost isn't taken for the top of a BSD listing" 
   listing = read(["total 8", lesson, "", "./cursos/Zig:", "total 0", "END"])
   expect listing.flaws == [:no_start, :unreadable(2)] and files_of(listing).is_empty()
   expect read(["total 8", lesson, "END"]).flaws == [:no_start]
-  expect read(["lrwxrwxrwx 1 a a 1 Mar 15 14:30 a -> b", "END"]).flaws == [:no_start]
+  expect read(["lrwxrwxrwx 1 a a 1 Mar 15 14:30 a -> b", "END"]).flaws
+    == [:no_start, :unreadable(1)]
 }

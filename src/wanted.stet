@@ -62,6 +62,8 @@ fn places_on(own: Listing?, wishes: [Wish]) -> Destinations {
   for folder in listing.folders {
     for path in folder.paths_from_top() {
       if path.strip_suffix("/") is some(below_top) { folders.add(below_top) }
+      for name in folder.subfolders { folders.add(path + name) }
+      for name in folder.links { files.push(path + name) }
       for file in folder.files { files.push(path + file.name) }
     }
   }

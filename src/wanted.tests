@@ -92,3 +92,24 @@ test "each name of a wanted path gives way, and is recognized afterward" {
   expect destinations_for("Cursos/Python", lent, ls_listing([(file, 7)])) == [destination]
   expect destinations_for("Cursos/Python", lent, ls_listing([(file, 7), (destination, 5)])) == []
 }
+
+// A copy that was sent to a link would replace the file that the link leads to.
+test "a copy gives way to the borrower's links and empty folders" {
+  ls = ".:\ntotal 0\n\n./A:\n"
+  powershell = "Directory: E:\\\nDirectory: E:\\A\n"
+  dir = " Directory of E:\\A\n03/15/2024  02:30 PM"
+  free = "0 Dir(s) 0 bytes free\n"
+  own = each(
+    "{ls}lrwxrwxrwx 1 a a 4 Mar 15 14:30 x [1] -> ../y\nEND\n",
+    "{ls}crw-rw---- 1 a a 4, 64 Mar 15 14:30 x [1]\nEND\n",
+    "{ls}\n./A/x [1]:\ntotal 0\nEND\n",
+    "{powershell}-a---l  3/15/2024  2:30 PM  0 x [1]\nEND\n",
+    "{powershell}la---  3/15/2024  2:30 PM  0 x [1] -> y\nEND\n",
+    "{powershell}l----  3/15/2024  2:30 PM    x [1] -> y\nEND\n",
+    "{powershell}d-----  3/15/2024  2:30 PM    x [1]\nEND\n",
+    "{dir} <SYMLINK>  x [1] [y]\n1 File(s) 0 bytes\nTotal Files Listed:\n1 File(s) 0 bytes\n{free}",
+    "{dir} <JUNCTION>  x [1] [y]\n0 File(s) 0 bytes\nTotal Files Listed:\n0 File(s) 0 bytes\n{free}",
+  )
+
+  expect destinations_for("A", "A/x [1]", own) == ["A/x [1] (5 bytes)"]
+}

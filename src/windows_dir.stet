@@ -15,8 +15,8 @@ type Line =
   | heading(path: Str)
   | file(name: Str, size: ByteCount)
   | subfolder(name: Str)
-  | file_link
-  | folder_link
+  | file_link(name: Str)
+  | folder_link(name: Str)
   | total(Total)
   | grand_total_heading
   | free_space
@@ -53,7 +53,9 @@ pub fn read(lines: [Str]) -> Listing {
         in_all.add(size)
       }
       :subfolder(name) => draft.add_subfolder(name, line_number)
-      :file_link => {  // The totals count it as an empty file.
+      :folder_link(name) => draft.add_link(name, " [", line_number)
+      :file_link(name) => {  // The totals count it as an empty file.
+        draft.add_link(name, " [", line_number)
         in_folder.add(0)
         in_all.add(0)
       }
@@ -65,7 +67,7 @@ pub fn read(lines: [Str]) -> Listing {
       }
       :grand_total_heading => is_summing_up = true
       :free_space => if has_grand_total { draft.end() }
-      :folder_link | :filler => {}
+      :filler => {}
       // A prompt or a greeting may come before the listing.
       :other => if has_begun { draft.report(:unreadable(line_number)) }
     }
@@ -122,8 +124,9 @@ fn parse_total(text: Str) -> Total? {
 fn parse_entry(columns: Str) -> Line? {
   text = columns.trim_start()
   if text.strip_prefix("<DIR> ") is some(name) { return :subfolder(name.trim_start()) }
-  if text.starts_with("<SYMLINK> ") { return :file_link }
-  if text.starts_with("<SYMLINKD> ") or text.starts_with("<JUNCTION> ") { return :folder_link }
+  if text.strip_prefix("<SYMLINK> ") is some(name) { return :file_link(name.trim_start()) }
+  folder_link = text.strip_prefix("<SYMLINKD> ") else text.strip_prefix("<JUNCTION> ")
+  if folder_link is some(name) { return :folder_link(name.trim_start()) }
 
   (size, name) = try (split_at_column(columns) else split_at_space(text))
   if name.starts_with("  ") { return none }  // `dir /x` puts a column of short names here.

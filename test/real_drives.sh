@@ -22,6 +22,9 @@ fill "carla/Python básico/guía.pdf" 2000
 fill "me/Python básico/guía.pdf" 1999
 mkdir "ana/vacía"
 ln -s cursos ana/atajo
+fill "beto/GIMP/pinceles.zip" 30
+fill "me/GIMP" 31
+ln -s guía.pdf "me/Python básico/01  año 2024.mp4"
 
 list ana -lAR
 list beto -laRn --time-style=long-iso
@@ -29,7 +32,7 @@ list carla -ARog --full-time
 list me -lAR
 "$PROGRAM" check ana.txt beto.txt carla.txt me.txt
 
-plan() { "$PROGRAM" plan ./*.txt --have me.txt --want "Python básico" --free 1MB "$@"; }
+plan() { "$PROGRAM" plan ./*.txt --have me.txt --want "Python básico" --want GIMP --free 1MB "$@"; }
 plan --out lists
 [ "$(ls lists | tr '\n' ' ')" = "ana.txt beto.txt " ]
 
@@ -45,7 +48,12 @@ done
 
 list me -lAR
 plan > summary
-printf 'Borrow no drives.\n\nPython básico: 6 already yours, 0 to copy\n' | diff - summary
+diff - summary <<END
+Borrow no drives.
+
+Python básico: 6 already yours, 0 to copy
+GIMP: 1 already yours, 0 to copy
+END
 
 list ana -lARh
 if "$PROGRAM" check ana.txt > summary; then exit 1; fi

@@ -16,11 +16,8 @@ fn tagged(name: Str, size: ByteCount) -> Text {
 // A folder gets this after its name if one of the borrower's files has that name.
 const folder_tag = " (folder)"
 
-// Returns the path that a file had before a plan tagged it, so that it isn't fetched again.
-pub fn untagged_path(folder: Str, name: Str, size: ByteCount) -> Text {
-  folders = folder.split('/').map(part => untagged_folder(part))
-  "{folders.join("/")}/{untagged(name, size_tag(size))}"
-}
+// Returns the name that a file had before a plan tagged it, so that it isn't fetched again.
+pub fn untagged_file(name: Str, size: ByteCount) -> Text { untagged(name, size_tag(size)) }
 
 pub fn untagged_folder(name: Str) -> Text { untagged(name, folder_tag) }
 
@@ -29,24 +26,29 @@ fn untagged(name: Str, tag: Str) -> Text {
   if plain is "" | "." | ".." { name } else { plain }
 }
 
+// Two paths are one place if they have the same key.
+pub fn path_key(path: Str) -> Text { path.split('/').map(name => key_of(name)).join("/") }
+
 // The paths that are in use, by their keys. Paths have a slash between their names.
 pub type Destinations { files: Set<Text> = Set(), folder_spellings: Map<Text, Text> = Map() }
 
 // Starts with the paths of the files that are already on the drive.
 pub fn Destinations.new(taken: [Text]) -> Destinations {
   var files = Set<Text>()
-  for path in taken { files.put(key_of(path)) }
+  for path in taken { files.put(path_key(path)) }
   Destinations { files }
 }
 
 // Returns how this path of folders is spelled on the drive, which is as it was first seen. Do this
 // for every file before placing any, so that it's a file that gives way and not a whole folder.
 pub fn Destinations.make_folders(edit self, path: Str) -> Text {
+  if @folder_spellings.get(path_key(path)) is some(known) { return known }
+
   var made = ""
   for name in path.split('/') {
     var folder = if made.is_empty() { "{name}" } else { "{made}/{name}" }
-    while @files.has(key_of(folder)) { folder.add(folder_tag) }
-    made = @folder_spellings.get_or_insert(key_of(folder), folder)
+    while @files.has(path_key(folder)) { folder.add(folder_tag) }
+    made = @folder_spellings.get_or_insert(path_key(folder), folder)
   }
 
   made
@@ -55,13 +57,13 @@ pub fn Destinations.make_folders(edit self, path: Str) -> Text {
 // Returns a free place for a file, in a folder that `make_folders` returned.
 pub fn Destinations.place(edit self, folder: Str, name: Str, size: ByteCount) -> Text {
   // The place was free, and from now on it and all the earlier ones are taken.
-  claim not (old @files).has(key_of(result)) and not @folder_spellings.has(key_of(result))
-  claim @files.has(key_of(result)) and @files.has_all(old @files)
+  claim not (old @files).has(path_key(result)) and not @folder_spellings.has(path_key(result))
+  claim @files.has(path_key(result)) and @files.has_all(old @files)
 
   var free_name = "{name}"
   loop {
     path = "{folder}/{free_name}"
-    key = key_of(path)
+    key = path_key(path)
     if not @folder_spellings.has(key) and @files.add(key) { return path }
     free_name = tagged(free_name, size)
   }
@@ -69,10 +71,12 @@ pub fn Destinations.place(edit self, folder: Str, name: Str, size: ByteCount) ->
 
 test "a tag can be taken off again" {
   name = each("guía.pdf", "README", ".profile", "a.tar.gz", "a (7 bytes).txt", " (5 bytes)x.")
-  expect untagged_path("A/d (folder)", tagged(tagged(name, 6), 6), 6) == "A/d/{name}"
+  expect untagged_file(tagged(tagged(name, 6), 6), 6) == name
+  expect untagged_folder("{name} (folder)") == name
 }
 
-expect untagged_path(".. (folder)", ".. (5 bytes)", 5) == ".. (folder)/.. (5 bytes)"
+expect untagged_folder(".. (folder)") == ".. (folder)"
+expect untagged_file(".. (5 bytes)", 5) == ".. (5 bytes)"
 
 test "a file gives way to files and folders that are already there" {
   var places = Destinations(["Python/guía.pdf", "Python/guía (5 bytes).pdf", "Python/docs/a"])

@@ -1,5 +1,5 @@
 import ./drive { Drive }
-import ./listing { Listing }
+import ./listing { Lister, Listing }
 
 // Returns each file's path and size, for the readers' tests to compare.
 pub fn files_of(listing: Listing) -> List<(Text, Int)> {
@@ -24,4 +24,74 @@ pub fn ls_listing(files: [(Text, Int)], is_complete: Bool = true) -> Text {
   }
 
   top + below + if is_complete { "END\n" } else { "" }
+}
+
+// What's directly in one folder. Its path is empty at the top, and otherwise starts with a slash.
+data Contents { path: Text, subfolders: List<Text> = [], files: List<(Text, Int)> = [] }
+
+fn folders_of(files: [(Text, Int)]) -> List<Contents> {
+  var folders = Map<Text, Contents>()
+  folders[""] = Contents { path: "" }
+  for (path, size) in files {
+    names = path.split('/').list()
+    var folder = ""
+    for name in names[..names.size - 1] {
+      folders[folder].subfolders.push_unique(name)
+      folder.add("/{name}")
+      _ = folders.get_or_insert(folder, Contents { path: copy folder })
+    }
+
+    folders[folder].files.push((names[names.size - 1], size))
+  }
+
+  folders.values()
+}
+
+// Lists a drive that holds these files as that program would, with or without its closing line.
+pub fn listing_by(lister: Lister, files: [(Text, Int)], is_complete: Bool = true) -> Text {
+  blocks = folders_of(files).map(folder => match lister {
+    :ls => ls_block(folder)
+    :dir => dir_block(folder)
+    :powershell => powershell_block(folder)
+  })
+
+  ending = match lister {
+    :ls | :powershell => "END\n"
+    :dir => "Total de archivos en la lista:\n{dir_total(files)}  0 dirs  1.024 bytes libres\n"
+  }
+
+  blocks.join("\n") + if is_complete { ending } else { "" }
+}
+
+// How that program spells a path that starts with a slash.
+pub fn spelled_by(lister: Lister, path: Str) -> Text {
+  if lister == :ls { ".{path}" } else { "E:\\" + path.trim_prefix("/").replace("/", `\`) }
+}
+
+fn ls_block(folder: Contents) -> Text {
+  var text = "{spelled_by(:ls, folder.path)}:\ntotal 0\n"
+  for name in folder.subfolders { text.add("drwxr-xr-x 2 a a 4096 Mar 15 14:30 {name}\n") }
+  for (name, size) in folder.files { text.add("-rw-r--r-- 1 a a {size} Mar 15 14:30 {name}\n") }
+  text
+}
+
+fn dir_block(folder: Contents) -> Text {
+  var text = " Directorio de {spelled_by(:dir, folder.path)}\n\n"
+  for name in folder.subfolders { text.add("15/03/2024  14:30    <DIR>          {name}\n") }
+  for (name, size) in folder.files {
+    text.add("15/03/2024  14:30{"{size}".pad_start(18)} {name}\n")
+  }
+
+  text + dir_total(folder.files)
+}
+
+fn dir_total(files: [(Text, Int)]) -> Text {
+  "  {files.size} archivos  {files.sum(file => file.1)} bytes\n"
+}
+
+fn powershell_block(folder: Contents) -> Text {
+  var text = "    Directory: {spelled_by(:powershell, folder.path)}\n\n"
+  for name in folder.subfolders { text.add("d-----  3/15/2024  2:30 PM        {name}\n") }
+  for (name, size) in folder.files { text.add("-a----  3/15/2024  2:30 PM  {size} {name}\n") }
+  text
 }

@@ -1,78 +1,180 @@
 // Compares plans for small generated clubs with what the rules ask, worked out the slow way.
-import ./helpers { drive_with }
+import random
+import ./drive { Drive }
+import ./helpers { listing_by, spelled_by }
+import ./listing { Lister }
 
 // With so few choices, drives often hold the same name at the same size or at another.
-table Place     | path: Str    | wanted_path: Str {
-  top           | "A/x"        | "a/x"
-  capitals      | "cursos/a/X" | "a/x"
-  nested        | "A/d/x"      | "a/d/x"
-  like_a_folder | "A/d"        | "a/d"
-  second        | "B/x"        | "b/x"
-  second_again  | "old/B/y"    | "b/y"
-  unwanted      | "C/x"        | ""
+table Place              | path: Str {
+  top                    | "A/x"
+  capitals               | "cursos/a/X"
+  spaces                 | "A/ x"
+  nested                 | "A/d/x"
+  like_a_folder          | "A/d"
+  second                 | "B/x"
+  second_again           | "old/B/y"
+  second_in_first        | "A/B/x"
+  first_in_second        | "B/A/x"
+  in_itself              | "A/B/A/x"
+  deep                   | "old/Cursos/A/d/x"
+  like_a_wish            | "a"
+  like_part_of_a_wish    | "Cursos"
+  like_the_end_of_a_wish | "Cursos/A"
+  unwanted               | "C/x"
+}
+
+table Want  | path: Str {
+  first     | "A"
+  second    | "B"
+  inner     | "d"
+  outer     | "Cursos"
+  two_names | "Cursos/A"
+  two_more  | "A/d"
 }
 
 type SmallSize = Int where 0 <= it <= 5
 data Held { place: Place, size: SmallSize }
-data Member { files: List<Held>, is_complete: Bool }
-type Club = List<Member> where it.size <= 5
+data Member { files: List<Held>, lister: Lister, is_complete: Bool }
+type Members = List<Member> where it.size <= 5
+data Club { members: Members, own: List<Held>, own_lister: Lister, wants: List<Want> }
 
-fn paths_of(files: [Held]) -> List<(Text, Int)> {
-  files.map(file => ("{file.place.path}", file.size))
+// A path and a size.
+type Entry = (Text, Int)
+
+fn entries_of(files: [Held]) -> List<Entry> { files.map(file => ("{file.place.path}", file.size)) }
+
+fn plan_for(club: Club, own: [Entry], room: Room) -> Plan {
+  drives = club.members.map(member => {
+    Drive.read("m", listing_by(member.lister, entries_of(member.files), member.is_complete))
+  })
+
+  wishes = club.wants.filter_map(want => wanted.Wish.parse(want.path))
+  mine = Drive.read("me", listing_by(club.own_lister, own))
+  Plan.of(wanted.collect(wishes, drives, mine.listing), room)
 }
 
-fn plan_for(club: Club, own: [(Text, Int)], room: Room) -> Plan {
-  drives = club.map(member => drive_with("m", paths_of(member.files), member.is_complete))
-  wishes = ["A", "B"].filter_map(name => wanted.Wish.parse(name))
-  Plan.of(wanted.collect(wishes, drives, drive_with("me", own).listing), room)
+fn plain(path: Str) -> Text { path.lower_ascii().replace("/ ", "/") }
+
+// What the file is known as in that wanted folder, if it's in there.
+fn identity_in(want: Want, file: Held) -> Entry? {
+  path = "/{plain(file.place.path)}"
+  start = try path.find_bytes("/{plain(want.path)}/")
+  (path[start + 1..], file.size)
 }
 
-fn identity(file: Held) -> (Text, Int) { ("{file.place.wanted_path}", file.size) }
+// What the file is known as in each wanted folder, starting with the outermost.
+fn identities(wants: [Want], file: Held) -> List<Entry> {
+  Set.of(wants.filter_map(want => identity_in(want, file))).keys().sorted_by(entry => -entry.0.size)
+}
 
-test "a plan keeps every rule" (club: Club, own: List<Held>, free: u8, has_clusters: Bool) {
-  cluster = if has_clusters { 4 } else { 1 }
-  plan = plan_for(club, paths_of(own), Room { free, cluster })
+fn Club.lent(self) -> List<Held> { @members.flat_map(member => copy member.files) }
 
-  var missing = Set.of(club.flat_map(member => member.files.map(file => identity(file))))
-  missing.retain(file => file.0 != "" and not own.any(mine => identity(mine) == file))
+// A file is missing unless the borrower has it, or it comes with an outer folder.
+fn Club.missing(self) -> Set<Entry> {
+  var missing = Set<Entry>(), spared = Set.of(@own.flat_map(file => identities(@wants, file)))
+  for file in @lent() {
+    for depth, identity in identities(@wants, file) {
+      if depth == 0 { missing.add(identity) } else { spared.add(identity) }
+    }
+  }
 
-  var copied = Set<(Text, Int)>(), folders = Set<Text>(), used = 0
-  var taken = Set.of(own.map(file => "{file.place.wanted_path}"))
+  missing.difference(spared)
+}
+
+fn folders_above(paths: [Text]) -> Set<Text> {
+  var folders = Set<Text>()
+  for path in paths {
+    for at, byte in path.bytes {
+      if byte == '/' { folders.add(path[..at]) }
+    }
+  }
+
+  folders
+}
+
+fn check_plan(club: Club, room: Room) {
+  plan = plan_for(club, entries_of(club.own), room)
+  copied = copied_by(plan, club)
+  check_space(plan, room)
+  check_nothing_is_forgotten(plan, club, copied)
+  check_nothing_is_overwritten(plan, club)
+  check_fewest_drives(plan, club, copied)
+  check_nothing_is_fetched_again(plan, club)
+}
+
+// Rules 1 and 4. Each file is in its lender's listing, is copied once, and goes where it belongs.
+fn copied_by(plan: Plan, club: Club) -> Set<Entry> {
+  var copied = Set<Entry>()
   for transfer in plan.transfers {
     source = transfer.source
-    file = club[source.drive].files.first_where(
-      held => "./{held.place.path}" == source.path and held.size == source.size
-    ) else panic("the lender doesn't have it")
+    lender = club.members[source.drive]
+    file = lender.files.first_where(held => {
+      spelled_by(lender.lister, "/{held.place.path}") == source.path and held.size == source.size
+    }) else panic("the lender doesn't have it")
 
-    expect missing.has(identity(file)) and copied.add(identity(file))
-    destination = transfer.destination.lower_ascii()
-    expect taken.add(destination)
-    for at, byte in destination.bytes {
-      if byte == '/' { folders.add(destination[..at]) }
+    identity = identities(club.wants, file)[0]
+    expect copied.add(identity)
+    untagged = transfer.destination.replace(" (folder)", "").replace(" ({file.size} bytes)", "")
+    expect plain(untagged) == identity.0
+  }
+
+  copied
+}
+
+// Rule 2. The copies fit, and wouldn't with any one of the files that are left out.
+fn check_space(plan: Plan, room: Room) {
+  copies = plan.transfers.map(transfer => (transfer.destination, Int(transfer.source.size)))
+  expect space_for(copies, room) == plan.used and plan.used <= room.free
+  for need in plan.outcomes.flat_map(outcome => outcome.left_out) {
+    expect space_for(copy copies + [(need.destination, need.version.size)], room) > room.free
+  }
+}
+
+fn space_for(copies: [Entry], room: Room) -> Int {
+  folder_count = if room.cluster == 1 { 0 } else { folders_above(copies.map(file => file.0)).size }
+  copies.sum(file => file.1.round_up(room.cluster)) + folder_count * room.cluster
+}
+
+// Rule 5.
+fn check_nothing_is_forgotten(plan: Plan, club: Club, copied: Set<Entry>) {
+  var all_left_out = Set<Entry>()
+  for index, want in club.wants {
+    outcome = plan.outcomes[index]
+    left_out = outcome.left_out.map(need => (need.version.key, Int(need.version.size)))
+    all_left_out.extend(left_out)
+
+    // Whatever a lender has in this folder ends up on the drive, or is reported for this folder.
+    known = entries_of(club.own) + copied.keys() + left_out
+    for (path, size) in club.lent().filter_map(file => identity_in(want, file)) {
+      expect known.any(file => "/{plain(file.0)}".ends_with("/{path}") and file.1 == size)
     }
 
-    used += source.size.round_up(cluster)
+    expect outcome.is_found()
+      == (club.lent() + club.own).any(file => identity_in(want, file) is not none)
   }
 
-  if has_clusters { used += folders.size * cluster }
-  expect used == plan.used and used <= free
-  expect not plan.transfers.any(transfer => folders.has(transfer.destination.lower_ascii()))
+  expect not copied.has_any(all_left_out) and all_left_out.union(copied) == club.missing()
+}
 
-  left_out = plan.outcomes.flat_map(outcome => outcome.left_out)
-  expect copied.size + left_out.size == missing.size
-  for need in left_out {
-    expect missing.has((need.version.key, need.version.size))
-    expect not copied.has((need.version.key, need.version.size))
-    if not has_clusters { expect used + need.version.size > free }
-  }
+// Rule 6. No copy has the path of another file or of a folder, and none is inside a file.
+fn check_nothing_is_overwritten(plan: Plan, club: Club) {
+  own = club.own.map(file => plain(file.place.path))
+  copies = plan.transfers.map(transfer => plain(transfer.destination))
+  var files = Set.of(own)
+  for path in copies { expect files.add(path) }
+  expect not folders_above(copies).has_any(files)
+  expect not folders_above(own).has_any(Set.of(copies))
+}
 
+// Rule 7.
+fn check_fewest_drives(plan: Plan, club: Club, copied: Set<Entry>) {
   expect Set.of(plan.transfers.map(transfer => transfer.source.drive))
     == Set.of(plan.lenders.drives)
-  for bits in 0..1 << club.size {
-    var offered = Set<(Text, Int)>(), count = 0
-    for index, member in club {
+  for bits in 0..1 << club.members.size {
+    var offered = Set<Entry>(), count = 0
+    for index, member in club.members {
       if ((bits >> index) & 1) == 0 { continue }
-      offered.extend(member.files.map(file => identity(file)))
+      offered.extend(member.files.flat_map(file => identities(club.wants, file)))
       count += 1
     }
 
@@ -80,9 +182,43 @@ test "a plan keeps every rule" (club: Club, own: List<Held>, free: u8, has_clust
   }
 }
 
-test "after a plan is followed, there's nothing more to fetch" (club: Club, own: List<Held>) {
+// After the plan is followed, the next one only has the files that there was no room for.
+fn check_nothing_is_fetched_again(plan: Plan, club: Club) {
+  copies = plan.transfers.map(transfer => (transfer.destination, Int(transfer.source.size)))
+  next = plan_for(club, entries_of(club.own) + copies, Room { free: 1_000, cluster: 1 })
+  expect copied_by(next, club) == club.missing().difference(copied_by(plan, club))
+}
+
+test "a plan keeps every rule" (club: Club, free: u8, has_clusters: Bool) {
+  check_plan(club, Room { free, cluster: if has_clusters { 4 } else { 1 } })
+}
+
+test "with room for everything, nothing is left to fetch" (club: Club) {
   room = Room { free: 1_000, cluster: 1 }
-  first = plan_for(club, paths_of(own), room)
-  fetched = first.transfers.map(transfer => (transfer.destination, Int(transfer.source.size)))
-  expect plan_for(club, paths_of(own) + fetched, room).transfers.is_empty()
+  check_plan(club, room)
+  expect plan_for(club, entries_of(club.own), room).transfers.size == club.missing().size
+}
+
+fn random_files(edit rng: random.Rng, count: Size) -> List<Held> {
+  var files = List<Held>()
+  for _ in 0..count {
+    files.push(Held { place: Place.all[rng.below(Place.all.size)], size: 4 + rng.below(2) })
+  }
+
+  files
+}
+
+// Generated clubs are often nearly empty. These have every dialect, and many files in common.
+test "a busy club's plan keeps every rule, for every two wanted folders" {
+  wants: List<Want> = [each(Want.all), each(Want.all)]
+  for round in 0..6 {
+    var rng = random.new(round + 10 * Int(wants[0]) + 100 * Int(wants[1])), members = List<Member>()
+    for lister in Lister.all {
+      members.push(Member { files: random_files(edit rng, 10), lister, is_complete: true })
+    }
+
+    own = random_files(edit rng, 5)
+    club = Club { members, own, own_lister: Lister.all[round % 3], wants: copy wants }
+    check_plan(club, Room { free: rng.below(80), cluster: if round < 3 { 4 } else { 1 } })
+  }
 }

@@ -4,8 +4,7 @@
 import ./catalog { Catalog, Source, Version, key_of }
 import ./destinations { Destinations }
 import ./drive { Drive }
-import ./listing { Listing }
-import ./sizes { ByteCount }
+import ./listing { File, Folder, Listing }
 
 // A wanted folder. It's one name, or several that have to follow each other in a path.
 pub type Wish { pub readonly label: Text, keys: List<Text> } where not keys.is_empty()
@@ -68,44 +67,41 @@ fn places_on(own: Listing?, wishes: [Wish]) -> Destinations {
     }
   }
 
-  each_wanted_file(listing, wishes, matches => {
-    for found in matches {
-      folders.add(found.folder)
-      files.push("{found.folder}/{found.name}")
+  for folder in listing.folders {
+    for found in matches_of(folder, wishes) {
+      folders.add(found.path)
+      for file in folder.files { files.push("{found.path}/{file.name}") }
     }
-  })
+  }
 
   var places = Destinations(files)
   for folder in folders { _ = places.make_folders(folder) }
   places
 }
 
-// A listed file that's in a wanted folder. `folder` is its folder's path from the wanted one down.
-data Match { wish: Size, folder: Text, name: Text, path: Text, size: ByteCount }
+// A wanted folder that a listed one is in. `path` is the listed one's, from the wanted one down,
+// and `plain_path` is the same without any tags.
+data Match { wish: Size, path: Text, plain_path: Text, key: Text }
 
-fn Match.plain_path(self) -> Text { destinations.untagged_path(@folder, @name, @size) }
+// Returns the key and the name that a file in this folder has in the catalog.
+fn Match.identify(self, file: File) -> (Text, Text) {
+  name = destinations.untagged_file(file.name, file.size)
+  ("{@key}/{key_of(name)}", "{@plain_path}/{name}")
+}
 
-// Passes `visit` each wanted file's matches, starting with that of the outermost wanted folder.
-fn each_wanted_file(listing: Listing, wishes: [Wish], visit: fn([Match])) {
-  for folder in listing.folders {
-    keys = folder.names.map(name => folder_key(name))
-    var starts = List<(Size, Size)>()
-    for position, wish in wishes {
-      if wish.start_in(keys) is some(start) { starts.push((start, position)) }
-    }
-
-    if starts.is_empty() { continue }
-    starts.sort()
-    for file in folder.files {
-      visit(starts.map(((start, wish)) => Match {
-        wish,
-        folder: folder.names[start..].join("/"),
-        name: file.name,
-        path: folder.path_of(file.name),
-        size: file.size,
-      }))
-    }
+// The outermost wanted folder comes first.
+fn matches_of(folder: Folder, wishes: [Wish]) -> List<Match> {
+  keys = folder.names.map(name => folder_key(name))
+  var starts = List<(Size, Size)>()
+  for position, wish in wishes {
+    if wish.start_in(keys) is some(start) { starts.push((start, position)) }
   }
+
+  starts.sorted().map(((start, wish)) => {
+    names = folder.names[start..]
+    plain_path = names.map(name => destinations.untagged_folder(name)).join("/")
+    Match { wish, path: names.join("/"), plain_path, key: keys[start..].join("/") }
+  })
 }
 
 // Every Size in here is a position in the catalog's versions.
@@ -118,29 +114,36 @@ type Survey {
 }
 
 fn Survey.add_lender(edit self, drive: Size, listing: Listing, wishes: [Wish]) {
-  each_wanted_file(listing, wishes, matches => {
-    var outermost: Size? = none
-    for found in matches {
-      path = found.plain_path()
-      position =
-        @catalog.add(key_of(path), path, Source { drive, path: found.path, size: found.size })
-      @contents[found.wish].add(position)
-      outer = outermost else position
-      outermost = outer
-      if position != outer and not @brought_by.has(position) { @brought_by[position] = outer }
-    }
-  })
+  for folder in listing.folders {
+    matches = matches_of(folder, wishes)
+    for file in folder.files { @add_lent_file(drive, folder, file, matches) }
+  }
+}
+
+fn Survey.add_lent_file(edit self, drive: Size, folder: Folder, file: File, matches: [Match]) {
+  var outermost: Size? = none
+  for found in matches {
+    (key, name) = found.identify(file)
+    source = Source { drive, path: folder.path_of(file.name), size: file.size }
+    position = @catalog.add(key, name, source)
+    @contents[found.wish].add(position)
+    outer = outermost else position
+    outermost = outer
+    if position != outer and not @brought_by.has(position) { @brought_by[position] = outer }
+  }
 }
 
 fn Survey.add_own(edit self, listing: Listing, wishes: [Wish]) {
-  each_wanted_file(listing, wishes, matches => {
-    for found in matches {
-      path = found.plain_path()
-      position = @catalog.position_or_new(key_of(path), path, found.size)
-      @contents[found.wish].add(position)
-      @owned.add(position)
+  for folder in listing.folders {
+    for found in matches_of(folder, wishes) {
+      for file in folder.files {
+        (key, name) = found.identify(file)
+        position = @catalog.position_or_new(key, name, file.size)
+        @contents[found.wish].add(position)
+        @owned.add(position)
+      }
     }
-  })
+  }
 }
 
 // Returns the version that has to be fetched to get this one, or none if the borrower has it. Each

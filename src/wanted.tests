@@ -113,3 +113,8 @@ test "a copy gives way to the borrower's links and empty folders" {
 
   expect destinations_for("A", "A/x [1]", own) == ["A/x [1] (5 bytes)"]
 }
+
+test "spaces at the ends of a name don't count, wherever it is in the path" {
+  lent = each("A/d/ x", "A/d /x", "A /d/x")
+  expect destinations_for("A", lent, ls_listing([("A/d/x", 5)])) == []
+}

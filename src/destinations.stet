@@ -26,6 +26,21 @@ fn untagged(name: Str, tag: Str) -> Text {
   if plain is "" | "." | ".." { name } else { plain }
 }
 
+// Whether the path leads through this folder.
+pub spec fn is_above(folder: [u8], path: [u8]) -> Bool {
+  folder.size < path.size and path[folder.size] == '/' and path[..folder.size] == folder
+}
+
+// Returns the folder that a path is in, or none if it's at the top.
+pub fn parent_of(path: Str) -> Str? {
+  claim every folder: Text {
+    is_above(folder, path)
+      == (result is some(parent) and (folder == parent or is_above(folder, parent)))
+  }
+
+  path[..try path.find_last('/')]
+}
+
 // Two paths are one place if they have the same key.
 pub fn path_key(path: Str) -> Text { path.split('/').map(name => key_of(name)).join("/") }
 

@@ -1,8 +1,9 @@
 // Says which lender each chosen file is copied from.
 import ./catalog { Source }
+import ./destinations { is_above }
 import ./lenders { Lenders }
 import ./sizes { ByteCount }
-import ./space { Room, on_disk }
+import ./space { Room, folders_on_disk, on_disk }
 import ./wanted { Collection, Need }
 
 pub data Transfer { source: Source, destination: Text }
@@ -16,6 +17,7 @@ pub fn Outcome.is_found(self) -> Bool {
 
 pub data Plan {
   transfers: List<Transfer>,
+  folders: Set<Text>,  // Those on the way to the copies.
   used: ByteCount,
   lenders: Lenders,
   outcomes: List<Outcome>,
@@ -24,15 +26,23 @@ pub data Plan {
 pub fn Plan.of(collection: Collection, room: Room) -> Plan {
   // By the sizes in the lenders' own listings, the copies fit, both in bytes and in whole clusters.
   claim result.transfers.sum(transfer => transfer.source.size) <= room.free
-  claim result.transfers.sum(transfer => on_disk(transfer.source.size, room.cluster))
-    <= result.used
-    <= room.free
+  claim result.used <= room.free
+
+  // The space that's used is exactly that of the copies and of each folder on the way to one.
+  claim result.used
+    == result.transfers.sum(transfer => on_disk(transfer.source.size, room.cluster))
+      + folders_on_disk(result.folders.size, room.cluster)
+  claim every folder: Text {
+    result.folders.has(folder)
+      == any transfer in result.transfers { is_above(folder, transfer.destination) }
+  }
 
   choice = space.choose(collection, room)
   needs = choice.load.needs
   chosen = lenders.choose(needs.map(need => need.version.holders()))
   Plan {
-    transfers: needs.map(need => transfer_for(need, chosen.drives)),
+    transfers: transfers_for(needs, chosen.drives),
+    folders: choice.load.folders,
     used: choice.load.used,
     lenders: chosen,
     outcomes: outcomes_of(collection, choice.is_chosen),
@@ -47,9 +57,21 @@ pub fn Plan.has_gaps(self) -> Bool {
   @outcomes.any(outcome => not outcome.is_found() or not outcome.left_out.is_empty())
 }
 
+fn transfers_for(needs: [Need], drives: [Size]) -> List<Transfer> {
+  claim every folder: Text {
+    space.leads_to_any(folder, needs)
+      == any transfer in result { is_above(folder, transfer.destination) }
+  }
+
+  transfers = needs.map(need => transfer_for(need, drives))
+  prove every at, need in needs { transfers[at].destination == need.destination }
+  transfers
+}
+
 // Takes the file from the first of the drives that has it.
 fn transfer_for(need: Need, drives: [Size]) -> Transfer {
   claim result.source.size == need.version.size and need.version.sources.has(result.source)
+  claim result.destination == need.destination
 
   for drive in drives {
     if need.version.sources.first_where(source => source.drive == drive) is some(source) {

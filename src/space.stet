@@ -1,5 +1,6 @@
 // Chooses the files that fit in the free space.
 import settings
+import ./destinations { is_above, parent_of }
 import ./sizes { ByteCount }
 import ./wanted { Collection, Need }
 
@@ -27,40 +28,104 @@ fn Room.file_space(self, size: ByteCount) -> i128 {
   i128(size.ceil_div(@cluster)) * @cluster
 }
 
-fn Room.folder_space(self) -> ByteCount {
-  if @cluster == 1 { 0 } else { @cluster }
+// What folders take up on the disk, which is a cluster each.
+pub spec fn folders_on_disk(count: Int, cluster: ClusterSize) -> Int {
+  if cluster == 1 { 0 } else { count * cluster }
 }
 
-// The files that were chosen. `used` counts their folders too.
+fn Room.folder_space(self, count: Size) -> i128 {
+  claim result == folders_on_disk(count, @cluster)
+
+  if @cluster == 1 { 0 } else { i128(count) * @cluster }
+}
+
+// The files that were chosen, and the folders on the way to them.
 pub type Load {
   pub readonly room: Room,
   pub readonly needs: List<Need> = [],
   pub readonly used: ByteCount = 0,
-  folders: Set<Text> = Set(),
+  pub readonly folders: Set<Text> = Set(),
 }
-  claim @needs.sum(need => on_disk(need.version.size, @room.cluster)) <= @used <= @room.free
+  claim every folder: Text { @folders.has(folder) == leads_to_any(folder, @needs) }
+  claim @used
+    == files_on_disk(@needs, @room.cluster) + folders_on_disk(@folders.size, @room.cluster)
+  claim @used <= @room.free
+
+pub spec fn leads_to_any(folder: Str, needs: [Need]) -> Bool {
+  any need in needs { is_above(folder, need.destination) }
+}
+
+pub spec fn files_on_disk(needs: [Need], cluster: ClusterSize) -> Int {
+  needs.sum(need => on_disk(need.version.size, cluster))
+}
+
+// Returns the folders on the way to these files, apart from the `known` ones.
+fn new_folders(needs: [Need], known: Set<Text>) -> Set<Text> {
+  claim every folder: Text {
+    result.has(folder) == (leads_to_any(folder, needs) and not known.has(folder))
+  }
+
+  var found = Set<Text>()
+  for at, need in needs {
+    invariant every folder: Text {
+      found.has(folder) == (leads_to_any(folder, needs[..at]) and not known.has(folder))
+    }
+
+    add_folders_above(edit found, need.destination, known)
+  }
+
+  found
+}
+
+fn add_folders_above(edit found: Set<Text>, destination: Str, known: Set<Text>) {
+  claim every folder: Text {
+    found.has(folder)
+      == ((old found).has(folder) or (is_above(folder, destination) and not known.has(folder)))
+  }
+
+  var path = destination
+  while parent_of(path) is some(parent) {
+    invariant every folder: Text {
+      (found.has(folder) or (is_above(folder, path) and not known.has(folder)))
+        == ((old found).has(folder) or (is_above(folder, destination) and not known.has(folder)))
+    }
+
+    if not known.has(parent) { found.add(parent) }
+    path = parent
+  }
+}
 
 // Adds all of these files if they fit together, and otherwise none of them.
 fn Load.try_add(edit self, needs: [Need]) -> Bool {
   claim @room == old @room
 
-  var new_folders = Set<Text>()
-  for need in needs {
-    var path = need.destination[..]
-    while path.cut_last('/') is (folder, some(_)) and not @folders.has(folder) {
-      new_folders.add(folder)
-      path = folder
-    }
+  added = new_folders(needs, @folders)
+  var used = @used + @room.folder_space(added.size)
+  for at, need in needs {
+    invariant used
+      == @used
+        + folders_on_disk(added.size, @room.cluster)
+        + files_on_disk(needs[..at], @room.cluster)
+
+    used += @room.file_space(need.version.size)
   }
 
-  var used = @used + i128(new_folders.size) * @room.folder_space()
-  for need in needs { used += @room.file_space(need.version.size) }
   if used > @room.free { return false }
 
   @needs.extend(needs)
   @used = Int(used)
-  @folders.add_all(new_folders)
+  add_new(edit @folders, added)
   true
+}
+
+fn add_new(edit folders: Set<Text>, added: Set<Text>) {
+  proved require every folder in added { not folders.has(folder) }
+  claim folders.size == (old folders).size + added.size
+  claim every folder: Text {
+    folders.has(folder) == ((old folders).has(folder) or added.has(folder))
+  }
+
+  folders.add_all(added)
 }
 
 // `is_chosen` has an item for each of the collection's needs.

@@ -4,12 +4,33 @@ import ./destinations { is_above }
 import ./lenders { Lenders }
 import ./sizes { ByteCount }
 import ./space { Room, folders_on_disk, on_disk }
-import ./wanted { Collection, Need }
+import ./wanted { Collection, Need, WantedFolder }
 
-pub data Transfer { source: Source, destination: Text }
+// `need` is the file's position among the collection's needs.
+pub data Transfer { need: Size, source: Source, destination: Text }
+
+pub spec fn Transfer.fetches(self, need: Need) -> Bool {
+  need.version.sources.has(@source)
+    and @source.size == need.version.size
+    and @destination == need.destination
+}
+
+pub spec fn is_copied(position: Int, transfers: [Transfer]) -> Bool {
+  any transfer in transfers { transfer.need == position }
+}
 
 // What the plan does for one wanted folder.
 pub data Outcome { label: Text, owned_count: Size, copied_count: Size, left_out: List<Need> }
+
+pub spec fn Outcome.accounts_for(
+  self,
+  folder: WantedFolder,
+  needs: [Need],
+  transfers: [Transfer],
+) -> Bool {
+  uncopied = folder.needs.filter(position => not is_copied(position, transfers))
+  @copied_count == folder.needs.size - uncopied.size and space.are_at(@left_out, uncopied, needs)
+}
 
 pub fn Outcome.is_found(self) -> Bool {
   @owned_count > 0 or @copied_count > 0 or not @left_out.is_empty()
@@ -37,15 +58,35 @@ pub fn Plan.of(collection: Collection, room: Room) -> Plan {
       == any transfer in result.transfers { is_above(folder, transfer.destination) }
   }
 
+  // Each copy is of a missing file, from one of its holders to its own place, and is made once.
+  claim every transfer in result.transfers {
+    collection.needs.get(transfer.need) is some(need) and transfer.fetches(need)
+  }
+
+  claim result.transfers.all_distinct(transfer => transfer.need)
+
+  // Every missing file is copied, unless it wouldn't fit in the space that the plan leaves.
+  claim every position, need in collection.needs {
+    is_copied(position, result.transfers)
+      or space.lacks_room(need, result.used, result.folders, room)
+  }
+
+  // Each wanted folder's outcome has exactly its files that aren't copied.
+  claim result.outcomes.size == collection.folders.size
+  claim every at, folder in collection.folders {
+    result.outcomes[at].accounts_for(folder, collection.needs, result.transfers)
+  }
+
   choice = space.choose(collection, room)
   needs = choice.load.needs
   chosen = lenders.choose(needs.map(need => need.version.holders()))
+  transfers = transfers_for(needs, choice.positions.keys(), chosen.drives)
   Plan {
-    transfers: transfers_for(needs, chosen.drives),
+    outcomes: outcomes_of(collection, transfers),
+    transfers,
     folders: choice.load.folders,
     used: choice.load.used,
     lenders: chosen,
-    outcomes: outcomes_of(collection, choice.is_chosen),
   }
 }
 
@@ -57,34 +98,52 @@ pub fn Plan.has_gaps(self) -> Bool {
   @outcomes.any(outcome => not outcome.is_found() or not outcome.left_out.is_empty())
 }
 
-fn transfers_for(needs: [Need], drives: [Size]) -> List<Transfer> {
+fn transfers_for(needs: [Need], positions: [Size], drives: [Size]) -> List<Transfer> {
+  require positions.size == needs.size
+  claim result.size == needs.size
+  claim every at, transfer in result {
+    transfer.need == positions[at] and transfer.fetches(needs[at])
+  }
+
   claim every folder: Text {
     space.leads_to_any(folder, needs)
       == any transfer in result { is_above(folder, transfer.destination) }
   }
 
-  transfers = needs.map(need => transfer_for(need, drives))
+  transfers = List.filled_by(needs.size, at => Transfer {
+    need: positions[at],
+    source: first_source(needs[at], drives),
+    destination: needs[at].destination,
+  })
+
   prove every at, need in needs { transfers[at].destination == need.destination }
   transfers
 }
 
 // Takes the file from the first of the drives that has it.
-fn transfer_for(need: Need, drives: [Size]) -> Transfer {
-  claim result.source.size == need.version.size and need.version.sources.has(result.source)
-  claim result.destination == need.destination
+fn first_source(need: Need, drives: [Size]) -> Source {
+  claim result.size == need.version.size and need.version.sources.has(result)
 
   for drive in drives {
     if need.version.sources.first_where(source => source.drive == drive) is some(source) {
-      return Transfer { source, destination: need.destination }
+      return source
     }
   }
 
   panic("the lenders were chosen to hold every file")
 }
 
-fn outcomes_of(collection: Collection, is_chosen: [Bool]) -> List<Outcome> {
+fn outcomes_of(collection: Collection, transfers: [Transfer]) -> List<Outcome> {
+  claim result.size == collection.folders.size
+  claim every at, folder in collection.folders {
+    result[at].accounts_for(folder, collection.needs, transfers)
+  }
+
+  copied = Set.of(transfers.map(transfer => transfer.need))
+  prove every position: Size { copied.has(position) == is_copied(position, transfers) }
   collection.folders.map(folder => {
-    left_out = folder.needs.filter(position => not is_chosen[position])
+    left_out = folder.needs.filter(position => not copied.has(position))
+    prove left_out == folder.needs.filter(position => not is_copied(position, transfers))
     Outcome {
       label: folder.label,
       owned_count: folder.owned_count,

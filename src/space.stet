@@ -59,6 +59,27 @@ pub spec fn files_on_disk(needs: [Need], cluster: ClusterSize) -> Int {
   needs.sum(need => on_disk(need.version.size, cluster))
 }
 
+// Whether this file, with the folders that it would add to these, is more than the room has left.
+pub spec fn lacks_room(need: Need, used: Int, folders: Set<Text>, room: Room) -> Bool {
+  every all: Set<Text> {
+    if all.has_all(folders) and has_way_to(all, need) {
+      on_disk(need.version.size, room.cluster)
+          + folders_on_disk(all.size - folders.size, room.cluster)
+        > room.free - used
+    }
+  }
+}
+
+pub spec fn has_way_to(folders: Set<Text>, need: Need) -> Bool {
+  every folder: Text {
+    if is_above(folder, need.destination) { folders.has(folder) }
+  }
+}
+
+pub spec fn Load.lacks_room_for(self, need: Need) -> Bool {
+  lacks_room(need, @used, @folders, @room)
+}
+
 // Returns the folders on the way to these files, apart from the `known` ones.
 fn new_folders(needs: [Need], known: Set<Text>) -> Set<Text> {
   claim every folder: Text {
@@ -98,6 +119,13 @@ fn add_folders_above(edit found: Set<Text>, destination: Str, known: Set<Text>) 
 // Adds all of these files if they fit together, and otherwise none of them.
 fn Load.try_add(edit self, needs: [Need]) -> Bool {
   claim @room == old @room
+  claim @needs == if result { old @needs + needs } else { old @needs }
+
+  // A file is only refused if there's no room for it, and adding files never makes room.
+  claim if not result and needs is [need] { @lacks_room_for(need) }
+  claim every need: Need {
+    if (old self).lacks_room_for(need) { @lacks_room_for(need) }
+  }
 
   added = new_folders(needs, @folders)
   var used = @used + @room.folder_space(added.size)
@@ -110,12 +138,52 @@ fn Load.try_add(edit self, needs: [Need]) -> Bool {
     used += @room.file_space(need.version.size)
   }
 
-  if used > @room.free { return false }
+  if used > @room.free {
+    prove if needs is [need] { @lacks_room_for(need) } by {
+      too_large(needs[0], @used, @folders, added, @room)
+    }
+
+    return false
+  }
+
+  spec before = self
 
   @needs.extend(needs)
   @used = Int(used)
   add_new(edit @folders, added)
+  prove every need: Need {
+    if before.lacks_room_for(need) { @lacks_room_for(need) }
+  } by {
+    still_too_large(need, before, self)
+  }
+
   true
+}
+
+proof fn too_large(need: Need, used: Int, folders: Set<Text>, added: Set<Text>, room: Room) {
+  require every folder in added {
+    is_above(folder, need.destination) and not folders.has(folder)
+  }
+
+  require used
+      + on_disk(need.version.size, room.cluster)
+      + folders_on_disk(added.size, room.cluster)
+    > room.free
+  claim lacks_room(need, used, folders, room)
+
+  prove every all: Set<Text> {
+    if all.has_all(folders) and has_way_to(all, need) { folders.size + added.size <= all.size }
+  } by {
+    pigeonhole(folders.keys() + added.keys(), folder => folder, all.keys())
+  }
+}
+
+proof fn still_too_large(need: Need, before: Load, after: Load) {
+  require before.lacks_room_for(need) and before.room == after.room
+  require after.folders.has_all(before.folders)
+  require files_on_disk(before.needs, before.room.cluster)
+    <= files_on_disk(after.needs, after.room.cluster)
+  claim after.lacks_room_for(need)
 }
 
 fn add_new(edit folders: Set<Text>, added: Set<Text>) {
@@ -128,24 +196,62 @@ fn add_new(edit folders: Set<Text>, added: Set<Text>) {
   folders.add_all(added)
 }
 
-// `is_chosen` has an item for each of the collection's needs.
-pub data Choice { load: Load, is_chosen: List<Bool> }
+// `positions` are those of the load's files among the collection's needs, in the same order.
+pub data Choice { load: Load, positions: Set<Size> }
+
+pub spec fn Choice.is_from(self, needs: [Need]) -> Bool {
+  are_at(@load.needs, @positions.keys(), needs)
+}
+
+pub spec fn are_at(chosen: [Need], positions: [Size], needs: [Need]) -> Bool {
+  chosen.size == positions.size
+    and every at, position in positions { position < needs.size and chosen[at] == needs[position] }
+}
 
 // Takes the folders that fit whole, in order, and then whatever fits of the others.
 pub fn choose(collection: Collection, room: Room) -> Choice {
-  claim result.load.room == room
+  claim result.load.room == room and result.is_from(collection.needs)
+  claim every position, need in collection.needs {
+    result.positions.has(position) or result.load.lacks_room_for(need)
+  }
 
-  var load = Load { room }, is_chosen = List.filled(collection.needs.size, false)
+  var choice = Choice { load: Load { room }, positions: Set() }
   for folder in collection.folders {
-    rest = folder.needs.filter(position => not is_chosen[position])
-    if load.try_add(rest.map(position => collection.needs[position])) {
-      for position in rest { is_chosen[position] = true }
+    invariant choice.load.room == room and choice.is_from(collection.needs)
+
+    choice.try_add(Set.of(folder.needs).difference(choice.positions).keys(), collection.needs)
+  }
+
+  for position in 0..collection.needs.size {
+    invariant choice.load.room == room and choice.is_from(collection.needs)
+    invariant every earlier in 0..position {
+      choice.positions.has(earlier) or choice.load.lacks_room_for(collection.needs[earlier])
+    }
+
+    if not choice.positions.has(position) { choice.try_add([position], collection.needs) }
+  }
+
+  choice
+}
+
+fn Choice.try_add(edit self, positions: [Size], needs: [Need]) {
+  proved require @is_from(needs)
+  proved require positions.all_distinct(position => position)
+  proved require every position in positions { not @positions.has(position) }
+  claim @load.room == old @load.room and @is_from(needs) and @positions.has_all(old @positions)
+  claim every need: Need {
+    if (old @load).lacks_room_for(need) { @load.lacks_room_for(need) }
+  }
+
+  claim if positions is [position] and position < needs.size {
+    @positions.has(position) or @load.lacks_room_for(needs[position])
+  }
+
+  if @load.try_add(positions.map(position => needs[position])) {
+    for at, position in positions {
+      invariant @positions.keys() == (old @positions).keys() + positions[..at]
+
+      @positions.add(position)
     }
   }
-
-  for position, need in collection.needs {
-    if not is_chosen[position] { is_chosen[position] = load.try_add([need]) }
-  }
-
-  Choice { load, is_chosen }
 }

@@ -18,6 +18,8 @@ pub type Version {
 
 // Returns the positions of the drives that hold it, in order.
 pub fn Version.holders(self) -> List<Size> {
+  claim every source in @sources { result.has(source.drive) }
+
   var holders = @sources.map(source => source.drive).sorted()
   holders.dedup()
   holders

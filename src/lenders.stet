@@ -9,12 +9,21 @@ pub const usual_budget = 10_000_000
 // `is_fewest` is false because the budget ran out.
 pub data Lenders { drives: List<Size>, is_fewest: Bool }
 
+// Whether some file is on none of these drives, once this one is left out.
+pub spec fn is_needed(drive: Size, drives: [Size], holders: [List<Size>]) -> Bool {
+  any file in holders {
+    every other in drives { other == drive or not file.has(other) }
+  }
+}
+
 // `holders` has, for each file, the drives that hold it.
 pub fn choose(holders: [List<Size>], budget: Int = usual_budget) -> Lenders {
   require holders.all(drives => not drives.is_empty())
+  claim result.drives.all_distinct(drive => drive)
+  claim every drive in result.drives { is_needed(drive, result.drives, holders) }
 
   // Files with the same holders are one problem, and most files share theirs with a whole folder.
-  groups = Set.of(holders).map(drives => BitSet.of(drives))
+  groups = groups_of(holders)
   var search = Search { budget }
   search.extend(groups, [])
   best = search.best else panic("every file has a holder")
@@ -23,6 +32,16 @@ pub fn choose(holders: [List<Size>], budget: Int = usual_budget) -> Lenders {
   var drives = without_spares(best, groups)
   drives.sort_by(drive => (-file_counts[drive], drive))
   Lenders { drives, is_fewest: not search.gave_up }
+}
+
+fn groups_of(holders: [List<Size>]) -> List<BitSet> {
+  claim every group in result {
+    any file in holders {
+      every drive in file { group.has(drive) }
+    }
+  }
+
+  Set.of(holders).map(drives => BitSet.of(drives))
 }
 
 type Search { budget: Int, best: List<Size>? = none, gave_up: Bool = false }
@@ -77,10 +96,24 @@ fn count_by_drive(lists: [List<Size>]) -> Map<Size, Int> {
 }
 
 fn without_spares(drives: [Size], groups: [BitSet]) -> List<Size> {
+  claim result.all_distinct(drive => drive)
+  claim every drive in result {
+    any group in groups {
+      every other in result { other == drive or not group.has(other) }
+    }
+  }
+
   var kept = BitSet.of(drives)
-  for drive in drives {
-    kept.remove(drive)
-    if not groups.all(group => group.has_any(kept)) { kept.add(drive) }
+  for at, drive in drives {
+    invariant every tried: Size {
+      if kept.has(tried) and not drives[at..].has(tried) {
+        any group in groups {
+          every other: Size { other == tried or not (kept.has(other) and group.has(other)) }
+        }
+      }
+    }
+
+    if kept.remove(drive) and not groups.all(group => group.has_any(kept)) { kept.add(drive) }
   }
 
   kept.list()

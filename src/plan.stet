@@ -77,9 +77,20 @@ pub fn Plan.of(collection: Collection, room: Room) -> Plan {
     result.outcomes[at].accounts_for(folder, collection.needs, result.transfers)
   }
 
+  // The drives to borrow are those that copies come from, and each has a file that the others lack.
+  claim result.lenders.drives.all_distinct(drive => drive)
+  claim every transfer in result.transfers { result.lenders.drives.has(transfer.source.drive) }
+  claim every drive in result.lenders.drives {
+    any transfer in result.transfers {
+      transfer.source.drive == drive
+        and collection.needs.get(transfer.need) is some(need)
+        and is_only_on(drive, need, result.lenders.drives)
+    }
+  }
+
   choice = space.choose(collection, room)
   needs = choice.load.needs
-  chosen = lenders.choose(needs.map(need => need.version.holders()))
+  chosen = lenders_for(needs)
   transfers = transfers_for(needs, choice.positions.keys(), chosen.drives)
   Plan {
     outcomes: outcomes_of(collection, transfers),
@@ -98,9 +109,23 @@ pub fn Plan.has_gaps(self) -> Bool {
   @outcomes.any(outcome => not outcome.is_found() or not outcome.left_out.is_empty())
 }
 
+// Whether none of the other drives has the file.
+pub spec fn is_only_on(drive: Size, need: Need, drives: [Size]) -> Bool {
+  every source in need.version.sources { source.drive == drive or not drives.has(source.drive) }
+}
+
+fn lenders_for(needs: [Need]) -> Lenders {
+  claim result.drives.all_distinct(drive => drive)
+  claim every drive in result.drives {
+    any need in needs { is_only_on(drive, need, result.drives) }
+  }
+
+  lenders.choose(needs.map(need => need.version.holders()))
+}
+
 fn transfers_for(needs: [Need], positions: [Size], drives: [Size]) -> List<Transfer> {
   require positions.size == needs.size
-  claim result.size == needs.size
+  claim result.size == needs.size and every transfer in result { drives.has(transfer.source.drive) }
   claim every at, transfer in result {
     transfer.need == positions[at] and transfer.fetches(needs[at])
   }
@@ -123,6 +148,7 @@ fn transfers_for(needs: [Need], positions: [Size], drives: [Size]) -> List<Trans
 // Takes the file from the first of the drives that has it.
 fn first_source(need: Need, drives: [Size]) -> Source {
   claim result.size == need.version.size and need.version.sources.has(result)
+  claim drives.has(result.drive)
 
   for drive in drives {
     if need.version.sources.first_where(source => source.drive == drive) is some(source) {

@@ -104,7 +104,10 @@ fn make_plan(listings: [cli.File], options: PlanOptions) -> u8 {
   }
 
   plan = Plan.of(collection, room)
-  if options.out is some(folder) { save_copy_lists(plan, drives, folder.path()) }
+  if options.out is some(folder) {
+    save_copy_lists(reports.copy_lists(plan, drives), folder.path())
+  }
+
   print(reports.plan_summary(plan, room.free, drives))
   if plan.has_gaps() { has_gaps } else { 0 }
 }
@@ -119,7 +122,7 @@ fn room_of(options: PlanOptions) -> Room {
 
 // The folder has to be new or empty, and appears whole or not at all. Lists from two plans could
 // exceed the free space together, and a list could replace the listing that has the same name.
-fn save_copy_lists(plan: Plan, drives: [Drive], folder: Path) {
+fn save_copy_lists(lists: [reports.CopyList], folder: Path) {
   options = system.TreeOptions {
     max_total_bytes: Size.largest(),
     mode: 0o666,
@@ -127,12 +130,8 @@ fn save_copy_lists(plan: Plan, drives: [Drive], folder: Path) {
   }
 
   file_trees.save_tree_with(folder, options, tree => {
-    for lender in plan.lenders.drives {
-      member = drives[lender].member
-      tree.add_file(
-        "{member}.txt",
-        fill: add => add(reports.copy_list(member, plan.transfers_from(lender))),
-      )
+    for list in lists {
+      tree.add_file("{list.member}.txt", fill: add => add(list.text))
     }
   }) catch error.Error(failure) {
     fail Refusal { message: "--out needs a new or empty folder that can be written: {failure}" }

@@ -119,6 +119,22 @@ test "a plan says what to borrow and what's left, and writes a list for each len
   })
 }
 
+test "the saved lists together hold the plan's files, each once" with scenarios {
+  with_club(() => {
+    expect run_command("{big_plan} -o lists").exit_code == 1
+    saved = ["ana", "beto", "dani"].map(name => read_file("lists/{name}.txt") else panic("no list"))
+    text = saved.join("")
+    expect text.lines().filter(line => not line.starts_with("#")) == [
+      "61870450\tE:\\Tutoriales\\Python básico\\02 Variables.mp4\tPython básico/02 Variables.mp4",
+      "1204551\tE:\\Tutoriales\\Python básico\\guía.pdf\tPython básico/guía.pdf",
+      "318504112\tE:\\Software libre\\GIMP\\gimp-setup.exe\tGIMP/gimp-setup.exe",
+      "72904318\t./cursos/Python básico/03 Funciones.mp4\tPython básico/03 Funciones.mp4",
+      "980112\t./cursos/Python básico/guía.pdf\tPython básico/guía (980112 bytes).pdf",
+      "95000120\tF:\\Blender\\donut part 1.mp4\tBlender/donut part 1.mp4",
+    ]
+  })
+}
+
 test "a plan may use the last free byte, and no more" with scenarios {
   with_club(() => {
     expect run_command("plan carla.txt -w gimp --cluster 1 -f 318.504.112").exit_code == 0

@@ -36,13 +36,16 @@ pub fn Outcome.is_found(self) -> Bool {
   @owned_count > 0 or @copied_count > 0 or not @left_out.is_empty()
 }
 
-pub data Plan {
-  transfers: List<Transfer>,
-  folders: Set<Text>,  // Those on the way to the copies.
-  used: ByteCount,
-  lenders: Lenders,
-  outcomes: List<Outcome>,
+pub type Plan {
+  pub readonly transfers: List<Transfer>,
+  pub readonly folders: Set<Text>,  // Those on the way to the copies.
+  pub readonly used: ByteCount,
+  pub readonly lenders: Lenders,
+  pub readonly outcomes: List<Outcome>,
 }
+  // Each copy comes from exactly one of the lenders.
+  claim @lenders.drives.all_distinct(drive => drive)
+  claim every transfer in @transfers { @lenders.drives.has(transfer.source.drive) }
 
 pub fn Plan.of(collection: Collection, room: Room) -> Plan {
   // By the sizes in the lenders' own listings, the copies fit, both in bytes and in whole clusters.
@@ -77,9 +80,7 @@ pub fn Plan.of(collection: Collection, room: Room) -> Plan {
     result.outcomes[at].accounts_for(folder, collection.needs, result.transfers)
   }
 
-  // The drives to borrow are those that copies come from, and each has a file that the others lack.
-  claim result.lenders.drives.all_distinct(drive => drive)
-  claim every transfer in result.transfers { result.lenders.drives.has(transfer.source.drive) }
+  // Each drive to borrow is asked for a file that the others lack.
   claim every drive in result.lenders.drives {
     any transfer in result.transfers {
       transfer.source.drive == drive
@@ -101,8 +102,34 @@ pub fn Plan.of(collection: Collection, room: Room) -> Plan {
   }
 }
 
-pub fn Plan.transfers_from(self, drive: Size) -> List<Transfer> {
-  @transfers.filter(transfer => transfer.source.drive == drive)
+// What one lender is asked for.
+pub data Share { drive: Size, transfers: List<Transfer> }
+
+pub fn Plan.shares(self) -> List<Share> {
+  // The shares together hold exactly the plan's files, and each is in its own lender's.
+  claim is_permutation(result.flat_map(share => share.transfers), @transfers)
+  claim result.map(share => share.drive) == @lenders.drives
+  claim every share in result {
+    every transfer in share.transfers { transfer.source.drive == share.drive }
+  }
+
+  var shares = List<Share>()
+  for at, drive in @lenders.drives {
+    invariant shares.map(share => share.drive) == @lenders.drives[..at]
+    invariant every transfer: Transfer {
+      shares.flat_map(share => share.transfers).count_of(transfer)
+        == if @lenders.drives[..at].has(transfer.source.drive) {
+          @transfers.count_of(transfer)
+        } else {
+          0
+        }
+    }
+
+    transfers = @transfers.filter(transfer => transfer.source.drive == drive)
+    shares.push(Share { drive, transfers })
+  }
+
+  shares
 }
 
 pub fn Plan.has_gaps(self) -> Bool {

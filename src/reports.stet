@@ -102,8 +102,8 @@ fn borrowing(plan: Plan, free: Int, drives: [Drive]) -> Text {
   if lenders.is_empty() { return "Borrow no drives.\n" }
 
   var text = "Borrow {counted(lenders.size, "drive")}:\n"
-  for lender in lenders {
-    text.add("  {drives[lender].member}: {amount(plan.transfers_from(lender))}\n")
+  for share in plan.shares() {
+    text.add("  {drives[share.drive].member}: {amount(share.transfers)}\n")
   }
 
   if not plan.lenders.is_fewest {
@@ -134,14 +134,40 @@ fn folder_outcome(outcome: Outcome, drives: [Drive]) -> Text {
   text + and_more(left_out.size - left_out_shown)
 }
 
-// Has a row of tab-separated columns for each file, so that a person or a script can follow it.
-pub fn copy_list(member: Str, transfers: [Transfer]) -> Text {
-  var text = "# Copy from {member}'s drive: {amount(transfers)}\n# bytes\tfrom\tto\n"
+pub data CopyList { member: Text, text: Text }
+
+pub fn copy_lists(plan: Plan, drives: [Drive]) -> List<CopyList> {
+  // Each lender's list has a heading, a row for each file of their share, and nothing else.
+  claim result.size == plan.shares().size
+  claim every at, share in plan.shares() {
+    drives.get(share.drive) is some(drive)
+      and result[at].member == drive.member
+      and result[at].text.bytes
+        == heading(drive.member, share.transfers).bytes + rows(share.transfers)
+  }
+
+  plan.shares().map(share => copy_list(drives[share.drive].member, share.transfers))
+}
+
+// The columns are separated by tabs, so that a person or a script can follow them.
+pub spec fn rows(transfers: [Transfer]) -> [u8] {
+  transfers.flat_map(each => "{each.source.size}\t{each.source.path}\t{each.destination}\n".bytes)
+}
+
+fn copy_list(member: Str, transfers: [Transfer]) -> CopyList {
+  claim result.member == member
+  claim result.text.bytes == heading(member, transfers).bytes + rows(transfers)
+
+  var text = heading(member, transfers)
   for transfer in transfers {
     text.add("{transfer.source.size}\t{transfer.source.path}\t{transfer.destination}\n")
   }
 
-  text
+  CopyList { member, text }
+}
+
+fn heading(member: Str, transfers: [Transfer]) -> Text {
+  "# Copy from {member}'s drive: {amount(transfers)}\n# bytes\tfrom\tto\n"
 }
 
 fn amount(transfers: [Transfer]) -> Text {

@@ -7,6 +7,8 @@ import ./sizes { ByteCount }
 fn size_tag(size: ByteCount) -> Text { " ({size} bytes)" }
 
 fn tagged(name: Str, size: ByteCount) -> Text {
+  claim if not name.has('/') { not result.has('/') }
+
   match name.cut_last('.') {
     (stem, some(extension)) if not stem.is_empty() => "{stem}{size_tag(size)}.{extension}"
     else => name + size_tag(size)
@@ -44,11 +46,49 @@ pub fn parent_of(path: Str) -> Str? {
 // Two paths are one place if they have the same key.
 pub fn path_key(path: Str) -> Text { path.split('/').map(name => key_of(name)).join("/") }
 
+// Whether a file can be saved at this path without replacing that file, or taking it for a folder.
+pub spec fn is_clear_of(path: Str, file: Str) -> Bool {
+  path_key(path) != path_key(file) and every above: Text {
+    if is_above(above, path) { path_key(above) != path_key(file) }
+  }
+}
+
 // The paths that are in use, by their keys. Paths have a slash between their names.
-pub type Destinations { files: Set<Text> = Set(), folder_spellings: Map<Text, Text> = Map() }
+pub type Destinations {
+  pub readonly files: Set<Text> = Set(),
+  pub readonly folder_spellings: Map<Text, Text> = Map(),
+}
+  claim every key, spelling in @folder_spellings {
+    not @files.has(key) and is_made(spelling, @folder_spellings)
+  }
+
+// Whether each folder on the way to the path is one of these.
+pub spec fn is_reachable(path: Str, folders: Map<Text, Text>) -> Bool {
+  every above: Text {
+    if is_above(above, path) { folders.has(path_key(above)) }
+  }
+}
+
+// Whether the path is the top of the drive, or a reachable one of these folders.
+pub spec fn is_made(path: Str, folders: Map<Text, Text>) -> Bool {
+  path.is_empty() or (folders.has(path_key(path)) and is_reachable(path, folders))
+}
+
+fn joined(folder: Str, name: Str) -> Text {
+  proved require not name.has('/')
+  claim every above: Text {
+    if is_above(above, result) {
+      not folder.is_empty() and (above == folder or is_above(above, folder))
+    }
+  }
+
+  if folder.is_empty() { name } else { "{folder}/{name}" }
+}
 
 // Starts with the paths of the files that are already on the drive.
 pub fn Destinations.new(taken: [Text]) -> Destinations {
+  claim every path in taken { result.files.has(path_key(path)) }
+
   var files = Set<Text>()
   for path in taken { files.put(path_key(path)) }
   Destinations { files }
@@ -57,29 +97,61 @@ pub fn Destinations.new(taken: [Text]) -> Destinations {
 // Returns how this path of folders is spelled on the drive, which is as it was first seen. Do this
 // for every file before placing any, so that it's a file that gives way and not a whole folder.
 pub fn Destinations.make_folders(edit self, path: Str) -> Text {
+  claim is_made(result, @folder_spellings) and identical(@files, old @files)
+  claim every key, _ in old @folder_spellings { @folder_spellings.has(key) }
+
   if @folder_spellings.get(path_key(path)) is some(known) { return known }
 
   var made = ""
   for name in path.split('/') {
-    var folder = if made.is_empty() { "{name}" } else { "{made}/{name}" }
-    while @files.has(path_key(folder)) { folder.add(folder_tag) }
-    made = @folder_spellings.get_or_insert(path_key(folder), folder)
+    invariant is_made(made, @folder_spellings) and identical(@files, old @files)
+    invariant every key, _ in old @folder_spellings { @folder_spellings.has(key) }
+
+    made = @make_folder(made, name)
   }
 
   made
 }
 
+fn Destinations.make_folder(edit self, parent: Str, name: Str) -> Text {
+  proved require is_made(parent, @folder_spellings) and not name.has('/')
+  claim is_made(result, @folder_spellings) and identical(@files, old @files)
+  claim every key, _ in old @folder_spellings { @folder_spellings.has(key) }
+
+  var free_name = "{name}"
+  loop {
+    invariant not free_name.has('/')
+
+    path = joined(parent, free_name)
+    key = path_key(path)
+    if not @files.has(key) { return @folder_spellings.get_or_insert(key, path) }
+    free_name.add(folder_tag)
+  }
+}
+
 // Returns a free place for a file, in a folder that `make_folders` returned.
 pub fn Destinations.place(edit self, folder: Str, name: Str, size: ByteCount) -> Text {
+  proved require is_made(folder, @folder_spellings) and not name.has('/')
+
   // The place was free, and from now on it and all the earlier ones are taken.
   claim not (old @files).has(path_key(result)) and not @folder_spellings.has(path_key(result))
   claim @files.has(path_key(result)) and @files.has_all(old @files)
 
+  // Only folders are on the way to it.
+  claim is_reachable(result, @folder_spellings)
+    and identical(@folder_spellings, old @folder_spellings)
+
   var free_name = "{name}"
   loop {
-    path = "{folder}/{free_name}"
+    invariant not free_name.has('/') and identical(self, old self)
+
+    path = joined(folder, free_name)
     key = path_key(path)
-    if not @folder_spellings.has(key) and @files.add(key) { return path }
+    if not @folder_spellings.has(key) and not @files.has(key) {
+      @files.put(key)
+      return path
+    }
+
     free_name = tagged(free_name, size)
   }
 }

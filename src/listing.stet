@@ -94,6 +94,33 @@ pub type Listing { pub readonly folders: List<Folder>, pub readonly flaws: List<
 
 pub fn Listing.is_complete(self) -> Bool { @flaws.is_empty() }
 
+// Whether it shows a file or a link at this path from the top of the drive.
+pub spec fn Listing.occupies(self, path: Str) -> Bool {
+  any folder in @folders {
+    any start in folder.paths_from_top() { folder.occupies(start, path) }
+  }
+}
+
+pub spec fn Folder.occupies(self, start: Str, path: Str) -> Bool {
+  (any file in @files { path == start + file.name }) or any link in @links { path == start + link }
+}
+
+pub fn Listing.occupied_paths(self) -> List<Text> {
+  claim every path: Text {
+    if @occupies(path) { result.has(path) }
+  }
+
+  @folders.flat_map(folder => folder.paths_from_top().flat_map(start => folder.paths_after(start)))
+}
+
+fn Folder.paths_after(self, start: Str) -> List<Text> {
+  claim every path: Text {
+    if @occupies(start, path) { result.has(path) }
+  }
+
+  @files.map(file => start + file.name) + @links.map(link => start + link)
+}
+
 // Some folder is listed, and each is within a listed one that may be the top of the drive.
 pub spec fn has_top(folders: [Folder]) -> Bool { folders.size > 0 and are_rooted(folders) }
 

@@ -2,7 +2,7 @@
 // by its path from the wanted folder down, so it doesn't matter where each member keeps that
 // folder.
 import ./catalog { Catalog, Source, Version, key_of }
-import ./destinations { Destinations }
+import ./destinations { Destinations, is_clear_of, is_made, is_reachable, path_key }
 import ./drive { Drive }
 import ./listing { File, Folder, Listing }
 
@@ -35,6 +35,14 @@ fn Wish.start_in(self, keys: [Text]) -> Size? {
 // A file to fetch, and where it will go.
 pub data Need { version: Version, destination: Text }
 
+pub spec fn are_apart(needs: [Need]) -> Bool {
+  every at, need in needs {
+    every other in 0..needs.size {
+      other == at or is_clear_of(need.destination, needs[other].destination)
+    }
+  }
+}
+
 // `needs` are positions in the collection's needs. Folders share some if one is inside another.
 pub data WantedFolder { label: Text, owned_count: Size, needs: List<Size> }
 
@@ -46,6 +54,16 @@ pub type OwnListingIncomplete {}
 pub fn collect(wishes: [Wish], lenders: [Drive], own: Listing?) -> Collection {
   claim fails == (own is some(listing) and not listing.flaws.is_empty())
 
+  // No copy is sent on top of the borrower's files or another copy, or to a path through one.
+  claim if succeeds { are_apart(result.needs) }
+  claim if succeeds and own is some(listing) {
+    every path: Text {
+      if listing.occupies(path) {
+        every need in result.needs { is_clear_of(need.destination, path) }
+      }
+    }
+  }
+
   if own is some(listing) and not listing.is_complete() { fail OwnListingIncomplete {} }
   var survey = Survey { contents: List.filled(wishes.size, Set<Size>()) }
   for index, lender in lenders { survey.add_lender(index, lender.listing, wishes) }
@@ -56,14 +74,16 @@ pub fn collect(wishes: [Wish], lenders: [Drive], own: Listing?) -> Collection {
 // Records what's on the borrower's drive, whether or not it's wanted. A wanted file also takes the
 // place that a copy of it would get, so that the borrower can merge the two folders.
 fn places_on(own: Listing?, wishes: [Wish]) -> Destinations {
+  claim every path: Text {
+    if own is some(listing) and listing.occupies(path) { result.files.has(path_key(path)) }
+  }
+
   listing = own else return Destinations([])
   var files = List<Text>(), folders = Set<Text>()
   for folder in listing.folders {
     for path in folder.paths_from_top() {
       if path.strip_suffix("/") is some(below_top) { folders.add(below_top) }
       for name in folder.subfolders { folders.add(path + name) }
-      for name in folder.links { files.push(path + name) }
-      for file in folder.files { files.push(path + file.name) }
     }
   }
 
@@ -74,7 +94,7 @@ fn places_on(own: Listing?, wishes: [Wish]) -> Destinations {
     }
   }
 
-  var places = Destinations(files)
+  var places = Destinations(listing.occupied_paths() + files)
   for folder in folders { _ = places.make_folders(folder) }
   places
 }
@@ -155,6 +175,8 @@ fn Survey.to_fetch(self, position: Size) -> Size? {
 }
 
 fn Survey.finish(take self, wishes: [Wish], take places: Destinations) -> Collection {
+  claim are_apart(result.needs) and are_clear_of(result.needs, (old places).files)
+
   versions = @catalog.versions
   var numbers = Map<Size, Size>(), folders = List<WantedFolder>()
   for index, wish in wishes {
@@ -173,13 +195,41 @@ fn Survey.finish(take self, wishes: [Wish], take places: Destinations) -> Collec
   Collection { folders, needs: with_destinations(needed, places) }
 }
 
+spec fn are_clear_of(needs: [Need], files: Set<Text>) -> Bool {
+  every path: Text {
+    if files.has(path_key(path)) {
+      every need in needs { is_clear_of(need.destination, path) }
+    }
+  }
+}
+
 fn with_destinations(take versions: List<Version>, take places: Destinations) -> List<Need> {
+  claim are_apart(result) and are_clear_of(result, (old places).files)
+
   var folders = List<Text>(), needs = List<Need>()
   for version in versions {
+    invariant identical(places.files, (old places).files)
+    invariant every folder in folders { is_made(folder, places.folder_spellings) }
+
     folders.push(places.make_folders(version.name.cut_last('/').0))
   }
 
   for index, version in take versions {
+    invariant places.files.has_all((old places).files)
+    invariant every folder in folders { is_made(folder, places.folder_spellings) }
+    invariant every need in needs { path_key(need.destination) returns _ }
+    invariant every need in needs {
+      places.files.has(path_key(need.destination))
+        and not (old places).files.has(path_key(need.destination))
+        and is_reachable(need.destination, places.folder_spellings)
+    }
+
+    invariant every at, need in needs {
+      every earlier in 0..at {
+        path_key(needs[earlier].destination) != path_key(need.destination)
+      }
+    }
+
     name = version.name.cut_last('/').1 else panic("a wanted file is in a folder")
     destination = places.place(folders[index], name, version.size)
     needs.push(Need { version, destination })

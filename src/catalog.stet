@@ -6,6 +6,13 @@ import ./sizes { ByteCount }
 // One line of a listing. `drive` is a position in the list of drives.
 pub data Source { drive: Size, path: Text, size: ByteCount }
 
+// Whether its drive's listing has a file of that path and size.
+pub spec fn Source.is_listed(self, drives: [Drive]) -> Bool {
+  drives.get(@drive) is some(drive) and any folder in drive.listing.folders {
+    any file in folder.files { @path == folder.path_of(file.name) and @size == file.size }
+  }
+}
+
 // A name at one size, with all its copies. `name` is spelled as the first of them spells it.
 pub type Version {
   pub readonly key: Text,
@@ -35,9 +42,16 @@ pub type Catalog {
 
 pub fn Catalog.new() -> Catalog { Catalog {} }
 
+pub spec fn Catalog.has_source(self, source: Source) -> Bool {
+  any version in @versions { version.sources.has(source) }
+}
+
 // Returns the position of the version with this key and size, which is added if it's new.
 pub fn Catalog.position_or_new(edit self, key: Str, name: Str, size: ByteCount) -> Size {
   claim result < @versions.size and @versions[result].key == key and @versions[result].size == size
+  claim every source: Source {
+    if @has_source(source) { (old self).has_source(source) }
+  }
 
   position = @positions.get_or_insert((key, size), @versions.size)
   if position == @versions.size { @versions.push(Version { key, name, size }) }
@@ -48,6 +62,9 @@ pub fn Catalog.position_or_new(edit self, key: Str, name: Str, size: ByteCount) 
 pub fn Catalog.add(edit self, key: Str, name: Str, take source: Source) -> ignorable Size {
   claim result < @versions.size and @versions[result].key == key
   claim @versions[result].sources.last() == old source
+  claim every other: Source {
+    if @has_source(other) { other == old source or (old self).has_source(other) }
+  }
 
   position = @position_or_new(key, name, source.size)
   @versions[position].sources.push(source)

@@ -54,6 +54,13 @@ pub type OwnListingIncomplete {}
 pub fn collect(wishes: [Wish], lenders: [Drive], own: Listing?) -> Collection {
   claim fails == (own is some(listing) and not listing.flaws.is_empty())
 
+  // Every source is in its lender's listing, at that path and size.
+  claim if succeeds {
+    every need in result.needs {
+      every source in need.version.sources { source.is_listed(lenders) }
+    }
+  }
+
   // No copy is sent on top of the borrower's files or another copy, or to a path through one.
   claim if succeeds { are_apart(result.needs) }
   claim if succeeds and own is some(listing) {
@@ -66,7 +73,12 @@ pub fn collect(wishes: [Wish], lenders: [Drive], own: Listing?) -> Collection {
 
   if own is some(listing) and not listing.is_complete() { fail OwnListingIncomplete {} }
   var survey = Survey { contents: List.filled(wishes.size, Set<Size>()) }
-  for index, lender in lenders { survey.add_lender(index, lender.listing, wishes) }
+  for drive in 0..lenders.size {
+    invariant survey.is_from(lenders)
+
+    survey.add_lender(lenders, drive, wishes)
+  }
+
   if own is some(listing) { survey.add_own(listing, wishes) }
   survey.finish(wishes, places_on(own, wishes))
 }
@@ -133,19 +145,36 @@ type Survey {
   brought_by: Map<Size, Size> = Map(),
 }
 
-fn Survey.add_lender(edit self, drive: Size, listing: Listing, wishes: [Wish]) {
-  for folder in listing.folders {
-    matches = matches_of(folder, wishes)
-    for file in folder.files { @add_lent_file(drive, folder, file, matches) }
+spec fn Survey.is_from(self, lenders: [Drive]) -> Bool {
+  every source: Source {
+    if @catalog.has_source(source) { source.is_listed(lenders) }
   }
 }
 
-fn Survey.add_lent_file(edit self, drive: Size, folder: Folder, file: File, matches: [Match]) {
+fn Survey.add_lender(edit self, lenders: [Drive], drive: Size, wishes: [Wish]) {
+  require drive < lenders.size
+  claim if (old self).is_from(lenders) { @is_from(lenders) }
+
+  for folder in lenders[drive].listing.folders {
+    matches = matches_of(folder, wishes)
+    if matches.is_empty() { continue }
+    for file in folder.files {
+      source = Source { drive, path: folder.path_of(file.name), size: file.size }
+      prove source.is_listed(lenders)
+      @add_lent_file(source, file, matches)
+    }
+  }
+}
+
+fn Survey.add_lent_file(edit self, source: Source, file: File, matches: [Match]) {
+  claim every other: Source {
+    if @catalog.has_source(other) { other == source or (old @catalog).has_source(other) }
+  }
+
   var outermost: Size? = none
   for found in matches {
     (key, name) = found.identify(file)
-    source = Source { drive, path: folder.path_of(file.name), size: file.size }
-    position = @catalog.add(key, name, source)
+    position = @catalog.add(key, name, copy source)
     @contents[found.wish].add(position)
     outer = outermost else position
     outermost = outer
@@ -154,6 +183,10 @@ fn Survey.add_lent_file(edit self, drive: Size, folder: Folder, file: File, matc
 }
 
 fn Survey.add_own(edit self, listing: Listing, wishes: [Wish]) {
+  claim every source: Source {
+    if @catalog.has_source(source) { (old @catalog).has_source(source) }
+  }
+
   for folder in listing.folders {
     for found in matches_of(folder, wishes) {
       for file in folder.files {
@@ -175,6 +208,7 @@ fn Survey.to_fetch(self, position: Size) -> Size? {
 }
 
 fn Survey.finish(take self, wishes: [Wish], take places: Destinations) -> Collection {
+  claim every need in result.needs { (old @catalog).versions.has(need.version) }
   claim are_apart(result.needs) and are_clear_of(result.needs, (old places).files)
 
   versions = @catalog.versions
@@ -204,6 +238,7 @@ spec fn are_clear_of(needs: [Need], files: Set<Text>) -> Bool {
 }
 
 fn with_destinations(take versions: List<Version>, take places: Destinations) -> List<Need> {
+  claim result.map(need => need.version) == old versions
   claim are_apart(result) and are_clear_of(result, (old places).files)
 
   var folders = List<Text>(), needs = List<Need>()
@@ -215,6 +250,7 @@ fn with_destinations(take versions: List<Version>, take places: Destinations) ->
   }
 
   for index, version in take versions {
+    invariant needs.map(need => need.version) == (old versions)[..index]
     invariant places.files.has_all((old places).files)
     invariant every folder in folders { is_made(folder, places.folder_spellings) }
     invariant every need in needs { path_key(need.destination) returns _ }

@@ -23,6 +23,11 @@ pub type Version {
   // Files of different sizes are never copies.
   claim every source in @sources { source.size == @size }
 
+// Two files are copies if they have the same key and size.
+pub type FileId = (Text, ByteCount)
+
+pub spec fn Version.id(self) -> FileId { (@key, @size) }
+
 // Returns the positions of the drives that hold it, in order.
 pub fn Version.holders(self) -> List<Size> {
   claim every source in @sources { result.has(source.drive) }
@@ -39,8 +44,12 @@ pub type Catalog {
   claim every identity, position in @positions {
     position < @versions.size and (@versions[position].key, @versions[position].size) == identity
   }
+  // Copies are never split between two versions.
+  claim every position, version in @versions { @positions.get(version.id()) == position }
 
 pub fn Catalog.new() -> Catalog { Catalog {} }
+
+pub spec fn Catalog.ids(self) -> [FileId] { @versions.map(version => version.id()) }
 
 pub spec fn Catalog.has_source(self, source: Source) -> Bool {
   any version in @versions { version.sources.has(source) }
@@ -49,6 +58,7 @@ pub spec fn Catalog.has_source(self, source: Source) -> Bool {
 // Returns the position of the version with this key and size, which is added if it's new.
 pub fn Catalog.position_or_new(edit self, key: Str, name: Str, size: ByteCount) -> Size {
   claim result < @versions.size and @versions[result].key == key and @versions[result].size == size
+  claim (old self).ids().is_prefix_of(@ids())
   claim every source: Source {
     if @has_source(source) { (old self).has_source(source) }
   }
@@ -62,6 +72,7 @@ pub fn Catalog.position_or_new(edit self, key: Str, name: Str, size: ByteCount) 
 pub fn Catalog.add(edit self, key: Str, name: Str, take source: Source) -> ignorable Size {
   claim result < @versions.size and @versions[result].key == key
   claim @versions[result].sources.last() == old source
+  claim @versions[result].size == (old source).size and (old self).ids().is_prefix_of(@ids())
   claim every other: Source {
     if @has_source(other) { other == old source or (old self).has_source(other) }
   }

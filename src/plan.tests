@@ -140,7 +140,7 @@ fn check_nothing_is_forgotten(plan: Plan, club: Club, copied: Set<Entry>) {
   var all_left_out = Set<Entry>()
   for index, want in club.wants {
     outcome = plan.outcomes[index]
-    left_out = outcome.left_out.map(need => (need.version.key, Int(need.version.size)))
+    left_out = outcome.left_out.map(need => (copy need.version.key[1..], Int(need.version.size)))
     all_left_out.extend(left_out)
 
     // Whatever a lender has in this folder ends up on the drive, or is reported for this folder.

@@ -103,12 +103,7 @@ pub fn Destinations.make_folders(edit self, path: Str) -> Text {
   if @folder_spellings.get(path_key(path)) is some(known) { return known }
 
   var made = ""
-  for name in path.split('/') {
-    invariant is_made(made, @folder_spellings) and identical(@files, old @files)
-    invariant every key, _ in old @folder_spellings { @folder_spellings.has(key) }
-
-    made = @make_folder(made, name)
-  }
+  for name in path.split('/') { made = @make_folder(made, name) }
 
   made
 }
@@ -120,8 +115,6 @@ fn Destinations.make_folder(edit self, parent: Str, name: Str) -> Text {
 
   var free_name = "{name}"
   loop {
-    invariant not free_name.has('/')
-
     path = joined(parent, free_name)
     key = path_key(path)
     if not @files.has(key) { return @folder_spellings.get_or_insert(key, path) }

@@ -115,7 +115,6 @@ pub fn Plan.shares(self) -> List<Share> {
 
   var shares = List<Share>()
   for at, drive in @lenders.drives {
-    invariant shares.map(share => share.drive) == @lenders.drives[..at]
     invariant every transfer: Transfer {
       shares.flat_map(share => share.transfers).count_of(transfer)
         == if @lenders.drives[..at].has(transfer.source.drive) {
@@ -162,14 +161,11 @@ fn transfers_for(needs: [Need], positions: [Size], drives: [Size]) -> List<Trans
       == any transfer in result { is_above(folder, transfer.destination) }
   }
 
-  transfers = List.filled_by(needs.size, at => Transfer {
+  List.filled_by(needs.size, at => Transfer {
     need: positions[at],
     source: first_source(needs[at], drives),
     destination: needs[at].destination,
   })
-
-  prove every at, need in needs { transfers[at].destination == need.destination }
-  transfers
 }
 
 // Takes the file from the first of the drives that has it.

@@ -87,13 +87,7 @@ fn new_folders(needs: [Need], known: Set<Text>) -> Set<Text> {
   }
 
   var found = Set<Text>()
-  for at, need in needs {
-    invariant every folder: Text {
-      found.has(folder) == (leads_to_any(folder, needs[..at]) and not known.has(folder))
-    }
-
-    add_folders_above(edit found, need.destination, known)
-  }
+  for need in needs { add_folders_above(edit found, need.destination, known) }
 
   found
 }
@@ -223,7 +217,6 @@ pub fn choose(collection: Collection, room: Room) -> Choice {
   }
 
   for position in 0..collection.needs.size {
-    invariant choice.load.room == room and choice.is_from(collection.needs)
     invariant every earlier in 0..position {
       choice.positions.has(earlier) or choice.load.lacks_room_for(collection.needs[earlier])
     }

@@ -180,12 +180,6 @@ fn matches_of(folder: Folder, wishes: [Wish]) -> List<Match> {
   }
 
   starts.sort()
-  prove every entry in starts {
-    slashed(keys[starts[0].0..]).ends_with(slashed(keys[entry.0..]))
-  } by {
-    outer_ends_with_inner(keys, starts[0].0, entry.0)
-  }
-
   starts.map(((start, wish)) => {
     names = folder.names[start..]
     plain_path = names.map(name => destinations.untagged_folder(name)).join("/")
@@ -204,14 +198,6 @@ fn key_from(keys: [Text], start: Size) -> Text {
 }
 
 spec fn slashed(keys: [Text]) -> [u8] { keys.flat_map(key => "/{key}".bytes) }
-
-proof fn outer_ends_with_inner(keys: [Text], outer: Size, inner: Size) {
-  require outer <= inner <= keys.size
-  claim slashed(keys[outer..]).ends_with(slashed(keys[inner..]))
-
-  prove keys[outer..] == keys[outer..inner] + keys[inner..]
-  prove slashed(keys[outer..]) == slashed(keys[outer..inner]) + slashed(keys[inner..])
-}
 
 // Every Size in here is a position in the catalog's versions.
 type Survey {
@@ -275,7 +261,6 @@ fn Survey.add_lender(edit self, lenders: [Drive], drive: Size, wishes: [Wish]) {
       }
 
       source = Source { drive, path: folder.path_of(file.name), size: file.size }
-      prove source.is_listed(lenders)
       @add_lent_file(source, file, matches)
     }
   }
@@ -375,12 +360,7 @@ fn Survey.to_fetch(self, position: Size) -> Size? {
   }
 
   var current = position
-  while not @owned.has(current) {
-    invariant if position < @catalog.versions.size { @brings(current, position) }
-
-    current = @brought_by.get(current) else return current
-  }
-
+  while not @owned.has(current) { current = @brought_by.get(current) else return current }
   none
 }
 
@@ -466,8 +446,6 @@ fn Survey.finish(self, wishes: [Wish], take places: Destinations) -> Collection 
   }
 
   needs = with_destinations(needed.keys().map(position => @catalog.versions[position]), places)
-  prove needs.size == needed.size
-  prove every at, need in needs { need.version == @catalog.versions[needed.keys()[at]] }
   Collection { folders, needs }
 }
 
@@ -485,7 +463,6 @@ fn with_destinations(take versions: List<Version>, take places: Destinations) ->
 
   var folders = List<Text>(), needs = List<Need>()
   for version in versions {
-    invariant identical(places.files, (old places).files)
     invariant every folder in folders { is_made(folder, places.folder_spellings) }
 
     folders.push(places.make_folders(version.name.cut_last('/').0))

@@ -152,7 +152,7 @@ pub type Draft {
   pub readonly has_ended: Bool = false,
   // The position of the first folder since the last end, as one text may hold several listings.
   first: Size? = none,
-  lacks_start: Bool = false,
+  lacks_start: Bool = false,  // Whether the folders' paths suggest that a start was lost.
 }
   claim if @first is some(first) {
     first < @folders.size and (@lacks_start or not @folders[first].is_below_top())

@@ -154,6 +154,7 @@ fn Load.try_add(edit self, needs: [Need]) -> Bool {
   true
 }
 
+// Any set of folders that leads to the file has all of the `added` ones.
 proof fn too_large(need: Need, used: Int, folders: Set<Text>, added: Set<Text>, room: Room) {
   require every folder in added {
     is_above(folder, need.destination) and not folders.has(folder)
@@ -172,6 +173,7 @@ proof fn too_large(need: Need, used: Int, folders: Set<Text>, added: Set<Text>, 
   }
 }
 
+// A folder that the file no longer has to pay for was paid for by another.
 proof fn still_too_large(need: Need, before: Load, after: Load) {
   require before.lacks_room_for(need) and before.room == after.room
   require after.folders.has_all(before.folders)
@@ -197,6 +199,7 @@ pub spec fn Choice.is_from(self, needs: [Need]) -> Bool {
   are_at(@load.needs, @positions.keys(), needs)
 }
 
+// Whether `chosen` is just the needs at these positions, in order.
 pub spec fn are_at(chosen: [Need], positions: [Size], needs: [Need]) -> Bool {
   chosen.size == positions.size
     and every at, position in positions { position < needs.size and chosen[at] == needs[position] }

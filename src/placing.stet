@@ -1,0 +1,75 @@
+// Gives each file to fetch a place that's clear of what's on the borrower's drive.
+part of wanted
+
+// Records what's on the borrower's drive, whether or not it's wanted. A wanted file also takes the
+// place that a copy of it would get, so that the borrower can merge the two folders.
+fn places_on(own: Listing?, wishes: [Wish]) -> Destinations {
+  claim every path: Text {
+    if own is some(listing) and listing.occupies(path) { result.files.has(path_key(path)) }
+  }
+
+  listing = own else return Destinations([])
+  var files = List<Text>(), folders = Set<Text>()
+  for folder in listing.folders {
+    for path in folder.paths_from_top() {
+      if path.strip_suffix("/") is some(below_top) { folders.add(below_top) }
+      for name in folder.subfolders { folders.add(path + name) }
+    }
+  }
+
+  // These come second, so that a folder is spelled as the one at the top of the drive is.
+  for folder in listing.folders {
+    for found in matches_of(folder, wishes) {
+      folders.add(found.path)
+      for file in folder.files { files.push("{found.path}/{file.name}") }
+    }
+  }
+
+  var places = Destinations(listing.occupied_paths() + files)
+  for folder in folders { _ = places.make_folders(folder) }
+  places
+}
+
+spec fn are_clear_of(needs: [Need], files: Set<Text>) -> Bool {
+  every path: Text {
+    if files.has(path_key(path)) {
+      every need in needs { is_clear_of(need.destination, path) }
+    }
+  }
+}
+
+fn with_destinations(take versions: List<Version>, take places: Destinations) -> List<Need> {
+  claim result.map(need => need.version) == old versions
+  claim are_apart(result) and are_clear_of(result, (old places).files)
+
+  var folders = List<Text>(), needs = List<Need>()
+  for version in versions {
+    invariant every folder in folders { is_made(folder, places.folder_spellings) }
+
+    folders.push(places.make_folders(version.name.cut_last('/').0))
+  }
+
+  for index, version in take versions {
+    invariant needs.map(need => need.version) == (old versions)[..index]
+    invariant places.files.has_all((old places).files)
+    invariant every folder in folders { is_made(folder, places.folder_spellings) }
+    invariant every need in needs { path_key(need.destination) returns _ }
+    invariant every need in needs {
+      places.files.has(path_key(need.destination))
+        and not (old places).files.has(path_key(need.destination))
+        and is_reachable(need.destination, places.folder_spellings)
+    }
+
+    invariant every at, need in needs {
+      every earlier in 0..at {
+        path_key(needs[earlier].destination) != path_key(need.destination)
+      }
+    }
+
+    name = version.name.cut_last('/').1 else panic("a wanted file is in a folder")
+    destination = places.place(folders[index], name, version.size)
+    needs.push(Need { version, destination })
+  }
+
+  needs
+}

@@ -236,3 +236,10 @@ test "a listing that lost its start doesn't show that a file is absent" with sce
       == "gimp-setup.exe, 318,504,112 bytes\n  carla: G:\\GIMP\\gimp-setup.exe\n  unknown for eva\n"
   })
 }
+
+test "a wanted folder that nobody lists is a gap, even if all the rest fits" with scenarios {
+  with_club(() => {
+    expect run_command("plan ana.txt -w GIMP -f 1GB").exit_code == 0
+    expect run_command("plan ana.txt -w GIMP -w Inkscape -f 1GB").exit_code == 1
+  })
+}

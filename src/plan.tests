@@ -3,6 +3,7 @@ import random
 import ./drive { Drive }
 import ./helpers { listing_by, spelled_by }
 import ./listing { Lister }
+import ./reports
 
 // With so few choices, drives often hold the same name at the same size or at another.
 table Place              | path: Str {
@@ -221,4 +222,12 @@ test "a busy club's plan keeps every rule, for every two wanted folders" {
     club = Club { members, own, own_lister: Lister.all[round % 3], wants: copy wants }
     check_plan(club, Room { free: rng.below(80), cluster: if round < 3 { 4 } else { 1 } })
   }
+}
+
+test "the summary says so if fewer drives might do" {
+  is_fewest = each(true, false)
+  lenders = Lenders { drives: [0], is_fewest }
+  plan = Plan { transfers: [], folders: Set(), used: 0, lenders, outcomes: [] }
+  summary = reports.plan_summary(plan, 0, [Drive.read("ana", "")])
+  expect summary.contains("Fewer might do") == not is_fewest
 }

@@ -88,7 +88,6 @@ fn new_folders(needs: [Need], known: Set<Text>) -> Set<Text> {
 
   var found = Set<Text>()
   for need in needs { add_folders_above(edit found, need.destination, known) }
-
   found
 }
 
@@ -141,7 +140,6 @@ fn Load.try_add(edit self, needs: [Need]) -> Bool {
   }
 
   spec before = self
-
   @needs.extend(needs)
   @used = Int(used)
   add_new(edit @folders, added)

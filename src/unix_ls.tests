@@ -72,6 +72,7 @@ test "a listing that starts below the top has its files but isn't complete" {
 }
 
 test "a listing may start at any other path, if it stays inside it" {
+  expect read(["./:", "total 0", "", "./b:", "total 0", "END"]).is_complete()
   expect read(["/media/usb:", "total 0", "", "/media/usb/b:", "total 0", "END"]).is_complete()
   expect read(["/media/usb/a:", "total 0", "", "/media/usb/b:", "total 0", "END"]).flaws
     == [:no_start]
@@ -80,6 +81,8 @@ test "a listing may start at any other path, if it stays inside it" {
 test "a folder whose heading was lost isn't taken for the top of a BSD listing" {
   listing = read(["total 8", lesson, "", "./cursos/Zig:", "total 0", "END"])
   expect listing.flaws == [:no_start, :unreadable(2)] and files_of(listing).is_empty()
+  subfolder = "drwxr-xr-x 2 a a 64 Mar 15 14:30 docs"
+  expect read(["total 8", lesson, subfolder, "", "./cursos/Zig:", "END"]).folders.is_empty()
   expect read(["total 8", lesson, "END"]).flaws == [:no_start]
   expect read(["lrwxrwxrwx 1 a a 1 Mar 15 14:30 a -> b", "END"]).flaws
     == [:no_start, :unreadable(1)]

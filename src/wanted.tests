@@ -118,3 +118,12 @@ test "spaces at the ends of a name don't count, wherever it is in the path" {
   lent = each("A/d/ x", "A/d /x", "A /d/x")
   expect destinations_for("A", lent, ls_listing([("A/d/x", 5)])) == []
 }
+
+test "the borrower's paths count from the folder that was listed" {
+  own = "/media/usb:\ntotal 0\n\n/media/usb/Cursos:\n-rw-r--r-- 1 a a 7 Mar 15 14:30 C\nEND\n"
+  expect destinations_for("Cursos/C", "Cursos/C/x", own) == ["Cursos/C (folder)/x"]
+}
+
+test "a folder can be wanted by the name that an earlier plan gave it" {
+  expect destinations_for("C (folder)", "C (folder)/x", ls_listing([])) == ["C/x"]
+}

@@ -7,7 +7,8 @@
 - **What shows that such a listing didn't lose its start?** Its first folder has to be the top of the
   drive, so one that starts at `./Python` or `E:\Python` is incomplete, even if that was meant. Any other
   path, such as `/media/usb`, is taken for the top if all later folders are inside it. So a listing of
-  such a path can lose all but its last folder unnoticed. Should those be called incomplete too?
+  such a path can lose all but its last subfolder unnoticed, and so can one that begins partway through
+  its last heading. Should every `ls` listing have to start at `.`?
 - **Which of two sizes of a file is the wanted one?** A listing can't tell, so a plan fetches both,
   under different names.
 - **What if not everything fits?** Whole folders go first, in the order that they were asked for. The
@@ -48,7 +49,8 @@ Copies
 - Copies go in the wanted folder at the top of your drive, and keep clear of the files, links and folders
   in your listing. Without `--have`, your drive is taken to be empty.
 - Of two sizes, yours keeps the plain name, or else the larger does. A folder that has the name of one
-  of your files gets ` (folder)` after it. Later plans recognize both kinds of renaming.
+  of your files gets ` (folder)` after it, even if it's the wanted folder itself.
+  Later plans recognize both kinds of renaming.
 
 Plans
 - In `--free`, a GB is 10⁹ bytes and a GiB is 2³⁰. With a unit, a point or a comma starts a fraction.

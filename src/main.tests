@@ -243,3 +243,12 @@ test "a wanted folder that nobody lists is a gap, even if all the rest fits" wit
     expect run_command("plan ana.txt -w GIMP -w Inkscape -f 1GB").exit_code == 1
   })
 }
+
+test "a file whose size has spaces in it isn't taken for its last three digits" with scenarios {
+  entry = "-rw-r--r-- 1 eva eva 318 504 112 mar 15 14:30 gimp-setup.exe"
+  with_club(() => {
+    write_file("eva.txt", ".:\ntotal 0\n\n./GIMP:\ntotal 311 040\n{entry}\nEND\n")
+    expect run_command("plan eva.txt -w GIMP -f 1MB").stdout
+      .ends_with("  no room: GIMP/gimp-setup.exe, 318,504,112 bytes\n")
+  })
+}

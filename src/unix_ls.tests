@@ -87,3 +87,36 @@ test "a folder whose heading was lost isn't taken for the top of a BSD listing" 
   expect read(["lrwxrwxrwx 1 a a 1 Mar 15 14:30 a -> b", "END"]).flaws
     == [:no_start, :unreadable(1)]
 }
+
+// The columns between the number of links and the size, which may look like part of a size.
+table Owner    | columns: Str       | is_plainly_no_size: Bool {
+  names        | "ana users"        | true
+  three_words  | "ana domain users" | true
+  long_numbers | "1000 1000"        | true
+  short_group  | "ana 100"          | false
+  two_numbers  | "501 501"          | false
+  no_group     | "ana"              | false
+  left_out     | ""                 | false
+}
+
+test "a file is listed at its true size or not at all, however digits are grouped" (
+  numbers: List<u32>,
+  owner: Owner,
+) {
+  mark = each("", ",", ".", "'", " ", "\u{a0}", "\u{202f}")
+  date = each("Mar 15 14:30", "15 mar  2024", "2024-03-15 14:30")
+
+  // The numbers are shifted so that sizes of every length are drawn.
+  all_sizes = numbers.map(number => Int(number) >> (number % 32)) + [504, 318_504_112]
+  var text = ".:\ntotal 0\n", files = List<(Text, Int)>()
+  for index, size in all_sizes {
+    digits = size.with_commas().replace(",", mark)
+    text.add("-rw-r--r-- 1 {owner.columns} {digits} {date} {index}\n")
+    files.push(("./{index}", size))
+  }
+
+  listing = read("{text}END".lines())
+  expect files_of(listing).all(file => files.has(file))
+  expect listing.is_complete() == (files_of(listing) == files)
+  if mark != " " or owner.is_plainly_no_size { expect listing.is_complete() }
+}

@@ -35,6 +35,8 @@ Listings
   So can hidden files that a listing was made without.
 - An `ls` listing with no first heading, as on a Mac, is only complete if its next heading names a
   subfolder of the first folder. If that names another folder, the first one's files are left out.
+- If no size in an `ls` listing has four digits in one word, spaces may be grouping them. A line whose
+  size could then begin in the owner's or the group's column, as in `ana 100 234`, can't be read.
 - Only blank lines may follow the closing line, unless they're followed by another whole listing.
 - Text before a listing, such as a greeting, is ignored. Links and empty folders aren't copied.
 - A name with a control character, a backslash or undecodable bytes, or one that PowerShell wrapped,

@@ -23,6 +23,7 @@ pub fn read(lines: [Str]) -> Listing {
   // It isn't complete if its paths show that the top of the drive is missing.
   claim if result.is_complete() { listing.has_top(result.folders) }
 
+  may_be_spaced = may_group_by_spaces(lines)
   var draft = Draft(:ls), has_begun = false
 
   // `ls` may print the heading of a folder that it then can't read, so a heading alone opens
@@ -35,7 +36,7 @@ pub fn read(lines: [Str]) -> Listing {
 
     line_number = index + 1
     if not text.is_blank() { draft.resume() }
-    line = parse_line(text)
+    line = parse_line(text, may_be_spaced)
     if is_content(line) {
       if heading.take() is some(path) {
         draft.open_folder(path, line_number - 1)
@@ -99,12 +100,12 @@ fn open_unnamed_top(edit draft: Draft, lines: [Str], line_number: Int) {
   draft.open_folder(".", line_number)
 }
 
-fn parse_line(line: Str) -> Line {
+fn parse_line(line: Str, may_be_spaced: Bool = false) -> Line {
   claim if result is :end_mark { listing.is_end_mark(line) }
 
   if line.is_blank() { return :blank }
   if listing.is_end_mark(line) { return :end_mark }
-  if is_mode(line.cut(' ').0) { return parse_entry(line) else :other }
+  if starts_with_mode(line) { return parse_entry(line, may_be_spaced) else :other }
   if line.strip_suffix(":") is some(path) { return :heading(path) }
 
   blocks = line.strip_prefix("total ") else return :other
@@ -115,26 +116,55 @@ const kinds = ascii_set("-dlbcps")
 const permissions = ascii_set("-rwxsStT")
 
 // A mode may end with a mark for an access list or for attributes, as in `-rw-r--r--+`.
-fn is_mode(word: Str) -> Bool {
+fn starts_with_mode(line: Str) -> Bool {
+  word = line.cut(' ').0
   10 <= word.size <= 11 and kinds.has(word[0]) and word.bytes[1..10].all(c => permissions.has(c))
 }
 
+fn parse_entry(line: Str, may_be_spaced: Bool) -> Line? {
+  entry = try split_entry(line)
+  if line[0] == 'd' { return :subfolder(entry.name) }
+  if line[0] != '-' { return :special(entry.name) }
+
+  size = sizes.parse_exact(entry.size) else return :rounded_file
+  :file(entry.name, if may_be_spaced { try spaced_size(entry) } else { size })
+}
+
+// `owners` are the words between the number of links and `size`, which is the word before the date.
+data Entry { owners: List<Str>, size: Str, name: Str }
+
 // The owner and the group may be left out or have spaces, so the size is found by the date after
 // it.
-fn parse_entry(line: Str) -> Line? {
+fn split_entry(line: Str) -> Entry? {
   words = line.words().list()
   for index in 2..words.size {
-    size = sizes.parse_exact(words[index])
-    if size is none and not sizes.is_rounded(words[index]) { continue }
+    size = words[index]
+    if sizes.parse_exact(size) is none and not sizes.is_rounded(size) { continue }
 
     date_words = dates.unix_date_words(words[index + 1..]) else continue
     name = try after_words(line, index + 1 + date_words)
-    if line[0] == 'd' { return :subfolder(name) }
-    if line[0] != '-' { return :special(name) }
-    return if size is some(exact) { :file(name, exact) } else { :rounded_file }
+    return Entry { owners: copy words[2..index], size, name }
   }
 
   none
+}
+
+// One size of more than three characters shows that spaces don't group this listing's digits.
+fn may_group_by_spaces(lines: [Str]) -> Bool {
+  not lines.any(
+    line => starts_with_mode(line) and split_entry(line) is some(entry) and entry.size.size > 3
+  )
+}
+
+// Reads a size such as `1 234 567`, whose first groups were taken for owners. It gives up if the
+// first could be the number of the owner or the group, as in `ana 100 234`.
+fn spaced_size(entry: Entry) -> ByteCount? {
+  for first in 0..entry.owners.size {
+    size = sizes.parse_exact("{entry.owners[first..].join(" ")} {entry.size}") else continue
+    return if first < 2 { none } else { size }
+  }
+
+  sizes.parse_exact(entry.size)
 }
 
 // Skips the words and one space, since any more spaces are part of the name.

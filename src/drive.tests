@@ -64,3 +64,14 @@ test "a listing that was cut isn't made whole by another drive's" {
   first_folder = text.lines()[..9].join("\n") + "\n"
   expect not read_text(first_folder + text.replace("G:", each("G:", "H:"))).1.is_complete()
 }
+
+test "a name in capitals doesn't make a CP850 listing pass for Windows-1252" {
+  bytes = concat([" Directorio de E:\\M", [0xe9], "SICA\n"])
+  expect Drive.read("eva", bytes).listing.folders[0].path == `E:\MÚSICA`
+}
+
+test "no-break spaces in times don't make a Windows-1252 listing pass for CP850" {
+  entry = concat(["15/03/2024  02:30 p.", [0xa0], "m.                 5 a\n"])
+  bytes = concat([" Directorio de E:\\\n", entry])
+  expect files_of(Drive.read("eva", bytes).listing) == [(`E:\a`, 5)]
+}

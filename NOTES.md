@@ -39,6 +39,7 @@ Listings
   size could then begin in the owner's or the group's column, as in `ana 100 234`, can't be read.
 - Only blank lines may follow the closing line, unless they're followed by another whole listing.
 - Text before a listing, such as a greeting, is ignored. Links and empty folders aren't copied.
+- A listing that's as good Spanish in CP850 as in Windows-1252 is read as CP850, which `dir` writes.
 - A name with a control character, a backslash or undecodable bytes, or one that PowerShell wrapped,
   counts as an unreadable line. Quotes and marks that `ls` adds to names are taken as part of them.
 

@@ -64,13 +64,28 @@ fn is_mostly_utf8(bytes: [u8]) -> Bool {
   lead >= 0
 }
 
-// Counts the accented letters that a code page would give. Small ones are far more common in names.
+const spanish_characters: List<Char> = "áéíóúüñÁÉÍÓÚÜÑ¿¡ºª\u{a0}".char_list()
+
+// Counts the Spanish characters that a code page would give. They all weigh the same, so a byte
+// that is Spanish in both pages can't outvote the others, however often its name is repeated.
 fn spanish_score(bytes: [u8], character: fn(u8) -> Char) -> Int {
-  bytes.sum(byte => match character(byte) {
-    'á' | 'é' | 'í' | 'ó' | 'ú' | 'ñ' | 'ü' => 2
-    'Á' | 'É' | 'Í' | 'Ó' | 'Ú' | 'Ñ' | '\u{a0}' => 1
-    else => 0
-  })
+  var score = 0
+  for at, byte in bytes {
+    if byte < 0x80 or not spanish_characters.has(character(byte)) { continue }
+    if not is_out_of_place(bytes[..at], character(byte), bytes[at + 1..]) { score += 1 }
+  }
+
+  score
+}
+
+// CP850 has Ú and á where Windows-1252 has é and the no-break space, so only their neighbors can
+// tell.
+fn is_out_of_place(before: [u8], character: Char, after: [u8]) -> Bool {
+  match (before, character, after) {
+    ([.., 'a'..='z'], 'Ú', _) | ([.., 'A'..='Z'], 'Ú', ['a'..='z', ..]) => true
+    ([.., '0'..='9'], 'á', ['0'..='9', ..]) | ([.., '.'], 'á', ['m', '.', ..]) => true
+    else => false
+  }
 }
 
 fn from_code_page(bytes: [u8], character: fn(u8) -> Char) -> Text {

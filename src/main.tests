@@ -2,6 +2,7 @@
 import server/scenarios {
   CommandResult, check_all_or_nothing, check_concurrent, read_file, run_command, write_file,
 }
+import ./helpers
 
 const club = embed "../examples/club/"
 const mine: [u8] = embed "../examples/mine.txt"
@@ -250,5 +251,14 @@ test "a file whose size has spaces in it isn't taken for its last three digits" 
     write_file("eva.txt", ".:\ntotal 0\n\n./GIMP:\ntotal 311 040\n{entry}\nEND\n")
     expect run_command("plan eva.txt -w GIMP -f 1MB").stdout
       .ends_with("  no room: GIMP/gimp-setup.exe, 318,504,112 bytes\n")
+  })
+}
+
+test "a name that dir couldn't spell doesn't show that the file is absent" with scenarios {
+  with_club(() => {
+    write_file("eva.txt", helpers.listing_by(:dir, [("????.mp4", 5)]))
+    write_file("ivan.txt", helpers.listing_by(:ls, [("Урок.mp4", 5)]))
+    expect run_command("catalog eva.txt ivan.txt").stdout
+      == "Урок.mp4, 5 bytes\n  ivan: ./Урок.mp4\n  unknown for eva\n"
   })
 }

@@ -1,4 +1,5 @@
-import ./helpers { files_of }
+import ./helpers { files_of, listing_by, spelled_by }
+import ./listing { Lister }
 
 const ana: [u8] = embed "../examples/club/ana.txt"
 const beto: [u8] = embed "../examples/club/beto.txt"
@@ -74,4 +75,34 @@ test "no-break spaces in times don't make a Windows-1252 listing pass for CP850"
   entry = concat(["15/03/2024  02:30 p.", [0xa0], "m.                 5 a\n"])
   bytes = concat([" Directorio de E:\\\n", entry])
   expect files_of(Drive.read("eva", bytes).listing) == [(`E:\a`, 5)]
+}
+
+// Windows prints a question mark for a character that its code page lacks.
+type Letter = plain | accented | beyond_code_page
+type Spelling = List<Letter> where 1 <= it.size <= 3
+
+fn spelled(letters: [Letter], beyond: Str) -> Text {
+  letters
+    .map(letter => match letter {
+      :plain => "a"
+      :accented => "ñ"
+      :beyond_code_page => beyond
+    })
+    .join("")
+}
+
+test "a path is listed as it is on the drive, or else the listing is incomplete" (
+  folder: Spelling,
+  name: Spelling,
+) {
+  (lister, real, printed) =
+    each((Lister.dir, "я", "?"), (Lister.powershell, "я", "?"), (Lister.ls, "?", "?"))
+  path = "{spelled(folder, real)}/{spelled(name, real)}"
+  text = listing_by(lister, [("{spelled(folder, printed)}/{spelled(name, printed)}", 5)])
+  listing = read_text(text).1
+  if text.contains(spelled(folder, real)) and text.contains(spelled(name, real)) {
+    expect listing.is_complete() and files_of(listing) == [(spelled_by(lister, "/{path}"), 5)]
+  } else {
+    expect not listing.is_complete() and files_of(listing).is_empty()
+  }
 }

@@ -41,7 +41,7 @@ Listings
 - Text before a listing, such as a greeting, is ignored. Links and empty folders aren't copied.
 - A listing that's as good Spanish in CP850 as in Windows-1252 is read as CP850, which `dir` writes.
 - A name with a control character, a backslash or undecodable bytes, or one that PowerShell wrapped,
-  counts as an unreadable line. Quotes and marks that `ls` adds to names are taken as part of them.
+  counts as an unreadable line. So does one with a `?` in `dir` or PowerShell. Quotes and marks that `ls` adds to names are taken as part of them.
 
 Copies
 - Names are compared without regard to case or to spaces at their ends, but accents count. Dates don't.

@@ -106,3 +106,8 @@ test "a path is listed as it is on the drive, or else the listing is incomplete"
     expect not listing.is_complete() and files_of(listing).is_empty()
   }
 }
+
+test "a listing from cmd /u is UTF-16 with no mark at its start" {
+  bytes = decoding.decode(ana).1.char_list().flat_map(c => u16(Int(c)).le_bytes().map(byte => byte))
+  expect summary(bytes) == (:dir_spanish, :utf16, 5, [])
+}

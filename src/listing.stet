@@ -190,7 +190,9 @@ pub fn Draft.doubt_start(edit self) { @lacks_start = true }
 pub fn Draft.close_folder(edit self) { @is_folder_open = false }
 
 pub fn Draft.add_file(edit self, name: Str, size: ByteCount, line_number: Int) {
-  if not @is_folder_open or not is_name(name) { return @report(:unreadable(line_number)) }
+  if not @is_folder_open or not is_name(name, @lister.separator) {
+    return @report(:unreadable(line_number))
+  }
 
   @folders[@folders.size - 1].files.push(File { name, size })
 }
@@ -216,7 +218,9 @@ const system_folders: List<Text> = [
 
 pub fn Draft.add_subfolder(edit self, name: Str, line_number: Int) {
   if name == "." or name == ".." or system_folders.has(name) { return }
-  if not @is_folder_open or not is_name(name) { return @report(:unreadable(line_number)) }
+  if not @is_folder_open or not is_name(name, @lister.separator) {
+    return @report(:unreadable(line_number))
+  }
 
   @folders[@folders.size - 1].subfolders.push(name)
 }
@@ -261,12 +265,13 @@ fn unlisted_folders(folders: [Folder]) -> List<Flaw> {
   flaws
 }
 
-// A path may start with `..`, but one further on could lead a copy out of its folder.
+// A path may start with `..`, but one further on could lead a copy out of its folder. Windows may
+// put `\\?\` before a long one.
 fn names_along(path: Str, separator: Separator) -> List<Text>? {
   var names = List<Text>()
-  for name in path.split_text(separator.text) {
+  for name in path.trim_prefix(`\\?\`).split_text(separator.text) {
     if name == "" or name == "." or (name == ".." and names.is_empty()) { continue }
-    if not is_name(name) { return none }
+    if not is_name(name, separator) { return none }
     names.push(name)
   }
 
@@ -275,16 +280,19 @@ fn names_along(path: Str, separator: Separator) -> List<Text>? {
 
 // Names end up in copy lists and on terminals, so they can't hold tabs or other control characters.
 // A backslash is legal on Linux, but would start a new folder if the borrower uses Windows.
-fn is_name(name: Str) -> Bool {
+// Windows allows no question mark, but prints one for each character that its code page lacks.
+fn is_name(name: Str, separator: Separator) -> Bool {
   not (name == "" or name == "." or name == "..")
     and not name.has('/')
     and not name.has('\\')
     and not name.has_controls()
     and not name.contains(decoding.lost_character)
+    and not (separator == :backslash and name.has('?'))
 }
 
 test names_along {
   `E:\Mis cursos\C`, :backslash => ["E:", "Mis cursos", "C"]
+  `\\?\E:\C`, :backslash        => ["E:", "C"]
   "../usb//./a", :slash         => ["usb", "a"]
   ".", :slash                   => []
   "a/../b", :slash              => none

@@ -111,3 +111,8 @@ test "a listing from cmd /u is UTF-16 with no mark at its start" {
   bytes = decoding.decode(ana).1.char_list().flat_map(c => u16(Int(c)).le_bytes().map(byte => byte))
   expect summary(bytes) == (:dir_spanish, :utf16, 5, [])
 }
+
+test "the last folder of a listing doesn't pass for the whole drive" {
+  heading = each("/media/usb/Zig:", "ig:")
+  expect summary("{heading}\ntotal 8\n-rw-r--r-- 1 a a 5 Mar 15 14:30 x\nEND\n").3 == [:no_start]
+}

@@ -116,3 +116,22 @@ test "the last folder of a listing doesn't pass for the whole drive" {
   heading = each("/media/usb/Zig:", "ig:")
   expect summary("{heading}\ntotal 8\n-rw-r--r-- 1 a a 5 Mar 15 14:30 x\nEND\n").3 == [:no_start]
 }
+
+test "a listing of any path that lost its first bytes is only complete if it lost no file" {
+  (lister, top) = each(
+    (Lister.ls, "."),
+    (Lister.ls, "/media/usb"),
+    (Lister.ls, "usb"),
+    (Lister.dir, "E:"),
+    (Lister.dir, `E:\Club`),
+    (Lister.powershell, "E:"),
+    (Lister.powershell, `\\nas\club`),
+  )
+
+  files: List<(Text, Int)> = [("a", 1), ("GIMP/b", 2), ("Zig/c", 3), ("Zig/docs/d", 4)]
+  text = listing_by(lister, files).replace(if lister == :ls { "." } else { "E:" }, top)
+  for lost in 0..text.size {
+    rest = read_text(text[lost..]).1
+    if rest.is_complete() { expect files_of(rest).size == files.size }
+  }
+}

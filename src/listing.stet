@@ -46,6 +46,15 @@ pub fn Folder.is_below_top(self) -> Bool {
   }
 }
 
+// Whether its path shows that it's the top of the drive, as `.` and `E:\` do. A path such as
+// `/media/usb` doesn't, since it looks just like the last folder of a longer listing.
+pub fn Folder.is_top(self) -> Bool {
+  match @separator {
+    :slash => @path is "." | "./"
+    :backslash => @names is [letter] and letter.ends_with(":")
+  }
+}
+
 // Whether it's that folder, or is somewhere inside it.
 pub fn Folder.is_within(self, outer: Folder) -> Bool {
   claim result == outer.names.is_prefix_of(@names)
@@ -121,13 +130,13 @@ fn Folder.paths_after(self, start: Str) -> List<Text> {
   @files.map(file => start + file.name) + @links.map(link => start + link)
 }
 
-// Some folder is listed, and each is within a listed one that may be the top of the drive.
+// Some folder is listed, and each is within a listed one that is the top of the drive.
 pub spec fn has_top(folders: [Folder]) -> Bool { folders.size > 0 and are_rooted(folders) }
 
 pub spec fn are_rooted(folders: [Folder]) -> Bool {
   every at in 0..folders.size {
     any top in 0..=at {
-      not folders[top].is_below_top() and folders[top].names.is_prefix_of(folders[at].names)
+      folders[top].is_top() and folders[top].names.is_prefix_of(folders[at].names)
     }
   }
 }

@@ -4,11 +4,9 @@
 - **What shows that an `ls` or PowerShell listing wasn't cut short?** Neither prints a closing line, so
   a cut between two lines leaves no trace. We ask for a last line `END` or `FIN`. Without one, the
   listing's files count, but it never shows that a file is absent.
-- **What shows that such a listing didn't lose its start?** Its first folder has to be the top of the
-  drive, so one that starts at `./Python` or `E:\Python` is incomplete, even if that was meant. Any other
-  path, such as `/media/usb`, is taken for the top if all later folders are inside it. So a listing of
-  such a path can lose all but its last subfolder unnoticed, and so can one that begins partway through
-  its last heading. Should every `ls` listing have to start at `.`?
+- **What shows that such a listing didn't lose its start?** Its first folder has to be `.` or a drive's
+  letter. One made of `/media/usb` or `E:\Python` is incomplete, even if that was meant, since it looks
+  just like the last folder of a longer listing. Its files count, but it can't be the borrower's.
 - **Which of two sizes of a file is the wanted one?** A listing can't tell, so a plan fetches both,
   under different names.
 - **What if not everything fits?** Whole folders go first, in the order that they were asked for. The

@@ -18,7 +18,7 @@ test summary {
   dani                                  => (:dir_english, :cp850, 3, [:cut_short])
   ""                                    => (:unknown, :utf8, 0, [:unknown_dialect])
   "Hola\n"                              => (:unknown, :utf8, 0, [:unknown_dialect])
-  "Directory of films:\ntotal 0\nEND\n" => (:ls, :utf8, 0, [])
+  "Directory of films:\ntotal 0\nEND\n" => (:ls, :utf8, 0, [:no_start])
   "  Directorio: E:\\\nFIN\n"           => (:powershell_spanish, :utf8, 0, [])
 }
 

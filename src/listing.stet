@@ -29,21 +29,12 @@ pub data Folder {
 } where start_depth <= names.size
 
 // Its path from the top of the drive, with a slash after each name. If the listing was made of a
-// path such as `/media/usb` or `Cursos`, the top may be at either end of that, so there are two.
+// path such as `E:\Cursos`, the top may be at either end of that, so there are two.
 pub fn Folder.paths_from_top(self) -> List<Text> {
   has_letter = @separator == :backslash and @names.first() is some(name) and name.ends_with(":")
   var depths: List<Size> = [@start_depth]
   depths.push_unique(if has_letter { 1 } else { 0 })
   depths.map(depth => @names[depth..].map(name => "{name}/").join(""))
-}
-
-// Whether its path shows that it's below the top of the drive, as `./Python` and `E:\Python` do. A
-// path such as `/media/usb` doesn't show where the top is.
-pub fn Folder.is_below_top(self) -> Bool {
-  match @separator {
-    :slash => @path.starts_with("./") and not @names.is_empty()
-    :backslash => @names.size > 1 and @names[0].ends_with(":")
-  }
 }
 
 // Whether its path shows that it's the top of the drive, as `.` and `E:\` do. A path such as
@@ -82,7 +73,7 @@ pub fn Flaw.message(self) -> Text {
     :unknown_dialect => "it doesn't look like a listing from dir /s, ls -lR or Get-ChildItem"
     :cut_short => "it was cut short"
     :no_end_mark => "it has no last line END or FIN, so it may have been cut short"
-    :no_start => "it doesn't start at the top of the drive, so its first lines may be lost"
+    :no_start => "it doesn't start at . or a drive's letter, so its first lines may be lost"
     :rounded_size(line_number) => "line {line_number} has a rounded size, so list it without -h"
     :unreadable(line_number) => "line {line_number} can't be read"
     :wrong_total(line_number) => "the files don't add up to the total on line {line_number}"
@@ -164,7 +155,7 @@ pub type Draft {
   lacks_start: Bool = false,  // Whether the folders' paths suggest that a start was lost.
 }
   claim if @first is some(first) {
-    first < @folders.size and (@lacks_start or not @folders[first].is_below_top())
+    first < @folders.size and (@lacks_start or @folders[first].is_top())
   }
   claim @lacks_start or are_rooted(@folders)
   claim if @has_ended { @lacks_start or @folders.size > 0 }
@@ -185,7 +176,7 @@ pub fn Draft.open_folder(edit self, path: Str, line_number: Int) {
     if folder.is_within(top) { folder.start_depth = top.names.size }
   } else {
     folder.start_depth = folder.names.size
-    if folder.is_below_top() { @lacks_start = true }
+    if not folder.is_top() { @lacks_start = true }
     @first = @folders.size
   }
 
@@ -309,7 +300,7 @@ test names_along {
 
 test "a name that could mislead a copy list is a flaw, and not a file" {
   var draft = Draft(each(Lister.all))
-  draft.open_folder("top", 1)
+  draft.open_folder(if draft.lister == :ls { "." } else { "E:" }, 1)
   draft.add_file(each("", "..", "a/b", `a\b`, "a\tb", "a\u{1b}b", "a\u{fffd}o"), 5, 2)
   draft.end()
   listing = draft.finish(:cut_short)

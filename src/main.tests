@@ -208,7 +208,7 @@ test "each kind of damage is named" with scenarios {
     ("{ls}", "it has no last line END or FIN, so it may have been cut short"),
     (
       "./x:\ntotal 0\nEND\n",
-      "it doesn't start at the top of the drive, so its first lines may be lost",
+      "it doesn't start at . or a drive's letter, so its first lines may be lost",
     ),
     (
       ".:\ntotal 4K\n-rw-r--r-- 1 a a 4K mar 15 14:30 x\nEND\n",

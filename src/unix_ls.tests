@@ -29,17 +29,18 @@ test "the size is found whatever the owner and date look like" {
 }
 
 test "a BSD listing's top folder is named by the heading after it" {
-  listing = read([
+  (top, flaws) = each((".", List<listing.Flaw>()), ("/Volumes/USB", [:no_start]))
+  bsd = read([
     "total 8",
     "-rw-r--r--@ 1 eva staff 7 Mar 15 14:30 a",
     "drwxr-xr-x  2 eva staff 64 Mar 15 14:30 b",
     "",
-    "/Volumes/USB/b:",
+    "{top}/b:",
     "total 0",
     "END",
   ])
 
-  expect listing.is_complete() and files_of(listing) == [("/Volumes/USB/a", 7)]
+  expect bsd.flaws == flaws and files_of(bsd) == [("{top}/a", 7)]
 }
 
 test "without its end mark, a listing has its files but isn't complete" {
@@ -71,9 +72,10 @@ test "a listing that starts below the top has its files but isn't complete" {
   expect listing.flaws == [:no_start] and files_of(listing) == [("./Python/b.mp4", 5)]
 }
 
-test "a listing may start at any other path, if it stays inside it" {
+test "a listing of any path but . may have lost its start" {
   expect read(["./:", "total 0", "", "./b:", "total 0", "END"]).is_complete()
-  expect read(["/media/usb:", "total 0", "", "/media/usb/b:", "total 0", "END"]).is_complete()
+  expect read(["/media/usb:", "total 0", "", "/media/usb/b:", "total 0", "END"]).flaws
+    == [:no_start]
   expect read(["/media/usb/a:", "total 0", "", "/media/usb/b:", "total 0", "END"]).flaws
     == [:no_start]
 }

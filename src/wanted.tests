@@ -1,4 +1,4 @@
-import ./helpers { drive_with, ls_listing }
+import ./helpers { drive_with, listing_by, ls_listing }
 
 fn wishes_of(texts: [Text]) -> List<Wish> {
   texts.map(text => Wish.parse(text) else panic("no name"))
@@ -65,12 +65,16 @@ fn destinations_for(want: Str, lent: Str, own: Str) -> List<Text> {
     .map(need => need.destination)
 }
 
+fn listing_of_subfolder(files: [(Text, Int)]) -> Text {
+  listing_by(:dir, files).replace(`E:\`, `E:\Club\`)
+}
+
 test "a wanted folder gives way to a file at the top of the borrower's drive" {
   entry = "total 8\n-rw-r--r-- 1 a a 7 Mar 15 14:30 python\nEND\n"
   total = "1 File(s) 7 bytes\n"
   own = each(
     ".:\n{entry}",
-    "/media/usb:\n{entry}",
+    listing_of_subfolder([("python", 7)]),
     "Directory: E:\\\n-a----  3/15/2024  2:30 PM  7 Python\nEND\n",
     " Directory of E:\\\n03/15/2024  02:30 PM  7 Python\n{total}Total Files Listed:\n{total}"
       + "0 Dir(s) 0 bytes free\n",
@@ -120,7 +124,7 @@ test "spaces at the ends of a name don't count, wherever it is in the path" {
 }
 
 test "the borrower's paths count from the folder that was listed" {
-  own = "/media/usb:\ntotal 0\n\n/media/usb/Cursos:\n-rw-r--r-- 1 a a 7 Mar 15 14:30 C\nEND\n"
+  own = listing_of_subfolder([("Cursos/C", 7)])
   expect destinations_for("Cursos/C", "Cursos/C/x", own) == ["Cursos/C (folder)/x"]
 }
 

@@ -131,3 +131,10 @@ test "the borrower's paths count from the folder that was listed" {
 test "a folder can be wanted by the name that an earlier plan gave it" {
   expect destinations_for("C (folder)", "C (folder)/x", ls_listing([])) == ["C/x"]
 }
+
+// Windows and FAT drives drop these from a name, so `d.` is saved as `d`.
+test "dots at the end of a name don't lead a copy on top of another file" {
+  expect destinations_for("A", "A/d./x", ls_listing([("A/d/x", 7)])) == ["A/d/x (5 bytes)"]
+  expect destinations_for("A", "A/d./x", ls_listing([("A/d/x", 5)])) == []
+  expect destinations_for("A", "A/.. /x", ls_listing([("x", 7)])) == []
+}

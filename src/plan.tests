@@ -10,6 +10,8 @@ table Place              | path: Str {
   top                    | "A/x"
   capitals               | "cursos/a/X"
   spaces                 | "A/ x"
+  dot_after_file         | "A/x."
+  dots_after_folder      | "A/d. ./x"
   nested                 | "A/d/x"
   like_a_folder          | "A/d"
   second                 | "B/x"
@@ -39,6 +41,8 @@ data Member { files: List<Held>, lister: Lister, is_complete: Bool }
 type Members = List<Member> where it.size <= 5
 data Club { members: Members, own: List<Held>, own_lister: Lister, wants: List<Want> }
 
+const dropped_by_fat = ascii_set(". ")
+
 // A path and a size.
 type Entry = (Text, Int)
 
@@ -54,7 +58,13 @@ fn plan_for(club: Club, own: [Entry], room: Room) -> Plan {
   Plan.of(wanted.collect(wishes, drives, mine.listing), room)
 }
 
-fn plain(path: Str) -> Text { path.lower_ascii().replace("/ ", "/") }
+// The place that a path leads to on a FAT drive, less any spaces at the starts of its names.
+fn plain(path: Str) -> Text {
+  path.lower_ascii()
+    .split('/')
+    .map(name => name.trim_start().trim_end_chars(dropped_by_fat))
+    .join("/")
+}
 
 // What the file is known as in that wanted folder, if it's in there.
 fn identity_in(want: Want, file: Held) -> Entry? {

@@ -39,10 +39,12 @@ Listings
 - Text before a listing, such as a greeting, is ignored. Links and empty folders aren't copied.
 - A listing that's as good Spanish in CP850 as in Windows-1252 is read as CP850, which `dir` writes.
 - A name with a control character, a backslash or undecodable bytes, or one that PowerShell wrapped,
-  counts as an unreadable line. So does one with a `?` in `dir` or PowerShell. Quotes and marks that `ls` adds to names are taken as part of them.
+  counts as an unreadable line. So does one of only dots and spaces, or with a `?` in `dir` or
+  PowerShell. Quotes and marks that `ls` adds to names are taken as part of them.
 
 Copies
-- Names are compared without regard to case or to spaces at their ends, but accents count. Dates don't.
+- Names are compared without regard to case, to spaces at either end or to dots at the end, which
+  Windows and FAT drives drop. Accents count, and dates don't.
 - In the catalog, copies have the same name and size. In a plan they also have the same path from the
   wanted folder down, wherever each drive keeps that folder.
 - `--want` takes a folder's name, or several names in a row such as `Cursos/Python`, at any depth. All

@@ -1,6 +1,7 @@
 // Who holds what. This is the only module that decides that two files are copies.
 import unicode
 import ./drive { Drive }
+import ./listing { as_saved }
 import ./sizes { ByteCount }
 
 // One line of a listing. `drive` is a position in the list of drives.
@@ -98,7 +99,7 @@ pub fn Catalog.of(drives: [Drive]) -> Catalog {
 }
 
 // Windows ignores case, and a Mac spells an accented letter as two characters.
-pub fn key_of(name: Str) -> Text { unicode.name_key(name) }
+pub fn key_of(name: Str) -> Text { unicode.name_key(as_saved(name)) }
 
 pub type Presence = held | absent | unknown
 

@@ -1,6 +1,7 @@
 // Where copies go on the borrower's drive. No two get the same place, even on a disk that ignores
 // case, and none gets the place of a file that's already there.
 import ./catalog { key_of }
+import ./listing { as_saved }
 import ./sizes { ByteCount }
 
 // A file that can't have its own name is saved as in `guide (1234 bytes).pdf`.
@@ -25,7 +26,7 @@ pub fn untagged_folder(name: Str) -> Text { untagged(name, folder_tag) }
 
 fn untagged(name: Str, tag: Str) -> Text {
   plain = name.replace(tag, "")
-  if plain is "" | "." | ".." { name } else { plain }
+  if as_saved(plain).is_empty() { name } else { plain }
 }
 
 // Whether the path leads through this folder.
@@ -156,6 +157,7 @@ test "a tag can be taken off again" {
 }
 
 expect untagged_folder(".. (folder)") == ".. (folder)"
+expect untagged_folder("..  (folder)") == "..  (folder)"
 expect untagged_file(".. (5 bytes)", 5) == ".. (5 bytes)"
 
 test "a file gives way to files and folders that are already there" {

@@ -278,11 +278,16 @@ fn names_along(path: Str, separator: Separator) -> List<Text>? {
   names
 }
 
+const dropped_at_end = ascii_set(". ")
+
+// Windows and FAT drives drop the dots and spaces at the end of a name.
+pub fn as_saved(name: Str) -> Str { name.trim_end_chars(dropped_at_end) }
+
 // Names end up in copy lists and on terminals, so they can't hold tabs or other control characters.
 // A backslash is legal on Linux, but would start a new folder if the borrower uses Windows.
 // Windows allows no question mark, but prints one for each character that its code page lacks.
 fn is_name(name: Str, separator: Separator) -> Bool {
-  not (name == "" or name == "." or name == "..")
+  not as_saved(name).is_empty()
     and not name.has('/')
     and not name.has('\\')
     and not name.has_controls()
@@ -301,7 +306,7 @@ test names_along {
 test "a name that could mislead a copy list is a flaw, and not a file" {
   var draft = Draft(each(Lister.all))
   draft.open_folder(if draft.lister == :ls { "." } else { "E:" }, 1)
-  draft.add_file(each("", "..", "a/b", `a\b`, "a\tb", "a\u{1b}b", "a\u{fffd}o"), 5, 2)
+  draft.add_file(each("", "..", ".. ", "a/b", `a\b`, "a\tb", "a\u{1b}b", "a\u{fffd}o"), 5, 2)
   draft.end()
   listing = draft.finish(:cut_short)
   expect listing.flaws == [:unreadable(2)] and listing.folders[0].files.is_empty()

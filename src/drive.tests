@@ -135,3 +135,9 @@ test "a listing of any path that lost its first bytes is only complete if it los
     if rest.is_complete() { expect files_of(rest).size == files.size }
   }
 }
+
+test "half of a name that a mail program wrapped isn't taken for a file" {
+  text = listing_by(each(Lister.all), [("01 Introducción a Python.mp4", 5), ("b", 6)])
+  wrapped = read_text(text.replace("a Python", "a\nPython")).1
+  expect not wrapped.is_complete() and files_of(wrapped).map(file => file.1) == [6]
+}

@@ -141,3 +141,28 @@ test "half of a name that a mail program wrapped isn't taken for a file" {
   wrapped = read_text(text.replace("a Python", "a\nPython")).1
   expect not wrapped.is_complete() and files_of(wrapped).map(file => file.1) == [6]
 }
+
+test "a listing with any one line wrapped invents no file, and isn't complete if it lost one" {
+  files: List<(Text, Int)> = [
+    ("léeme antes de copiar.txt", 1),
+    ("Cursos del club/Tema 1: listas y tuplas/01 Qué son.mp4", 1_234_567),
+    ("Cursos del club/Tema 1: listas y tuplas/02 Cómo se usan.mp4", 3),
+    ("Software libre/gimp-setup.exe", 4),
+  ]
+
+  text = listing_by(each(Lister.all), files)
+  whole = files_of(read_text(text).1)
+  indent = each("", "    ")
+  narrowest = 16
+  lines = text.lines()
+  for index, line in lines {
+    for width in narrowest..line.char_count() {
+      start = line.first_chars(width)
+      rest = indent + line[start.size..].trim_start()
+      wrapped =
+        read_text((lines[..index] + [start, rest[..]] + lines[index + 1..]).join("\n") + "\n").1
+      expect files_of(wrapped).all(file => whole.has(file))
+      if wrapped.is_complete() { expect files_of(wrapped) == whole }
+    }
+  }
+}

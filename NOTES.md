@@ -38,9 +38,11 @@ Listings
 - Only blank lines may follow the closing line, unless they're followed by another whole listing.
 - Text before a listing, such as a greeting, is ignored. Links and empty folders aren't copied.
 - A listing that's as good Spanish in CP850 as in Windows-1252 is read as CP850, which `dir` writes.
-- A name with a control character, a backslash or undecodable bytes, or one that PowerShell wrapped,
-  counts as an unreadable line. So does one of only dots and spaces, or with a `?` in `dir` or
-  PowerShell. Quotes and marks that `ls` adds to names are taken as part of them.
+- A name with a control character, a backslash or undecodable bytes counts as an unreadable line. So
+  does one of only dots and spaces, or with a `?` in `dir` or PowerShell.
+- A line that's no part of the dialect may be the rest of a wrapped one, so the file or folder that's
+  named just before it is left out.
+- Quotes and marks that `ls` adds to names are taken as part of them.
 
 Copies
 - Names are compared without regard to case, to spaces at either end or to dots at the end, which

@@ -142,7 +142,7 @@ test "half of a name that a mail program wrapped isn't taken for a file" {
   expect not wrapped.is_complete() and files_of(wrapped).map(file => file.1) == [6]
 }
 
-test "a listing with any one line wrapped invents no file, and isn't complete if it lost one" {
+test "a listing with any one line wrapped is incomplete, and invents no file" {
   files: List<(Text, Int)> = [
     ("léeme antes de copiar.txt", 1),
     ("Cursos del club/Tema 1: listas y tuplas/01 Qué son.mp4", 1_234_567),
@@ -162,7 +162,7 @@ test "a listing with any one line wrapped invents no file, and isn't complete if
       wrapped =
         read_text((lines[..index] + [start, rest[..]] + lines[index + 1..]).join("\n") + "\n").1
       expect files_of(wrapped).all(file => whole.has(file))
-      if wrapped.is_complete() { expect files_of(wrapped) == whole }
+      expect not wrapped.is_complete()
     }
   }
 }

@@ -153,6 +153,9 @@ pub type Draft {
   // The position of the first folder since the last end, as one text may hold several listings.
   first: Size? = none,
   lacks_start: Bool = false,  // Whether the folders' paths suggest that a start was lost.
+  // The numbers of the lines that named the latest folder and the latest file.
+  folder_line: Int? = none,
+  file_line: Int? = none,
 }
   claim if @first is some(first) {
     first < @folders.size and (@lacks_start or @folders[first].is_top())
@@ -182,6 +185,7 @@ pub fn Draft.open_folder(edit self, path: Str, line_number: Int) {
 
   @folders.push(folder)
   @is_folder_open = true
+  @folder_line = line_number
 }
 
 // Notes that nothing shows where the listing started.
@@ -195,6 +199,15 @@ pub fn Draft.add_file(edit self, name: Str, size: ByteCount, line_number: Int) {
   }
 
   @folders[@folders.size - 1].files.push(File { name, size })
+  @file_line = line_number
+}
+
+// Notes a line that the dialect doesn't have. It may be the rest of a line that a narrow window or
+// a mail program wrapped, so a name on the line before it can't be trusted.
+pub fn Draft.report_stray(edit self, line_number: Int) {
+  if @file_line == line_number - 1 { _ = @folders[@folders.size - 1].files.pop() }
+  if @folder_line == line_number - 1 { @close_folder() }
+  @report(:unreadable(line_number))
 }
 
 // Notes a link or a device. Its name may be followed by `mark` and a target. A name can have that

@@ -33,31 +33,19 @@ pub fn read(lines: [Str]) -> Listing {
     match parse_line(text) {
       :heading(path) => {
         has_begun = true
-        if is_wrapped(lines, index) {
-          draft.close_folder()
-        } else {
-          draft.open_folder(path, line_number)
-        }
+        draft.open_folder(path, line_number)
       }
-      :file(name, size) => if not is_wrapped(lines, index) {
-        draft.add_file(name, size, line_number)
-      }
+      :file(name, size) => draft.add_file(name, size, line_number)
       :subfolder(name) => draft.add_subfolder(name, line_number)
       :link(name) => draft.add_link(name, " -> ", line_number)
       :end_mark => draft.end()
       :filler => {}
       // A prompt or a greeting may come before the listing.
-      :other => if has_begun { draft.report(:unreadable(line_number)) }
+      :other => if has_begun { draft.report_stray(line_number) }
     }
   }
 
   draft.finish(:no_end_mark)
-}
-
-// A narrow window wraps a long name, and nothing shows whether there was a space at the break. So
-// the name is left out, and the line with the rest of it is reported as unreadable.
-fn is_wrapped(lines: [Str], index: Size) -> Bool {
-  lines.get(index + 1) is some(next) and next.starts_with(" ") and parse_line(next) is :other
 }
 
 const mode_letters = ascii_set("darhsl-")

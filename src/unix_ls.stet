@@ -48,6 +48,12 @@ pub fn read(lines: [Str]) -> Listing {
     }
 
     match line {
+      // The end of a wrapped heading looks like a whole one.
+      :heading(_) if has_begun and parse_line(lines[index - 1]) is :other | :heading(_) => {
+        draft.report(:unreadable(line_number))
+        draft.close_folder()
+        heading = none
+      }
       :heading(path) => {
         if draft.is_folder_open { draft.report(:unreadable(line_number)) }
         heading = path
@@ -63,7 +69,7 @@ pub fn read(lines: [Str]) -> Listing {
         heading = none
       }
       // A prompt or a greeting may come before the listing.
-      :other => if has_begun { draft.report(:unreadable(line_number)) }
+      :other => if has_begun { draft.report_stray(line_number) }
     }
   }
 

@@ -69,7 +69,7 @@ pub fn read(lines: [Str]) -> Listing {
       :free_space => if has_grand_total { draft.end() }
       :filler => {}
       // A prompt or a greeting may come before the listing.
-      :other => if has_begun { draft.report(:unreadable(line_number)) }
+      :other => if has_begun { draft.report_stray(line_number) }
     }
   }
 

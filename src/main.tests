@@ -262,3 +262,10 @@ test "a name that dir couldn't spell doesn't show that the file is absent" with 
       == "Урок.mp4, 5 bytes\n  ivan: ./Урок.mp4\n  unknown for eva\n"
   })
 }
+
+test "a search for a path finds it on Windows drives too" with scenarios {
+  with_club(() => {
+    expect run_command("catalog ana.txt -s libre/gimp").stdout
+      == "gimp-setup.exe, 318,504,112 bytes\n  ana: E:\\Software libre\\GIMP\\gimp-setup.exe\n"
+  })
+}

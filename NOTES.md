@@ -47,6 +47,7 @@ Listings
 Copies
 - Names are compared without regard to case, to spaces at either end or to dots at the end, which
   Windows and FAT drives drop. Accents count, and dates don't.
+- In `--search` and `--want`, a slash and a backslash are the same.
 - In the catalog, copies have the same name and size. In a plan they also have the same path from the
   wanted folder down, wherever each drive keeps that folder.
 - `--want` takes a folder's name, or several names in a row such as `Cursos/Python`, at any depth. All

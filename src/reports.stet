@@ -44,8 +44,7 @@ pub fn write_catalog(drives: [Drive], search: Str?, add: fn([u8]) fails io.Error
 
   var shown = List<Size>()
   for position, version in versions {
-    if search is not some(words)
-        or version.sources.any(at => text_search.contains(at.path, words)) {
+    if search is not some(words) or version.sources.any(at => is_match(at.path, words)) {
       shown.push(position)
     }
   }
@@ -56,6 +55,11 @@ pub fn write_catalog(drives: [Drive], search: Str?, add: fn([u8]) fails io.Error
   }
 
   if shown.is_empty() { add("No listed file matches.\n" + non_holders([], drives)) }
+}
+
+// No name has a slash or a backslash in it, so either one stands for the other.
+fn is_match(path: Str, search: Str) -> Bool {
+  text_search.contains(path.replace(`\`, "/"), search.replace(`\`, "/"))
 }
 
 fn catalog_entry(version: Version, size_count: Int, drives: [Drive]) -> Text {

@@ -73,3 +73,13 @@ test "an entry out of its columns is only read if its size is certain" {
   expect parse_entry(" 1 234 notes.txt") is none
   expect parse_entry("             1,234              notes.txt") is none
 }
+
+test "another user's part of the recycle bin needn't be listed" {
+  bin: List<Text> = [
+    ` Directory of E:\$RECYCLE.BIN`,
+    `03/15/2024  02:30 PM    <DIR>          S-1-5-21-1001`,
+    `               0 File(s)              0 bytes`,
+  ]
+
+  expect read_texts(english[..11] + bin + english[11..]).is_complete()
+}

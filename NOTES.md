@@ -27,8 +27,8 @@
 Listings
 - A member is named by their listing's file name, less its extension. Two with one name are refused.
 - A listing is also incomplete if a line can't be read, a size is rounded (`ls -h`), a `dir` total is
-  wrong, or a subfolder's contents are missing from `dir` or `ls`. System folders such as `lost+found`
-  may be missing. A file in no known dialect is an incomplete listing with no files.
+  wrong, or a subfolder's contents are missing from `dir` or `ls`. System folders such as `lost+found`,
+  and folders in them, may be missing. A file in no known dialect is an incomplete listing with no files.
 - Only `dir` has totals, so whole lines lost from the middle of the others can go unnoticed.
   So can hidden files that a listing was made without.
 - An `ls` listing with no first heading, as on a Mac, is only complete if its next heading names a

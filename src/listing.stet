@@ -268,6 +268,7 @@ fn unlisted_folders(folders: [Folder]) -> List<Flaw> {
   listed = Set.of(folders.map(folder => folder.names))
   var flaws = List<Flaw>()
   for folder in folders {
+    if folder.names.any(name => system_folders.has(name)) { continue }
     for name in folder.subfolders {
       if not listed.has(copy folder.names + [name]) {
         flaws.push(:unlisted_folder(folder.path_of(name)))

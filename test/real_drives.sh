@@ -20,13 +20,13 @@ fill "beto/python básico/guía.pdf" 2001
 fill "beto/python básico/ejemplos/total 5" 5
 fill "carla/Python básico/guía.pdf" 2000
 fill "me/Python básico/guía.pdf" 1999
-mkdir "ana/vacía"
+mkdir "ana/vacía" ana/lost+found
 ln -s cursos ana/atajo
 fill "beto/GIMP/pinceles.zip" 30
 fill "me/GIMP" 31
 ln -s guía.pdf "me/Python básico/01  año 2024.mp4"
 
-list ana -lAR
+list ana -lAR -I lost+found
 list beto -laRn --time-style=long-iso
 list carla -ARog --full-time
 list me -lAR

@@ -1,12 +1,28 @@
 # Notes
 
 ## Open questions about the spec
+- **Should a plan keep some space in reserve?** It counts whole clusters, and one for each folder, and may
+  use the last one. A folder of many names takes more: 1,000 long names overran a plan by 82 KB on ext4.
+  The default cluster of 4K is also too small for large FAT32 and exFAT drives. A reserve, or a default
+  of 128K, would be safer, but would turn away files that fit.
 - **What shows that an `ls` or PowerShell listing wasn't cut short?** Neither prints a closing line, so
   a cut between two lines leaves no trace. We ask for a last line `END` or `FIN`. Without one, the
   listing's files count, but it never shows that a file is absent.
 - **What shows that such a listing didn't lose its start?** Its first folder has to be `.` or a drive's
   letter. One made of `/media/usb` or `E:\Python` is incomplete, even if that was meant, since it looks
   just like the last folder of a longer listing. Its files count, but it can't be the borrower's.
+- **Should a listing that may have holes show that a file is absent?** It does today. `ls` and PowerShell
+  have no totals, so lines lost from their middle can go unnoticed, and a lost PowerShell heading puts
+  its files in the folder before. A `dir /s` of one folder, or any listing made without hidden files,
+  is complete too. Copies can't keep clear of what the borrower's listing leaves out. The alternative
+  is to trust only a `dir /s` of the whole drive, or to ask for a count of lines after `END`.
+- **Is a file in the trash still held?** Today it is, so a wanted folder in your `.Trash-1000` is
+  "already yours". The alternative is to skip trash folders.
+- **What about names that `ls` changed?** On a terminal it prints `'a b.mp4'` with quotes, and `?` for
+  what it can't show. Both are legal in a name, so they're taken as part of it, and the real name is
+  called absent. The alternative is to call such a listing incomplete.
+- **What about a Linux name that the borrower's drive can't hold,** such as `Tema 1: ¿qué es?` on FAT? It's
+  left as it is in the copy list. The alternative is to rename the copy.
 - **Which of two sizes of a file is the wanted one?** A listing can't tell, so a plan fetches both,
   under different names.
 - **What if not everything fits?** Whole folders go first, in the order that they were asked for. The
@@ -28,9 +44,8 @@ Listings
 - A member is named by their listing's file name, less its extension. Two with one name are refused.
 - A listing is also incomplete if a line can't be read, a size is rounded (`ls -h`), a `dir` total is
   wrong, or a subfolder's contents are missing from `dir` or `ls`. System folders such as `lost+found`,
-  and folders in them, may be missing. A file in no known dialect is an incomplete listing with no files.
-- Only `dir` has totals, so whole lines lost from the middle of the others can go unnoticed.
-  So can hidden files that a listing was made without.
+  and folders in them, may be missing.
+- A file in no known dialect is an incomplete listing with no files.
 - An `ls` listing with no first heading, as on a Mac, is only complete if its next heading names a
   subfolder of the first folder. If that names another folder, the first one's files are left out.
 - If no size in an `ls` listing has four digits in one word, spaces may be grouping them. A line whose
@@ -42,7 +57,6 @@ Listings
   does one of only dots and spaces, or with a `?` in `dir` or PowerShell.
 - A line that's no part of the dialect may be the rest of a wrapped one, so the file or folder that's
   named just before it is left out.
-- Quotes and marks that `ls` adds to names are taken as part of them.
 
 Copies
 - Names are compared without regard to case, to spaces at either end or to dots at the end, which
@@ -52,6 +66,7 @@ Copies
   wanted folder down, wherever each drive keeps that folder.
 - `--want` takes a folder's name, or several names in a row such as `Cursos/Python`, at any depth. All
   folders that match are merged. A file in two wanted folders is fetched once, into the outer one.
+  The path that a listing was made of counts too, so `--want Media` matches all of `/media/usb`.
 - Copies go in the wanted folder at the top of your drive, and keep clear of the files, links and folders
   in your listing. Without `--have`, your drive is taken to be empty.
 - Of two sizes, yours keeps the plain name, or else the larger does. A folder that has the name of one
@@ -60,8 +75,6 @@ Copies
 
 Plans
 - In `--free`, a GB is 10⁹ bytes and a GiB is 2³⁰. With a unit, a point or a comma starts a fraction.
-- Each folder on the way to a copy counts as one cluster, except with `--cluster 1`. A folder of very
-  many names, or the file system's own records, can take more than that.
 - Files are chosen first, and then the fewest drives that hold them. If that search is too long, the
   plan says that fewer might do, though none of its drives can simply be left out.
 - The summary names the first ten files of each folder that there's no room for, and counts the rest.

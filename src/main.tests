@@ -269,3 +269,39 @@ test "a search for a path finds it on Windows drives too" with scenarios {
       == "gimp-setup.exe, 318,504,112 bytes\n  ana: E:\\Software libre\\GIMP\\gimp-setup.exe\n"
   })
 }
+
+fn with_three_small_files(scene: fn()) {
+  files: List<(Text, Int)> = [("Python/a.txt", 100), ("Python/b.txt", 100), ("Python/c.txt", 100)]
+  with_club(() => {
+    write_file("ana.txt", helpers.listing_by(:ls, files))
+    scene()
+  })
+}
+
+fn two_of_three(used: Str, free: Str) -> Text {
+  """
+    Borrow 1 drive:
+      ana: 2 files, 200 bytes
+    The copies take up {used} bytes of the {free} that are free.
+
+    Python: 0 already yours, 2 to copy, no room for 1 (100 bytes)
+      no room: Python/c.txt, 100 bytes
+
+    """
+}
+
+test "a plan leaves room for the names of its copies and their folders" with scenarios {
+  stdout = """
+    Borrow 1 drive:
+      ana: 3 files, 300 bytes
+    The copies take up 20,480 bytes of the 20,480 that are free.
+
+    Python: 0 already yours, 3 to copy
+
+    """
+  with_three_small_files(() => {
+    expect run_command("plan ana.txt -w Python -f 20480 --cluster 4K") == CommandResult { stdout }
+    expect run_command("plan ana.txt -w Python -f 20479 --cluster 4K")
+      == CommandResult { exit_code: 1, stdout: two_of_three("15,360", "20,479") }
+  })
+}

@@ -52,6 +52,12 @@ pub fn Plan.of(collection: Collection, room: Room) -> Plan {
   claim result.transfers.sum(transfer => transfer.source.size) <= room.free
   claim result.used <= room.free
 
+  // Unless only bytes are counted, there's also room for every name, even that of an empty file.
+  claim if room.cluster > 1 {
+    result.transfers.sum(transfer => transfer.source.size + 1_024) + result.folders.size * 1_024
+      <= room.free
+  }
+
   // The space that's used is exactly that of the copies and of each folder on the way to one.
   claim result.used
     == result.transfers.sum(transfer => on_disk(transfer.source.size, room.cluster))

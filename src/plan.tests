@@ -142,8 +142,11 @@ fn check_space(plan: Plan, room: Room) {
 }
 
 fn space_for(copies: [Entry], room: Room) -> Int {
-  folder_count = if room.cluster == 1 { 0 } else { folders_above(copies.map(file => file.0)).size }
-  copies.sum(file => file.1.round_up(room.cluster)) + folder_count * room.cluster
+  if room.cluster == 1 { return copies.sum(file => file.1) }
+
+  folder_count = folders_above(copies.map(file => file.0)).size
+  in_clusters = copies.sum(file => file.1.round_up(room.cluster)) + folder_count * room.cluster
+  in_clusters + (copies.size + folder_count) * 1_024
 }
 
 // Rule 5.
@@ -200,8 +203,15 @@ fn check_nothing_is_fetched_again(plan: Plan, club: Club) {
   expect copied_by(next, club) == club.missing().difference(copied_by(plan, club))
 }
 
-test "a plan keeps every rule" (club: Club, free: u8, has_clusters: Bool) {
-  check_plan(club, Room { free, cluster: if has_clusters { 4 } else { 1 } })
+type NameCount = Int where 0 <= it <= 40
+
+test "a plan keeps every rule" (club: Club, bytes: u8, names: NameCount, has_clusters: Bool) {
+  check_plan(club, room_for(bytes, names, has_clusters))
+}
+
+fn room_for(bytes: Int, names: Int, has_clusters: Bool) -> Room {
+  if not has_clusters { return Room { free: bytes, cluster: 1 } }
+  Room { free: bytes + names * 1_024, cluster: 4 }
 }
 
 test "with room for everything, nothing is left to fetch" (club: Club) {
@@ -230,7 +240,7 @@ test "a busy club's plan keeps every rule, for every two wanted folders" {
 
     own = random_files(edit rng, 5)
     club = Club { members, own, own_lister: Lister.all[round % 3], wants: copy wants }
-    check_plan(club, Room { free: rng.below(80), cluster: if round < 3 { 4 } else { 1 } })
+    check_plan(club, room_for(rng.below(80), rng.below(20), has_clusters: round < 3))
   }
 }
 

@@ -15,11 +15,16 @@ pub fn parse_cluster(text: Str) -> ClusterSize? {
 
 pub data Room { free: ByteCount, cluster: ClusterSize }
 
-// What a file takes up on the disk.
+// What the name of a file or a folder takes up, in the folder that holds it.
+pub spec fn name_on_disk(cluster: ClusterSize) -> Int {
+  if cluster == 1 { 0 } else { 1_024 }
+}
+
+// What a file takes up on the disk, with its name.
 pub spec fn on_disk(size: Int, cluster: ClusterSize) -> Int {
   claim result >= size
 
-  size.ceil_div(cluster) * cluster
+  size.ceil_div(cluster) * cluster + name_on_disk(cluster)
 }
 
 fn Room.file_space(self, size: ByteCount) -> i128 {
@@ -28,9 +33,9 @@ fn Room.file_space(self, size: ByteCount) -> i128 {
   i128(size.ceil_div(@cluster)) * @cluster
 }
 
-// What folders take up on the disk, which is a cluster each.
+// What folders take up on the disk, which is a cluster and a name each.
 pub spec fn folders_on_disk(count: Int, cluster: ClusterSize) -> Int {
-  if cluster == 1 { 0 } else { count * cluster }
+  if cluster == 1 { 0 } else { count * (cluster + name_on_disk(cluster)) }
 }
 
 fn Room.folder_space(self, count: Size) -> i128 {

@@ -1,10 +1,7 @@
 # Notes
 
 ## Open questions about the spec
-- **Should a plan keep some space in reserve?** It counts whole clusters, and one for each folder, and may
-  use the last one. A folder of many names takes more: 1,000 long names overran a plan by 82 KB on ext4.
-  The default cluster of 4K is also too small for large FAT32 and exFAT drives. A reserve, or a default
-  of 128K, would be safer, but would turn away files that fit.
+- **Should the default cluster be larger?** 4K is too small for large FAT32 and exFAT drives.
 - **What shows that an `ls` or PowerShell listing wasn't cut short?** Neither prints a closing line, so
   a cut between two lines leaves no trace. We ask for a last line `END` or `FIN`. Without one, the
   listing's files count, but it never shows that a file is absent.
@@ -32,7 +29,7 @@
 
 ## Rules that must always hold
 1. Files with the same name but different byte sizes are never treated as copies.
-2. A plan never exceeds my free space.
+2. A plan never exceeds my free space, counting the room that names take.
 3. A listing that was cut short never counts as proof that a file is absent.
 4. A lender is only asked for files that are in their listing, by the name and size that it gives.
 5. Every wanted file that I lack is on exactly one copy list, or I'm told that there's no room for it.

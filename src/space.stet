@@ -20,6 +20,12 @@ pub spec fn name_on_disk(cluster: ClusterSize) -> Int {
   if cluster == 1 { 0 } else { 1_024 }
 }
 
+fn Room.name_space(self) -> Int {
+  claim result == name_on_disk(@cluster)
+
+  if @cluster == 1 { 0 } else { 1_024 }
+}
+
 // What a file takes up on the disk, with its name.
 pub spec fn on_disk(size: Int, cluster: ClusterSize) -> Int {
   claim result >= size
@@ -30,7 +36,7 @@ pub spec fn on_disk(size: Int, cluster: ClusterSize) -> Int {
 fn Room.file_space(self, size: ByteCount) -> i128 {
   claim result == on_disk(size, @cluster)
 
-  i128(size.ceil_div(@cluster)) * @cluster
+  i128(size.ceil_div(@cluster)) * @cluster + @name_space()
 }
 
 // What folders take up on the disk, which is a cluster and a name each.
@@ -41,7 +47,7 @@ pub spec fn folders_on_disk(count: Int, cluster: ClusterSize) -> Int {
 fn Room.folder_space(self, count: Size) -> i128 {
   claim result == folders_on_disk(count, @cluster)
 
-  if @cluster == 1 { 0 } else { i128(count) * @cluster }
+  if @cluster == 1 { 0 } else { i128(count) * (i128(@cluster) + @name_space()) }
 }
 
 // The files that were chosen, and the folders on the way to them.

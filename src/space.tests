@@ -16,10 +16,12 @@ test "whole folders come first, in order, and then single files" {
   expect chosen(files, 0, 1) == ([], 0)
 }
 
-test "files and their folders take whole clusters" {
+test "files and their folders take whole clusters, and their names don't" {
   files: List<(Text, Int)> = [("A/x/1", 1), ("A/x/2", 4097), ("A/x/3", 0)]
-  expect chosen(files, 5 * 4096, 4096) == (["A/x/1", "A/x/2", "A/x/3"], 5 * 4096)
-  expect chosen(files, 5 * 4096 - 1, 4096) == (["A/x/1", "A/x/3"], 3 * 4096)
+  all = 5 * 4096 + 5 * 1024
+  expect chosen(files, all, 4096) == (["A/x/1", "A/x/2", "A/x/3"], all)
+  expect chosen(files, all - 1, 4096) == (["A/x/1", "A/x/2"], all - 1024)
+  expect chosen(files, all - 1025, 4096) == (["A/x/1", "A/x/3"], 3 * 4096 + 4 * 1024)
 }
 
 test "the largest sizes don't overflow" {
@@ -27,6 +29,7 @@ test "the largest sizes don't overflow" {
   files: List<(Text, Int)> = [("A/1", most), ("A/2", most)]
   expect chosen(files, most, 1) == (["A/1"], most)
   expect chosen(files, most, 4096) == ([], 0)
+  expect chosen(files, most, 1 << 62) == ([], 0)
 }
 
 test parse_cluster {

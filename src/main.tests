@@ -305,3 +305,10 @@ test "a plan leaves room for the names of its copies and their folders" with sce
       == CommandResult { exit_code: 1, stdout: two_of_three("15,360", "20,479") }
   })
 }
+
+test "a plan without --cluster fits a large exFAT drive" with scenarios {
+  with_three_small_files(() => {
+    result = run_command("plan ana.txt -w Python -f 400000")
+    expect result.exit_code == 1 and result.stdout == two_of_three("396,288", "400,000")
+  })
+}

@@ -312,3 +312,19 @@ test "a plan without --cluster fits a large exFAT drive" with scenarios {
     expect result.exit_code == 1 and result.stdout == two_of_three("396,288", "400,000")
   })
 }
+
+type SmallSize = Int where 0 <= it <= 300_000
+type SmallFiles = List<SmallSize> where 1 <= it.size <= 5
+
+test "without --cluster, files that would overfill any usual disk aren't all planned" (
+  all_sizes: SmallFiles,
+) with scenarios {
+  files = List.filled_by(all_sizes.size, at => ("A/{at}", Int(all_sizes[at])))
+  with_club(() => {
+    write_file("ana.txt", helpers.listing_by(:ls, files))
+    for cluster in [512, 4_096, 32_768, 131_072] {
+      needed = files.sum(file => file.1.round_up(cluster) + 1_024) + cluster + 1_024
+      expect run_command("plan ana.txt -w A -f {needed - 1}").stdout.contains("no room for")
+    }
+  })
+}

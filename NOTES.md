@@ -1,7 +1,6 @@
 # Notes
 
 ## Open questions about the spec
-- **Should the default cluster be larger?** 4K is too small for large FAT32 and exFAT drives.
 - **What shows that an `ls` or PowerShell listing wasn't cut short?** Neither prints a closing line, so
   a cut between two lines leaves no trace. We ask for a last line `END` or `FIN`. Without one, the
   listing's files count, but it never shows that a file is absent.

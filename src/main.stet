@@ -26,11 +26,11 @@ data CatalogOptions {
 }
 
 data PlanOptions {
-  want: List<Text>,      // a folder to complete. Repeat this, with the most wanted first
-  free: Text,            // your free space, as in 700MB, 1,5GB or 1.234.567
-  have: cli.File?,       // a listing of your own drive
-  cluster: Text = "4K",  // your disk's cluster size, or 1 to count only the files' bytes
-  out: cli.File?,        // a new folder for the copy lists. Without it, the plan is only shown
+  want: List<Text>,        // a folder to complete. Repeat this, with the most wanted first
+  free: Text,              // your free space, as in 700MB, 1,5GB or 1.234.567
+  have: cli.File?,         // a listing of your own drive
+  cluster: Text = "128K",  // your disk's cluster size, or 1 to count only the files' bytes
+  out: cli.File?,          // a new folder for the copy lists. Without it, the plan is only shown
 } where not want.is_empty(), "name at least one folder with --want"
 
 Command is cli.Cli

@@ -91,7 +91,7 @@ test "a plan says what to borrow and what's left, and writes a list for each len
       ana: 3 files, 381,579,113 bytes
       beto: 2 files, 73,884,430 bytes
       dani: 1 file, 95,000,120 bytes
-    The copies take up 550,499,328 bytes of the 600,000,000 that are free.
+    The copies take up 551,298,048 bytes of the 600,000,000 that are free.
 
     python básico: 1 already yours, 4 to copy
     GIMP: 0 already yours, 1 to copy

@@ -32,7 +32,7 @@ list carla -ARog --full-time
 list me -lAR
 "$PROGRAM" check ana.txt beto.txt carla.txt me.txt
 
-plan() { "$PROGRAM" plan ./*.txt --have me.txt --want "Python básico" --want GIMP --free 1MB "$@"; }
+plan() { "$PROGRAM" plan ./*.txt --have me.txt --want "Python básico" --want GIMP --free 2MB "$@"; }
 plan --out lists
 [ "$(ls lists | tr '\n' ' ')" = "ana.txt beto.txt " ]
 

@@ -26,11 +26,11 @@ data CatalogOptions {
 }
 
 data PlanOptions {
-  want: List<Text>,        // a folder to complete. Repeat this, with the most wanted first
-  free: Text,              // your free space, as in 700MB, 1,5GB or 1.234.567
-  have: cli.File?,         // a listing of your own drive
-  cluster: Text = "128K",  // your disk's cluster size, or 1 to count only the files' bytes
-  out: cli.File?,          // a new folder for the copy lists. Without it, the plan is only shown
+  want: List<Text>,  // a folder to complete. Repeat this, with the most wanted first
+  free: Text,        // your free space, as in 700MB, 1,5GB or 1.234.567
+  have: cli.File?,   // a listing of your own drive
+  cluster: Text?,    // your disk's cluster size (default 128K), or 1 to count only files' bytes
+  out: cli.File?,    // a new folder for the copy lists. Without it, the plan is only shown
 } where not want.is_empty(), "name at least one folder with --want"
 
 Command is cli.Cli
@@ -52,6 +52,9 @@ type Refusal { message: Text }
 // The exit codes for a finished job that has gaps, and for one that wasn't done.
 const has_gaps: u8 = 1
 const not_done: u8 = 2
+
+// Few members know their disk's cluster size, so this is that of a large exFAT drive.
+const default_cluster = "128K"
 
 fn main() -> u8 {
   command = cli.read<Command>("drives") catch e { return cli.report(e) }
@@ -109,13 +112,19 @@ fn make_plan(listings: [cli.File], options: PlanOptions) -> u8 {
   }
 
   print(reports.plan_summary(plan, room.free, drives))
+  if options.cluster is none and plan.leaves_files_out() {
+    io.print_error(
+      "Counted in clusters of {default_cluster}. More may fit if you give your disk's with --cluster."
+    )
+  }
+
   if plan.has_gaps() { has_gaps } else { 0 }
 }
 
 fn room_of(options: PlanOptions) -> Room {
   free = sizes.parse_free_space(options.free)
     else fail Refusal { message: "--free needs a size, such as 700MB" }
-  cluster = space.parse_cluster(options.cluster)
+  cluster = space.parse_cluster(options.cluster else default_cluster)
     else fail Refusal { message: "--cluster needs a power of two, such as 32K" }
   Room { free, cluster }
 }

@@ -7,6 +7,10 @@ import ./helpers
 const club = embed "../examples/club/"
 const mine: [u8] = embed "../examples/mine.txt"
 const dani_warning = "dani's listing is incomplete:\n  it was cut short\n"
+
+const cluster_hint =
+  "Counted in clusters of 128K. More may fit if you give your disk's with --cluster.\n"
+
 const everyone = "dani.txt ana.txt beto.txt carla.txt"
 
 fn with_club(scene: fn()) {
@@ -113,7 +117,7 @@ test "a plan says what to borrow and what's left, and writes a list for each len
     """
   with_club(() => {
     expect run_command("{big_plan} -o lists")
-      == CommandResult { exit_code: 1, stdout, stderr: dani_warning }
+      == CommandResult { exit_code: 1, stdout, stderr: dani_warning + cluster_hint }
     expect read_file("lists/beto.txt") == from_beto
     expect ["ana", "carla", "dani"].map(name => read_file("lists/{name}.txt")?.count("\n"))
       == [some(5), none, some(3)]
@@ -326,5 +330,14 @@ test "without --cluster, files that would overfill any usual disk aren't all pla
       needed = files.sum(file => file.1.round_up(cluster) + 1_024) + cluster + 1_024
       expect run_command("plan ana.txt -w A -f {needed - 1}").stdout.contains("no room for")
     }
+  })
+}
+
+test "--cluster is suggested only if it wasn't given, and a file has no room" with scenarios {
+  with_three_small_files(() => {
+    expect run_command("plan ana.txt -w Python -f 400000").stderr == cluster_hint
+    expect run_command("plan ana.txt -w Python -f 0").stderr == cluster_hint
+    expect run_command("plan ana.txt -w Python -f 400000 --cluster 128K").stderr == ""
+    expect run_command("plan ana.txt -w Python -w Inkscape -f 1MB").stderr == ""
   })
 }

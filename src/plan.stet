@@ -137,8 +137,12 @@ pub fn Plan.shares(self) -> List<Share> {
   shares
 }
 
+pub fn Plan.leaves_files_out(self) -> Bool {
+  @outcomes.any(outcome => not outcome.left_out.is_empty())
+}
+
 pub fn Plan.has_gaps(self) -> Bool {
-  @outcomes.any(outcome => not outcome.is_found() or not outcome.left_out.is_empty())
+  @leaves_files_out() or @outcomes.any(outcome => not outcome.is_found())
 }
 
 // Whether none of the other drives has the file.

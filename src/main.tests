@@ -341,3 +341,36 @@ test "--cluster is suggested only if it wasn't given, and a file has no room" wi
     expect run_command("plan ana.txt -w Python -w Inkscape -f 1MB").stderr == ""
   })
 }
+
+test "a folder that the borrower deleted is fetched again, under its plain name" with scenarios {
+  stdout = """
+    Borrow 1 drive:
+      ana: 1 file, 5,000 bytes
+    The copies take up 5,000 bytes of the 1,000,000 that are free.
+
+    Python: 0 already yours, 1 to copy
+
+    """
+  deleted = ".Trash-1000/files/Python"
+  lent: List<(Text, Int)> = [("{deleted}/old.mp4", 7_000), ("Python/a.mp4", 5_000)]
+  own: List<(Text, Int)> = [("{deleted}/a.mp4", each(5_000, 6_000))]
+  with_club(() => {
+    write_file("ana.txt", helpers.listing_by(:ls, lent))
+    write_file("me.txt", helpers.listing_by(:ls, own))
+    expect run_command("plan ana.txt -w Python --have me.txt -f 1MB --cluster 1 -o lists")
+      == CommandResult { stdout }
+    expect read_file("lists/ana.txt")?.ends_with("\n5000\t./Python/a.mp4\tPython/a.mp4\n") == true
+  })
+}
+
+test "files in the trash aren't cataloged, though check counts them" with scenarios {
+  bin = "$Recycle.Bin/S-1-5-21"
+  deleted: List<(Text, Int)> = [("{bin}/a.mp4", 5_000), ("{bin}/old/a.mp4", 6_000)]
+  stdout = "a.mp4, 5,000 bytes\n  ana: ./.Trash-talk/a.mp4\n  absent from beto\n"
+  with_club(() => {
+    write_file("ana.txt", helpers.listing_by(:ls, [(".Trash-talk/a.mp4", 5_000)]))
+    write_file("beto.txt", helpers.listing_by(:dir, deleted))
+    expect run_command("catalog ana.txt beto.txt") == CommandResult { stdout }
+    expect run_command("check beto.txt").stdout.ends_with(" 2  11,000  complete\n")
+  })
+}

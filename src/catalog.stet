@@ -7,10 +7,11 @@ import ./sizes { ByteCount }
 // One line of a listing. `drive` is a position in the list of drives.
 pub data Source { drive: Size, path: Text, size: ByteCount }
 
-// Whether its drive's listing has a file of that path and size.
+// Whether its drive's listing has a file of that path and size, outside the trash.
 pub spec fn Source.is_listed(self, drives: [Drive]) -> Bool {
   drives.get(@drive) is some(drive) and any folder in drive.listing.folders {
-    any file in folder.files { @path == folder.path_of(file.name) and @size == file.size }
+    not folder.is_in_trash()
+      and any file in folder.files { @path == folder.path_of(file.name) and @size == file.size }
   }
 }
 
@@ -85,6 +86,10 @@ pub fn Catalog.add(edit self, key: Str, name: Str, take source: Source) -> ignor
 
 // Catalogs every file by its name, whatever folder it's in.
 pub fn Catalog.of(drives: [Drive]) -> Catalog {
+  claim every source: Source {
+    if result.has_source(source) { source.is_listed(drives) }
+  }
+
   var catalog = Catalog()
   for index, drive in drives {
     for folder in drive.listing.folders {

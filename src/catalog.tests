@@ -1,4 +1,5 @@
-import ./helpers { drive_with }
+import ./helpers { drive_with, files_of, listing_by }
+import ./listing { Lister }
 
 fn versions_of(drives: [Drive]) -> List<(Text, Int, List<Size>)> {
   Catalog.of(drives).versions.map(version => (version.name, version.size, version.holders()))
@@ -23,4 +24,25 @@ test "an incomplete listing shows that a file is held, but never that it's absen
 
   sources = Catalog.of(drives).versions[0].sources
   expect List.filled_by(3, index => presence(sources, drives, index)) == [:held, :absent, :unknown]
+}
+
+fn is_cataloged(lister: Lister, path: Str) -> Bool {
+  drive = Drive.read("ana", listing_by(lister, [(path, 5)]))
+  expect drive.listing.is_complete() and files_of(drive.listing).size == 1
+  not Catalog.of([drive]).versions.is_empty()
+}
+
+test "nobody holds a file in a trash folder, in any case and at any depth" {
+  name = each(".Trash", ".Trashes", "$Recycle.Bin", ".Trash-0", ".Trash-99999999999999999999999")
+  for spelling in ["{name}", name.lower_ascii(), name.upper_ascii()] {
+    for path in ["{spelling}/x", "a/b/{spelling}/x", "{spelling}/a/b/x"] {
+      for lister in Lister.all { expect not is_cataloged(lister, path) }
+    }
+  }
+}
+
+test "a name that's only like a trash folder's is held, and so is a file that's named as one" {
+  lister = each(Lister.all)
+  name = each("Trash", ".Trash-", ".Trash-1a", ".Trash-+1", ".Trash1", ".Trashes-1", "a.Trash")
+  expect is_cataloged(lister, "{name}/x") and is_cataloged(lister, "{name}/.Trash")
 }

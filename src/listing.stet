@@ -53,6 +53,18 @@ pub fn Folder.is_within(self, outer: Folder) -> Bool {
   @names.first_items(outer.names.size) == outer.names
 }
 
+// Nobody holds the files of such a folder, though they're listed.
+pub fn Folder.is_in_trash(self) -> Bool { @names.any(name => is_trash(name)) }
+
+fn is_trash(name: Str) -> Bool {
+  lower = name.lower_ascii()
+  if lower.strip_prefix(".trash-") is some(user) {
+    return not user.is_empty() and user.bytes.all(c => c.is_digit())
+  }
+
+  lower is ".trash" | ".trashes" | "$recycle.bin"
+}
+
 pub fn Folder.path_of(self, name: Str) -> Text {
   "{@path.trim_suffix(@separator.text)}{@separator.text}{name}"
 }

@@ -24,7 +24,12 @@ table Place              | path: Str {
   like_part_of_a_wish    | "Cursos"
   like_the_end_of_a_wish | "Cursos/A"
   unwanted               | "C/x"
+  deleted                | ".Trash-1000/files/A/x"
+  deleted_deep           | "old/$Recycle.Bin/Cursos/A/d/x"
+  deleted_in_a_wish      | "A/.Trashes/B/x"
 }
+
+fn Place.is_deleted(self) -> Bool { self is :deleted | :deleted_deep | :deleted_in_a_wish }
 
 table Want  | path: Str {
   first     | "A"
@@ -68,6 +73,8 @@ fn plain(path: Str) -> Text {
 
 // What the file is known as in that wanted folder, if it's in there.
 fn identity_in(want: Want, file: Held) -> Entry? {
+  if file.place.is_deleted() { return none }
+
   path = "/{plain(file.place.path)}"
   start = try path.find_bytes("/{plain(want.path)}/")
   (path[start + 1..], file.size)
@@ -158,7 +165,8 @@ fn check_nothing_is_forgotten(plan: Plan, club: Club, copied: Set<Entry>) {
     all_left_out.extend(left_out)
 
     // Whatever a lender has in this folder ends up on the drive, or is reported for this folder.
-    known = entries_of(club.own) + copied.keys() + left_out
+    kept = club.own.filter(file => not file.place.is_deleted())
+    known = entries_of(kept) + copied.keys() + left_out
     for (path, size) in club.lent().filter_map(file => identity_in(want, file)) {
       expect known.any(file => "/{plain(file.0)}".ends_with("/{path}") and file.1 == size)
     }
@@ -218,6 +226,13 @@ test "with room for everything, nothing is left to fetch" (club: Club) {
   room = Room { free: 1_000, cluster: 1 }
   check_plan(club, room)
   expect plan_for(club, entries_of(club.own), room).transfers.size == club.missing().size
+}
+
+test "what's in the borrower's trash changes no copy" (club: Club, deleted: List<Held>) {
+  room = Room { free: 1_000, cluster: 1 }
+  own = entries_of(club.own)
+  trash = entries_of(club.lent() + deleted).map(((path, size)) => (".Trash/{path}", size))
+  expect plan_for(club, trash + own, room).transfers == plan_for(club, own, room).transfers
 }
 
 fn random_files(edit rng: random.Rng, count: Size) -> List<Held> {

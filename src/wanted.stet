@@ -60,9 +60,11 @@ pub spec fn stands_for(one: FileId, other: FileId) -> Bool {
   one.1 == other.1 and one.0.ends_with(other.0)
 }
 
-// Whether these folders of a listing have the file in that wanted folder.
+// Whether these folders of a listing have the file in that wanted folder, outside the trash.
 pub spec fn shows(folders: [Folder], wishes: [Wish], wish: Int, id: FileId) -> Bool {
-  any folder in folders { is_among(matches_of(folder, wishes), folder.files, wish, id) }
+  any folder in folders {
+    not folder.is_in_trash() and is_among(matches_of(folder, wishes), folder.files, wish, id)
+  }
 }
 
 spec fn is_among(matches: [Match], files: [File], wish: Int, id: FileId) -> Bool {
@@ -102,7 +104,7 @@ pub fn collect(wishes: [Wish], lenders: [Drive], own: Listing?) -> Collection {
   // No file is needed twice.
   claim if succeeds { result.needs.all_distinct(need => need.version.id()) }
 
-  // Every source is in its lender's listing, at that path and size.
+  // Every source is in its lender's listing, at that path and size, and isn't in the trash.
   claim if succeeds {
     every need in result.needs {
       every source in need.version.sources { source.is_listed(lenders) }

@@ -12,8 +12,6 @@
   its files in the folder before. A `dir /s` of one folder, or any listing made without hidden files,
   is complete too. Copies can't keep clear of what the borrower's listing leaves out. The alternative
   is to trust only a `dir /s` of the whole drive, or to ask for a count of lines after `END`.
-- **Is a file in the trash still held?** Today it is, so a wanted folder in your `.Trash-1000` is
-  "already yours". The alternative is to skip trash folders.
 - **What about names that `ls` changed?** On a terminal it prints `'a b.mp4'` with quotes, and `?` for
   what it can't show. Both are legal in a name, so they're taken as part of it, and the real name is
   called absent. The alternative is to call such a listing incomplete.
@@ -34,6 +32,7 @@
 5. Every wanted file that I lack is on exactly one copy list, or I'm told that there's no room for it.
 6. Following a plan never puts one file on top of another.
 7. I'm never sent to borrow a drive that the plan could do without.
+8. A file in the trash is never fetched, and never stands in for one that I want.
 
 ## Other rules
 Listings
@@ -68,6 +67,8 @@ Copies
 - Of two sizes, yours keeps the plain name, or else the larger does. A folder that has the name of one
   of your files gets ` (folder)` after it, even if it's the wanted folder itself.
   Later plans recognize both kinds of renaming.
+- Rule 6 covers the trash too. A copy that would replace a file there, as one from a folder `.Trash.`
+  could, gets its size in its name.
 
 Plans
 - In `--free`, a GB is 10⁹ bytes and a GiB is 2³⁰. With a unit, a point or a comma starts a fraction.

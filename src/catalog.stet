@@ -84,7 +84,7 @@ pub fn Catalog.add(edit self, key: Str, name: Str, take source: Source) -> ignor
   position
 }
 
-// Catalogs every file by its name, whatever folder it's in.
+// Catalogs every file outside the trash by its name, whatever folder it's in.
 pub fn Catalog.of(drives: [Drive]) -> Catalog {
   claim every source: Source {
     if result.has_source(source) { source.is_listed(drives) }
@@ -93,6 +93,7 @@ pub fn Catalog.of(drives: [Drive]) -> Catalog {
   var catalog = Catalog()
   for index, drive in drives {
     for folder in drive.listing.folders {
+      if folder.is_in_trash() { continue }
       for file in folder.files {
         source = Source { drive: index, path: folder.path_of(file.name), size: file.size }
         catalog.add(key_of(file.name), file.name, source)

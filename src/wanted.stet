@@ -147,9 +147,11 @@ fn Match.name_for(self, file: File) -> Text { "{@plain_path}/{plain_name(file)}"
 
 fn plain_name(file: File) -> Text { destinations.untagged_file(file.name, file.size) }
 
-// The outermost wanted folder comes first.
+// The outermost wanted folder comes first. What's in the trash is in none.
 fn matches_of(folder: Folder, wishes: [Wish]) -> List<Match> {
   claim every found in result { result[0].key.ends_with(found.key) }
+
+  if folder.is_in_trash() { return [] }
 
   keys = folder.names.map(name => folder_key(name))
   var starts = List<(Size, Size)>()

@@ -138,3 +138,8 @@ test "dots at the end of a name don't lead a copy on top of another file" {
   expect destinations_for("A", "A/d./x", ls_listing([("A/d/x", 5)])) == []
   expect destinations_for("A", "A/.. /x", ls_listing([("x", 7)])) == []
 }
+
+test "a copy doesn't replace even a file in the trash" {
+  own = ls_listing([("A/.Trash/x", 5)])
+  expect destinations_for("A", "A/.Trash./x", own) == ["A/.Trash/x (5 bytes)"]
+}

@@ -374,3 +374,39 @@ test "files in the trash aren't cataloged, though check counts them" with scenar
     expect run_command("check beto.txt").stdout.ends_with(" 2  11,000  complete\n")
   })
 }
+
+test "a dir of one folder doesn't pass for the whole drive" with scenarios {
+  one_folder = """
+     Directory of E:\\Cursos
+
+    03/15/2024  02:30 PM    <DIR>          .
+    03/15/2024  02:30 PM    <DIR>          ..
+    03/15/2024  02:30 PM             1,000 x.pdf
+                   1 File(s)          1,000 bytes
+
+         Total Files Listed:
+                   1 File(s)          1,000 bytes
+                   2 Dir(s)  10,000,000 bytes free
+
+    """
+  stdout = """
+    a.mp4, 5,000 bytes
+      ana: ./Python/a.mp4
+      unknown for beto
+    x.pdf, 1,000 bytes
+      beto: E:\\Cursos\\x.pdf
+      absent from ana
+
+    """
+  stderr = """
+    beto's listing is incomplete:
+      it doesn't start at . or a drive's letter, so its first lines may be lost
+
+    """
+  with_club(() => {
+    write_file("ana.txt", helpers.listing_by(:ls, [("Python/a.mp4", 5_000)]))
+    write_file("beto.txt", one_folder)
+    expect run_command("catalog ana.txt beto.txt") == CommandResult { stdout, stderr }
+    expect run_command("plan ana.txt --have beto.txt -w Python -f 1GB").exit_code == 2
+  })
+}

@@ -103,6 +103,8 @@ pub spec fn final_line(lines: [Str]) -> Str? {
 }
 
 pub type Listing { pub readonly folders: List<Folder>, pub readonly flaws: List<Flaw> }
+  // Whatever made it, a listing is only complete if it starts at the top of the drive.
+  claim if @flaws.is_empty() { has_top(@folders) }
 
 pub fn Listing.is_complete(self) -> Bool { @flaws.is_empty() }
 

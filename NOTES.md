@@ -1,17 +1,9 @@
 # Notes
 
 ## Open questions about the spec
-- **What shows that an `ls` or PowerShell listing wasn't cut short?** Neither prints a closing line, so
-  a cut between two lines leaves no trace. We ask for a last line `END` or `FIN`. Without one, the
-  listing's files count, but it never shows that a file is absent.
-- **What shows that such a listing didn't lose its start?** Its first folder has to be `.` or a drive's
-  letter. One made of `/media/usb` or `E:\Python` is incomplete, even if that was meant, since it looks
-  just like the last folder of a longer listing. Its files count, but it can't be the borrower's.
-- **Should a listing that may have holes show that a file is absent?** It does today. `ls` and PowerShell
-  have no totals, so lines lost from their middle can go unnoticed, and a lost PowerShell heading puts
-  its files in the folder before. A `dir /s` of one folder, or any listing made without hidden files,
-  is complete too. Copies can't keep clear of what the borrower's listing leaves out. The alternative
-  is to trust only a `dir /s` of the whole drive, or to ask for a count of lines after `END`.
+- **What shows that an `ls` was run at the top of the drive?** Nothing does. After `cd Cursos` it starts
+  at `.` too, so it passes for the whole drive, despite rule 9. The alternative is to ask for the
+  output of `pwd` and `df .` in each such listing.
 - **What about names that `ls` changed?** On a terminal it prints `'a b.mp4'` with quotes, and `?` for
   what it can't show. Both are legal in a name, so they're taken as part of it, and the real name is
   called absent. The alternative is to call such a listing incomplete.
@@ -33,6 +25,7 @@
 6. Following a plan never puts one file on top of another.
 7. I'm never sent to borrow a drive that the plan could do without.
 8. A file in the trash is never fetched, and never stands in for one that I want.
+9. A listing of one folder below the top of a drive never counts as proof that a file is absent.
 
 ## Other rules
 Listings

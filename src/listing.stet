@@ -9,11 +9,11 @@ pub table Separator | text: Str {
   backslash         | `\`
 }
 
-// The programs that make listings. Totals show a lost file wherever it was, even at the start.
-pub table Lister | separator: Separator | has_totals: Bool | lists_empty_folders: Bool {
-  dir            | :backslash           | true             | true
-  ls             | :slash               | false            | true
-  powershell     | :backslash           | false            | false
+// The programs that make listings.
+pub table Lister | separator: Separator | lists_empty_folders: Bool {
+  dir            | :backslash           | true
+  ls             | :slash               | true
+  powershell     | :backslash           | false
 }
 
 // `path` is spelled as in the listing, and `names` are the folders along it.
@@ -267,11 +267,10 @@ pub fn Draft.resume(edit self) { @has_ended = false }
 pub fn Draft.finish(take self, take unended: Flaw) -> Listing {
   // A listing is only complete if its end was seen, and no flaw was reported on the way.
   claim if result.is_complete() { old @has_ended and (old @flaws).is_empty() }
-  claim if result.is_complete() and not (old @lister).has_totals { has_top(result.folders) }
 
   var flaws = List<Flaw>()
   if not @has_ended { flaws.push(unended) }
-  if @lacks_start and not @lister.has_totals { flaws.push(:no_start) }
+  if @lacks_start { flaws.push(:no_start) }
   flaws.append(take @flaws)
   if @lister.lists_empty_folders { flaws.append(unlisted_folders(@folders)) }
   Listing { folders: take @folders, flaws }

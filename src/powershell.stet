@@ -19,9 +19,6 @@ pub fn read(lines: [Str]) -> Listing {
     listing.final_line(lines) is some(last) and listing.is_end_mark(last)
   }
 
-  // It isn't complete if its paths show that the top of the drive is missing.
-  claim if result.is_complete() { listing.has_top(result.folders) }
-
   var draft = Draft(:powershell), has_begun = false
   for index, text in lines {
     invariant if draft.has_ended {

@@ -20,9 +20,6 @@ pub fn read(lines: [Str]) -> Listing {
     listing.final_line(lines) is some(last) and listing.is_end_mark(last)
   }
 
-  // It isn't complete if its paths show that the top of the drive is missing.
-  claim if result.is_complete() { listing.has_top(result.folders) }
-
   may_be_spaced = may_group_by_spaces(lines)
   var draft = Draft(:ls), has_begun = false
 

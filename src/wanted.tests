@@ -65,16 +65,12 @@ fn destinations_for(want: Str, lent: Str, own: Str) -> List<Text> {
     .map(need => need.destination)
 }
 
-fn listing_of_subfolder(files: [(Text, Int)]) -> Text {
-  listing_by(:dir, files).replace(`E:\`, `E:\Club\`)
-}
-
 test "a wanted folder gives way to a file at the top of the borrower's drive" {
   entry = "total 8\n-rw-r--r-- 1 a a 7 Mar 15 14:30 python\nEND\n"
   total = "1 File(s) 7 bytes\n"
   own = each(
     ".:\n{entry}",
-    listing_of_subfolder([("python", 7)]),
+    listing_by(:dir, [("python", 7)]),
     "Directory: E:\\\n-a----  3/15/2024  2:30 PM  7 Python\nEND\n",
     " Directory of E:\\\n03/15/2024  02:30 PM  7 Python\n{total}Total Files Listed:\n{total}"
       + "0 Dir(s) 0 bytes free\n",
@@ -101,7 +97,7 @@ test "each name of a wanted path gives way, and is recognized afterward" {
 test "a copy gives way to the borrower's links and empty folders" {
   ls = ".:\ntotal 0\n\n./A:\n"
   powershell = "Directory: E:\\\nDirectory: E:\\A\n"
-  dir = " Directory of E:\\A\n03/15/2024  02:30 PM"
+  dir = " Directory of E:\\\n0 File(s) 0 bytes\n Directory of E:\\A\n03/15/2024  02:30 PM"
   free = "0 Dir(s) 0 bytes free\n"
   own = each(
     "{ls}lrwxrwxrwx 1 a a 4 Mar 15 14:30 x [1] -> ../y\nEND\n",
@@ -123,9 +119,11 @@ test "spaces at the ends of a name don't count, wherever it is in the path" {
   expect destinations_for("A", lent, ls_listing([("A/d/x", 5)])) == []
 }
 
-test "the borrower's paths count from the folder that was listed" {
-  own = listing_of_subfolder([("Cursos/C", 7)])
-  expect destinations_for("Cursos/C", "Cursos/C/x", own) == ["Cursos/C (folder)/x"]
+test "the borrower's listing has to be of the whole drive" {
+  whole = listing_by(:dir, [("Cursos/C", 7)])
+  one_folder = whole.replace(`E:\`, each(`E:\Club\`, `\\nas\club\`))
+  expect destinations_for("Cursos/C", "Cursos/C/x", whole) == ["Cursos/C (folder)/x"]
+  expect destinations_for("Cursos/C", "Cursos/C/x", one_folder) fails OwnListingIncomplete {}
 }
 
 test "a folder can be wanted by the name that an earlier plan gave it" {

@@ -45,7 +45,7 @@ test "a Spanish listing, however its digits are grouped" {
     "               2 dirs  {size} bytes libres",
   ])
 
-  expect listing.is_complete()
+  expect listing.flaws == [:no_start]
   expect files_of(listing) == [(`E:\Guías\100 años.pdf`, 1_234_567)]
 }
 

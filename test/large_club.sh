@@ -6,6 +6,7 @@ set -eu
 awk 'BEGIN {
   for (member = 0; member < 40; member++) {
     file = "member" member ".txt"
+    printf " Directorio de E:\\\r\n\r\n               0 archivos              0 bytes\r\n\r\n" > file
     for (course = member % 10; course < 1000; course += 10) {
       printf " Directorio de E:\\Cursos\\Curso %d\r\n\r\n", course > file
       for (lesson = 0; lesson < 100; lesson++) {

@@ -21,20 +21,17 @@ pub data Folder {
   path: Text,
   separator: Separator,
   names: List<Text>,
-  start_depth: Size = 0,  // How many of the names lead to the folder that the listing starts at.
   files: List<File> = [],
   subfolders: List<Text> = [],
   // The names of links and devices, which take up a place but aren't copied.
   links: List<Text> = [],
-} where start_depth <= names.size
+}
 
-// Its path from the top of the drive, with a slash after each name. If the listing was made of a
-// path such as `E:\Cursos`, the top may be at either end of that, so there are two.
-pub fn Folder.paths_from_top(self) -> List<Text> {
+// Its path from the top of the drive, with a slash after each name.
+pub fn Folder.path_from_top(self) -> Text {
   has_letter = @separator == :backslash and @names.first() is some(name) and name.ends_with(":")
-  var depths: List<Size> = [@start_depth]
-  depths.push_unique(if has_letter { 1 } else { 0 })
-  depths.map(depth => @names[depth..].map(name => "{name}/").join(""))
+  depth = if has_letter { 1 } else { 0 }
+  @names[depth..].map(name => "{name}/").join("")
 }
 
 // Whether its path shows that it's the top of the drive, as `.` and `E:\` do. A path such as
@@ -110,9 +107,7 @@ pub fn Listing.is_complete(self) -> Bool { @flaws.is_empty() }
 
 // Whether it shows a file or a link at this path from the top of the drive.
 pub spec fn Listing.occupies(self, path: Str) -> Bool {
-  any folder in @folders {
-    any start in folder.paths_from_top() { folder.occupies(start, path) }
-  }
+  any folder in @folders { folder.occupies(folder.path_from_top(), path) }
 }
 
 pub spec fn Folder.occupies(self, start: Str, path: Str) -> Bool {
@@ -124,7 +119,7 @@ pub fn Listing.occupied_paths(self) -> List<Text> {
     if @occupies(path) { result.has(path) }
   }
 
-  @folders.flat_map(folder => folder.paths_from_top().flat_map(start => folder.paths_after(start)))
+  @folders.flat_map(folder => folder.paths_after(folder.path_from_top()))
 }
 
 fn Folder.paths_after(self, start: Str) -> List<Text> {
@@ -185,14 +180,12 @@ pub fn Draft.open_folder(edit self, path: Str, line_number: Int) {
   @is_folder_open = false
   separator = @lister.separator
   names = names_along(path, separator) else return @report(:unreadable(line_number))
-  var folder = Folder { path, separator, names }
+  folder = Folder { path, separator, names }
   if @first is some(first) {
     // If it isn't inside the first, then that wasn't the top, or another listing has started.
     top = @folders[first]
     if not folder.is_within(top) or folder.names == top.names { @lacks_start = true }
-    if folder.is_within(top) { folder.start_depth = top.names.size }
   } else {
-    folder.start_depth = folder.names.size
     if not folder.is_top() { @lacks_start = true }
     @first = @folders.size
   }

@@ -11,10 +11,9 @@ fn places_on(own: Listing?, wishes: [Wish]) -> Destinations {
   listing = own else return Destinations([])
   var files = List<Text>(), folders = Set<Text>()
   for folder in listing.folders {
-    for path in folder.paths_from_top() {
-      if path.strip_suffix("/") is some(below_top) { folders.add(below_top) }
-      for name in folder.subfolders { folders.add(path + name) }
-    }
+    path = folder.path_from_top()
+    if path.strip_suffix("/") is some(below_top) { folders.add(below_top) }
+    for name in folder.subfolders { folders.add(path + name) }
   }
 
   // These come second, so that a folder is spelled as the one at the top of the drive is.

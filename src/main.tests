@@ -410,3 +410,30 @@ test "a dir of one folder doesn't pass for the whole drive" with scenarios {
     expect run_command("plan ana.txt --have beto.txt -w Python -f 1GB").exit_code == 2
   })
 }
+
+test "a listing that was pasted from a terminal doesn't invent names" with scenarios {
+  pasted = """
+    .:
+    total 8
+    -rw-r--r-- 1 ana ana 2000 Mar 15 14:30 leeme.txt
+    drwxr-xr-x 2 ana ana 4096 Mar 15 14:30 Python
+
+    ./Python:
+    total 12
+    -rw-r--r-- 1 ana ana 5000 Mar 15 14:30 'a b.mp4'
+    -rw-r--r-- 1 ana ana 1000 Mar 15 14:30  c.pdf
+    END
+
+    """
+  stdout = """
+    member  dialect  encoding  files  bytes  listing
+    ana     ls       UTF-8         1  2,000  incomplete
+    ana's listing is incomplete:
+      line 8 has a quoted name, so save the listing with >
+
+    """
+  with_club(() => {
+    write_file("ana.txt", pasted)
+    expect run_command("check ana.txt") == CommandResult { exit_code: 1, stdout }
+  })
+}

@@ -122,3 +122,57 @@ test "a file is listed at its true size or not at all, however digits are groupe
   expect listing.is_complete() == (files_of(listing) == files)
   if mark != " " or owner.is_plainly_no_size { expect listing.is_complete() }
 }
+
+table Quotes  | opening: Str | closing: Str | is_quoted: Bool {
+  bare        | ""           | ""           | false
+  single      | "'"          | "'"          | true
+  double      | "\""         | "\""         | true
+  with_escape | "'"          | `'$'\t'`     | true
+  unclosed    | "'"          | ""           | false
+  unopened    | ""           | "'"          | false
+  unlike      | "'"          | "\""         | false
+}
+
+fn Quotes.around(self, name: Str) -> Text { "{@opening}{name}{@closing}" }
+
+table Kind | columns: Str            | target: Str {
+  file     | "-rw-r--r-- 1 a a 5000" | ""
+  folder   | "drwxr-xr-x 2 a a 4096" | ""
+  link     | "lrwxrwxrwx 1 a a 1"    | " -> x"
+  pipe     | "prw-r--r-- 1 a a 0"    | ""
+}
+
+data Block { heading: Quotes, entries: List<(Kind, Quotes)> }
+
+test "each quoted line is a flaw, and costs the files of just its own folder" (
+  blocks: List<Block>,
+) {
+  var lines: List<Text> = [".:", "total 0"]
+  var quoted_lines = List<Int>(), files = List<(Text, Int)>()
+  for number, block in blocks {
+    path = block.heading.around("d{number}")
+    lines.append(["", "{path}:"])
+    if block.heading.is_quoted { quoted_lines.push(lines.size) }
+    lines.push("total 0")
+
+    is_padded = block.entries.any(entry => entry.1.is_quoted)
+    is_sound = not is_padded and not block.heading.is_quoted
+    var subfolders = List<Text>()
+    for at, (kind, quotes) in block.entries {
+      name = quotes.around("a {at}")
+      padding = if is_padded and not quotes.is_quoted { " " } else { "" }
+      lines.push("{kind.columns} Mar 15 14:30 {padding}{name}{kind.target}")
+      if quotes.is_quoted { quoted_lines.push(lines.size) }
+      if is_sound and kind == :file { files.push(("{path}/{name}", 5_000)) }
+      if is_sound and kind == :folder { subfolders.append(["", "{path}/{name}:", "total 0"]) }
+    }
+
+    lines.append(subfolders)
+  }
+
+  lines.push("END")
+  listing = read(lines.map(line => line[..]))
+  expect files_of(listing) == files
+  expect listing.flaws.map(flaw => flaw.message())
+    == quoted_lines.map(number => "line {number} has a quoted name, so save the listing with >")
+}

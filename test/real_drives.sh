@@ -58,3 +58,12 @@ END
 list ana -lARh
 if "$PROGRAM" check ana.txt > summary; then exit 1; fi
 grep -q 'rounded size' summary
+
+# This is how ls prints to a terminal. Only GIMP has no quotes in its path or its names.
+list beto -lAR --quoting-style=shell-escape
+"$PROGRAM" catalog beto.txt > summary 2> warning
+grep -q 'quoted name' warning
+diff - summary <<END
+pinceles.zip, 30 bytes
+  beto: ./GIMP/pinceles.zip
+END

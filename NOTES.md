@@ -4,17 +4,6 @@
 - **What shows that an `ls` was run at the top of the drive?** Nothing does. After `cd Cursos` it starts
   at `.` too, so it passes for the whole drive, despite rule 9. The alternative is to ask for the
   output of `pwd` and `df .` in each such listing.
-- **What about names that `ls` changed?** On a terminal it prints `'a b.mp4'` with quotes, and `?` for
-  what it can't show. Both are legal in a name, so they're taken as part of it, and the real name is
-  called absent. The alternative is to call such a listing incomplete.
-- **What about a Linux name that the borrower's drive can't hold,** such as `Tema 1: ¿qué es?` on FAT? It's
-  left as it is in the copy list. The alternative is to rename the copy.
-- **Which of two sizes of a file is the wanted one?** A listing can't tell, so a plan fetches both,
-  under different names.
-- **What if not everything fits?** Whole folders go first, in the order that they were asked for. The
-  room that's left is filled with files of the others.
-- **What if the borrower's own listing is incomplete?** It can't show what's missing, so no plan is
-  made. That drive is at hand, and can be listed again.
 
 ## Rules that must always hold
 1. Files with the same name but different byte sizes are never treated as copies.
@@ -45,10 +34,13 @@ Listings
   does one of only dots and spaces, or with a `?` in `dir` or PowerShell.
 - A line that's no part of the dialect may be the rest of a wrapped one, so the file or folder that's
   named just before it is left out.
+- A quoted name of a folder or a link counts as a file's does, but a link's quoted target doesn't. The
+  subfolders of a folder whose files are left out for quotes aren't reported as missing.
 
 Copies
 - Names are compared without regard to case, to spaces at either end or to dots at the end, which
   Windows and FAT drives drop. Accents count, and dates don't.
+- A name that FAT can't hold, such as `Tema 1: ¿qué es?`, stays as it is in the copy list.
 - In `--search` and `--want`, a slash and a backslash are the same.
 - In the catalog, copies have the same name and size. In a plan they also have the same path from the
   wanted folder down, wherever each drive keeps that folder.
@@ -65,6 +57,7 @@ Copies
 
 Plans
 - In `--free`, a GB is 10⁹ bytes and a GiB is 2³⁰. With a unit, a point or a comma starts a fraction.
+- The room that whole folders leave is filled with files of the others.
 - Files are chosen first, and then the fewest drives that hold them. If that search is too long, the
   plan says that fewer might do, though none of its drives can simply be left out.
 - The summary names the first ten files of each folder that there's no room for, and counts the rest.

@@ -73,6 +73,7 @@ pub type Flaw =
   | no_end_mark
   | no_start
   | rounded_size(line_number: Int)
+  | quoted_name(line_number: Int)
   | unreadable(line_number: Int)
   | wrong_total(line_number: Int)
   | unlisted_folder(path: Text)
@@ -84,6 +85,7 @@ pub fn Flaw.message(self) -> Text {
     :no_end_mark => "it has no last line END or FIN, so it may have been cut short"
     :no_start => "it doesn't start at . or a drive's letter, so its first lines may be lost"
     :rounded_size(line_number) => "line {line_number} has a rounded size, so list it without -h"
+    :quoted_name(line_number) => "line {line_number} has a quoted name, so save the listing with >"
     :unreadable(line_number) => "line {line_number} can't be read"
     :wrong_total(line_number) => "the files don't add up to the total on line {line_number}"
     :unlisted_folder(path) => "the contents of {path} are missing"
@@ -199,6 +201,16 @@ pub fn Draft.open_folder(edit self, path: Str, line_number: Int) {
 pub fn Draft.doubt_start(edit self) { @lacks_start = true }
 
 pub fn Draft.close_folder(edit self) { @is_folder_open = false }
+
+// Forgets what was read in the open folder, as its names can't be trusted.
+pub fn Draft.empty_folder(edit self) {
+  if not @is_folder_open { return }
+
+  edit folder = @folders[@folders.size - 1]
+  folder.files.clear()
+  folder.subfolders.clear()
+  folder.links.clear()
+}
 
 pub fn Draft.add_file(edit self, name: Str, size: ByteCount, line_number: Int) {
   if not @is_folder_open or not is_name(name, @lister.separator) {

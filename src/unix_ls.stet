@@ -9,10 +9,14 @@ type Line =
   | file(name: Str, size: ByteCount)
   | rounded_file
   | subfolder(name: Str)
-  | special(name: Str)  // A link, a device, a pipe or a socket, which holds nothing to copy.
+  | special(name: Str)       // A link, a device, a pipe or a socket, which holds nothing to copy.
+  | quoted_entry(name: Str)  // An entry of any kind whose name is in quotes.
   | end_mark
   | blank
   | other
+
+// This comes between a link's name and its target.
+const arrow = " -> "
 
 pub fn read(lines: [Str]) -> Listing {
   // A listing is only complete if its end mark comes last.
@@ -26,6 +30,9 @@ pub fn read(lines: [Str]) -> Listing {
   // `ls` may print the heading of a folder that it then can't read, so a heading alone opens
   // nothing.
   var heading: Str? = none
+
+  // On a terminal, `ls` quotes some names, and puts a space before the others in their folder.
+  var is_folder_quoted = false
   for index, text in lines {
     invariant if draft.has_ended {
       listing.final_line(lines[..index]) is some(last) and listing.is_end_mark(last)
@@ -36,12 +43,20 @@ pub fn read(lines: [Str]) -> Listing {
     line = parse_line(text, may_be_spaced)
     if is_content(line) {
       if heading.take() is some(path) {
-        draft.open_folder(path, line_number - 1)
+        open_headed_folder(edit draft, path, line_number - 1)
+        is_folder_quoted = is_quoted(path)
+
+        // Until now, the first heading could have been a greeting.
+        if is_folder_quoted and not has_begun { draft.report(:quoted_name(line_number - 1)) }
       } else if line is :total and not has_begun {
         open_unnamed_top(edit draft, lines[index..], line_number)
       }
 
       has_begun = true
+    }
+
+    if has_begun and line is :heading(path) and is_quoted(path) {
+      draft.report(:quoted_name(line_number))
     }
 
     match line {
@@ -55,14 +70,21 @@ pub fn read(lines: [Str]) -> Listing {
         if draft.is_folder_open { draft.report(:unreadable(line_number)) }
         heading = path
       }
+      :quoted_entry(_) => {
+        draft.report(:quoted_name(line_number))
+        draft.empty_folder()
+        is_folder_quoted = true
+      }
+      :file(_, _) | :subfolder(_) | :special(_) if is_folder_quoted => {}
       :file(name, size) => draft.add_file(name, size, line_number)
       :rounded_file => draft.report(:rounded_size(line_number))
       :subfolder(name) => draft.add_subfolder(name, line_number)
-      :special(name) => draft.add_link(name, " -> ", line_number)
+      :special(name) => draft.add_link(name, arrow, line_number)
       :total => {}
       :end_mark => draft.end()
       :blank => {
         draft.close_folder()
+        is_folder_quoted = false
         heading = none
       }
       // A prompt or a greeting may come before the listing.
@@ -77,7 +99,27 @@ pub fn read(lines: [Str]) -> Listing {
 pub fn is_typical(line: Str) -> Bool { is_content(parse_line(line)) }
 
 fn is_content(line: Line) -> Bool {
-  line is :total | :file(_, _) | :rounded_file | :subfolder(_) | :special(_)
+  line is :total | :file(_, _) | :rounded_file | :subfolder(_) | :special(_) | :quoted_entry(_)
+}
+
+fn is_quoted(text: Str) -> Bool {
+  text.size >= 2 and text[0] is '\'' | '"' and text[text.size - 1] == text[0]
+}
+
+fn unquoted(text: Str) -> Str {
+  if is_quoted(text) { text[1..text.size - 1] } else { text }
+}
+
+// Only the link's own name counts, and it may have an arrow in it.
+fn is_link_quoted(text: Str) -> Bool {
+  if not text.contains(arrow) { return is_quoted(text) }
+  ["'", "\""].any(quote => text.strip_prefix(quote) is some(rest) and rest.contains(quote + arrow))
+}
+
+// A quoted folder is opened too, so that it isn't also called missing. Escapes aren't worked out.
+fn open_headed_folder(edit draft: Draft, path: Str, line_number: Int) {
+  if is_quoted(path) and path.has('\\') { return draft.close_folder() }
+  draft.open_folder(unquoted(path), line_number)
 }
 
 // BSD's `ls` gives the top folder no heading, and nor does a listing that lost its start. Only the
@@ -87,9 +129,9 @@ fn open_unnamed_top(edit draft: Draft, lines: [Str], line_number: Int) {
   var subfolders = List<Str>()
   for text in lines {
     line = parse_line(text)
-    if line is :subfolder(name) { subfolders.push(name) }
-    if line is :heading(path) and path.cut_last('/') is (parent, some(name)) {
-      if subfolders.has(name) {
+    if line is :subfolder(name) | :quoted_entry(name) { subfolders.push(unquoted(name)) }
+    if line is :heading(path) and unquoted(path).cut_last('/') is (parent, some(name)) {
+      if subfolders.has(unquoted(name)) {
         draft.open_folder(parent, line_number)
       } else {
         draft.doubt_start()
@@ -126,6 +168,8 @@ fn starts_with_mode(line: Str) -> Bool {
 
 fn parse_entry(line: Str, may_be_spaced: Bool) -> Line? {
   entry = try split_entry(line)
+  has_quotes = if line[0] == 'l' { is_link_quoted(entry.name) } else { is_quoted(entry.name) }
+  if has_quotes { return :quoted_entry(entry.name) }
   if line[0] == 'd' { return :subfolder(entry.name) }
   if line[0] != '-' { return :special(entry.name) }
 

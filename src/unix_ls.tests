@@ -164,7 +164,7 @@ test "each quoted line is a flaw, and costs the files of just its own folder" (
       lines.push("{kind.columns} Mar 15 14:30 {padding}{name}{kind.target}")
       if quotes.is_quoted { quoted_lines.push(lines.size) }
       if is_sound and kind == :file { files.push(("{path}/{name}", 5_000)) }
-      if is_sound and kind == :folder { subfolders.append(["", "{path}/{name}:", "total 0"]) }
+      if is_sound and kind == :folder { subfolders.append(["", "./{path}/{name}:", "total 0"]) }
     }
 
     lines.append(subfolders)
@@ -175,4 +175,37 @@ test "each quoted line is a flaw, and costs the files of just its own folder" (
   expect files_of(listing) == files
   expect listing.flaws.map(flaw => flaw.message())
     == quoted_lines.map(number => "line {number} has a quoted name, so save the listing with >")
+}
+
+fn is_read_as_quoted(mode: Str, size: Str, name: Str) -> Bool {
+  parse_line("{mode}rw-r--r-- 1 a {size} Mar 15 14:30 {name}", true) is :quoted_entry(_)
+}
+
+test is_read_as_quoted {
+  "-", "5", "'"             => false
+  "-", "5", "''"            => true
+  "-", "5", "'a' -> b"      => false
+  "-", "4,0K", "'a b'"      => true
+  "-", "100 234", "'a b'"   => true
+  "l", "5", "'a -> b' -> c" => true
+  "l", "5", "'a b'"         => true
+  "l", "5", "a -> 'b c'"    => false
+}
+
+test "a quoted greeting is ignored, but a quoted heading is a flaw even if it's first or empty" {
+  expect read([`"Mi lista":`, "", ".:", "total 0", "END"]).is_complete()
+  expect read([`".":`, "total 8", lesson, "END"]).flaws == [:quoted_name(1)]
+  expect read([".:", "total 0", "", each("'./a b':", "'d0/a 0':"), "END"]).flaws
+    == [:quoted_name(4)]
+}
+
+test "a quoted name whose heading was lost costs no other folder its files" {
+  listing = read([".:", lesson, "", "-rw-r--r-- 1 a a 5 Mar 15 14:30 'a b'", "END"])
+  expect listing.flaws == [:quoted_name(4)] and files_of(listing) == [("./b.mp4", 5)]
+}
+
+test "a quoted heading still names the top of a listing that has no first heading" {
+  subfolder = "drwxr-xr-x 2 a a 64 Mar 15 14:30 a:b"
+  listing = read(["total 8", lesson, subfolder, "", "'./a:b':", "total 8", lesson, "END"])
+  expect listing.flaws == [:quoted_name(5)] and files_of(listing) == [("./b.mp4", 5)]
 }

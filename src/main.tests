@@ -437,3 +437,28 @@ test "a listing that was pasted from a terminal doesn't invent names" with scena
     expect run_command("check ana.txt") == CommandResult { exit_code: 1, stdout }
   })
 }
+
+test "a Mac's listing is complete without the folders that ls can't open" with scenarios {
+  mac = """
+    .:
+    total 8
+    drwx------  4 ana  staff   128 Mar 15 14:30 .Spotlight-V100
+    d-wx--x--t  3 ana  staff    96 Mar 15 14:30 .Trashes
+    -rw-r--r--  1 ana  staff  5000 Mar 15 14:30 a.mp4
+
+    ./.Spotlight-V100:
+
+    ./.Trashes:
+    END
+
+    """
+  stdout = """
+    member  dialect  encoding  files  bytes  listing
+    ana     ls       UTF-8         1  5,000  complete
+
+    """
+  with_club(() => {
+    write_file("ana.txt", mac)
+    expect run_command("check ana.txt") == CommandResult { stdout }
+  })
+}

@@ -243,13 +243,17 @@ pub fn Draft.add_link(edit self, text: Str, mark: Str, line_number: Int) {
 // Systems keep these to themselves, so their contents are missing from most listings.
 const system_folders: List<Text> = [
   "System Volume Information",
-  "$RECYCLE.BIN",
-  "$Recycle.Bin",
   "lost+found",
+  ".Spotlight-V100",
+  ".fseventsd",
+  ".TemporaryItems",
+  ".DocumentRevisions-V100",
 ]
 
+fn is_system_folder(name: Str) -> Bool { system_folders.has(name) or is_trash(name) }
+
 pub fn Draft.add_subfolder(edit self, name: Str, line_number: Int) {
-  if name == "." or name == ".." or system_folders.has(name) { return }
+  if name == "." or name == ".." { return }
   if not @is_folder_open or not is_name(name, @lister.separator) {
     return @report(:unreadable(line_number))
   }
@@ -286,9 +290,9 @@ fn unlisted_folders(folders: [Folder]) -> List<Flaw> {
   listed = Set.of(folders.map(folder => folder.names))
   var flaws = List<Flaw>()
   for folder in folders {
-    if folder.names.any(name => system_folders.has(name)) { continue }
+    if folder.names.any(name => is_system_folder(name)) { continue }
     for name in folder.subfolders {
-      if not listed.has(copy folder.names + [name]) {
+      if not listed.has(copy folder.names + [name]) and not is_system_folder(name) {
         flaws.push(:unlisted_folder(folder.path_of(name)))
       }
     }

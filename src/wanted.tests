@@ -141,3 +141,9 @@ test "a copy doesn't replace even a file in the trash" {
   own = ls_listing([("A/.Trash/x", 5)])
   expect destinations_for("A", "A/.Trash./x", own) == ["A/.Trash/x (5 bytes)"]
 }
+
+test "a copy gives way to a system folder whose contents are missing" {
+  name = each("lost+found", ".fseventsd", ".Trashes")
+  own = ".:\ntotal 0\n\n./A:\ndrwx------ 2 a a 64 Mar 15 14:30 {name}\nEND\n"
+  expect destinations_for("A", "A/{name}", own) == ["A/{name} (5 bytes)"]
+}

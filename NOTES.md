@@ -20,8 +20,8 @@
 Listings
 - A member is named by their listing's file name, less its extension. Two with one name are refused.
 - A listing is also incomplete if a line can't be read, a size is rounded (`ls -h`), a `dir` total is
-  wrong, or a subfolder's contents are missing from `dir` or `ls`. System folders such as `lost+found`,
-  and folders in them, may be missing.
+  wrong, or a subfolder's contents are missing from `dir` or `ls`. System folders, and folders in them,
+  may be missing. Apart from the trash's, their names have to be in the case that README.md gives.
 - A file in no known dialect is an incomplete listing with no files.
 - An `ls` listing with no first heading, as on a Mac, is only complete if its next heading names a
   subfolder of the first folder. If that names another folder, the first one's files are left out.

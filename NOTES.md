@@ -1,9 +1,10 @@
 # Notes
 
 ## Open questions about the spec
-- **What shows that an `ls` was run at the top of the drive?** Nothing does. After `cd Cursos` it starts
-  at `.` too, so it passes for the whole drive, despite rule 9. The alternative is to ask for the
-  output of `pwd` and `df .` in each such listing.
+- **Is a file in my trash "already mine" to `copy`?** The ticket's first step says so of any file at `to`
+  with the row's size, but rule 8 says that it never stands in for a wanted one. Rule 8 wins, so such a
+  row is `in the way`, even after a run that copied it there. Only a `to` that leads into the trash, as
+  one from a lender's folder `.Trash.` does, meets this.
 
 ## Rules that must always hold
 1. Files with the same name but different byte sizes are never treated as copies.
@@ -14,7 +15,10 @@
 6. Following a plan never puts one file on top of another.
 7. I'm never sent to borrow a drive that the plan could do without.
 8. A file in the trash is never fetched, and never stands in for one that I want.
-9. A listing of one folder below the top of a drive never counts as proof that a file is absent.
+9. A listing that shows that it starts below the top of a drive never counts as proof that a file is absent.
+10. Copying never replaces, changes or removes a file that either of us had, and writes only below `--to`.
+11. However a run ends, each copy that's under its name has exactly the lender's bytes, at the size that
+    the list gives.
 
 ## Other rules
 Listings
@@ -62,3 +66,19 @@ Plans
   plan says that fewer might do, though none of its drives can simply be left out.
 - The summary names the first ten files of each folder that there's no room for, and counts the rest.
 - `--out` has to be a new or empty folder. Your `--have` listing is never treated as a lender's.
+
+Following a list
+- A heading, a size or a name that `plan` would never write, such as `1 files`, `007` or a name with a
+  control character, makes its line unreadable. So does a blank line.
+- A missing last line break is reported first, then the first unreadable line, and then wrong totals.
+- Each name on a path is chosen by itself. If `Python` and `python` both exist, only one is looked into.
+- A `from` is in the trash if it is as the list spells it, or as the drive does.
+- A link, a pipe or a device is `in the way` on my drive, and `missing` on the lender's.
+- Each folder is listed once in a run. A name that another program adds later is only seen if it's
+  spelled exactly as in the list.
+- A copy gets today's date and the permissions of any new file. A failed copy may leave its new folders.
+- A run only removes the unfinished copies of its own list, from the folders that its rows lead to.
+- If such a copy can't be removed, or a folder with a file that's already mine can't be synced, that's
+  said on standard error and doesn't change the row's outcome.
+- A second run with the same `--to` waits for the first, if the disk has locks.
+- A `--from` or `--to` that can't be opened is refused. A run stops with exit code 2 if it can't print.

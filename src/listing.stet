@@ -303,7 +303,7 @@ fn unlisted_folders(folders: [Folder]) -> List<Flaw> {
 
 // A path may start with `..`, but one further on could lead a copy out of its folder. Windows may
 // put `\\?\` before a long one.
-fn names_along(path: Str, separator: Separator) -> List<Text>? {
+pub fn names_along(path: Str, separator: Separator) -> List<Text>? {
   var names = List<Text>()
   for name in path.trim_prefix(`\\?\`).split_text(separator.text) {
     if name == "" or name == "." or (name == ".." and names.is_empty()) { continue }
@@ -322,7 +322,7 @@ pub fn as_saved(name: Str) -> Str { name.trim_end_chars(dropped_at_end) }
 // Names end up in copy lists and on terminals, so they can't hold tabs or other control characters.
 // A backslash is legal on Linux, but would start a new folder if the borrower uses Windows.
 // Windows allows no question mark, but prints one for each character that its code page lacks.
-fn is_name(name: Str, separator: Separator) -> Bool {
+pub fn is_name(name: Str, separator: Separator) -> Bool {
   not as_saved(name).is_empty()
     and not name.has('/')
     and not name.has('\\')

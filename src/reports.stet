@@ -185,7 +185,7 @@ fn and_more(count: Int) -> Text {
 
 fn bytes(count: i128) -> Text { counted(count, "byte") }
 
-fn counted(count: i128, noun: Str) -> Text {
+pub fn counted(count: i128, noun: Str) -> Text {
   if count == 1 { "1 {noun}" } else { "{grouped(count)} {noun}s" }
 }
 

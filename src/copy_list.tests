@@ -1,0 +1,113 @@
+import ./drive { Drive }
+import ./helpers { listing_by }
+import ./listing { Lister }
+import ./plan { Plan }
+import ./space { Room }
+import ./wanted { Wish }
+
+const heading = "# Copy from ana's drive: 2 files, 1,005 bytes\n# bytes\tfrom\tto\n"
+const first_row = "1000\t./Python/guía.pdf\tPython/guía.pdf\n"
+const sample = heading + first_row + "5\tE:\\Python\\a.mp4\tPython/a (5 bytes).mp4\n"
+
+test source_names {
+  "./Cursos/a.mp4"        => ["Cursos", "a.mp4"]
+  "/media/usb/a.mp4"      => ["media", "usb", "a.mp4"]
+  ".oculto//./a.mp4"      => [".oculto", "a.mp4"]
+  `E:\Cursos\a.mp4`       => ["Cursos", "a.mp4"]
+  `\\?\E:\a.mp4`          => ["a.mp4"]
+  `Temp:\a.mp4`           => ["a.mp4"]
+  `\Cursos\a.mp4`         => ["Cursos", "a.mp4"]
+  "e:/a.mp4"              => ["a.mp4"]
+  "./E:/a.mp4"            => ["E:", "a.mp4"]
+  "notas:/¿qué es?..mp4"  => ["notas:", "¿qué es?..mp4"]
+  "../a.mp4"              => none
+  `E:\Cursos\..\a.mp4`    => none
+  `./Cursos\..\a.mp4`     => none
+  `E:\Cursos/../../a.mp4` => none
+  "./Cursos/"             => none
+  `E:\`                   => none
+  "."                     => none
+  ""                      => none
+}
+
+test "what a plan writes is read back, in any dialect and through Windows" {
+  files: List<(Text, Int)> = [("Cursos/Python/ guía.pdf", 1_234_567), ("Cursos/Python/t 1/#", 0)]
+  member = each("ana", "ana's drive: 1 file, 1 byte")
+  drives = [Drive.read(member, listing_by(each(Lister.all), files))]
+  wish = Wish.parse("Python") else panic("it's a name")
+  room = Room { free: 2_000_000, cluster: 1 }
+  plan = Plan.of(wanted.collect([wish], drives, none), room)
+  text = reports.copy_lists(plan, drives)[0].text
+
+  rows = read(each("", "\u{feff}") + text.replace("\n", each("\n", "\r\n")))
+  expect rows.map(row => (row.size, row.from, row.to))
+    == plan.transfers.map(one => (one.source.size, one.source.path, one.destination))
+  expect rows.size == 2
+  for row in rows {
+    expect row.destination.join("/") == row.to and row.source.join("/") == "Cursos/{row.to}"
+  }
+}
+
+test "a list that's cut at any byte is refused" {
+  text = sample.replace("\n", each("\n", "\r\n"))
+  expect read(text).size == 2
+  for size in 0..text.size { expect read(text.bytes[..size]) fails :cut_short }
+}
+
+test "the rows have to add up to the heading's files and bytes" {
+  largest = "{Int.max_value()}\t./a\tA/a\n"
+  rows = each(
+    "1005\t./a\tA/a\n",
+    first_row + "6\t./a\tA/a\n",
+    first_row + "5\t./a\tA/a\n0\t./b\tA/b\n",
+    largest + largest,
+  )
+
+  expect read(heading + rows) fails :cut_short
+}
+
+test "a row that no plan would write is refused by its number" {
+  row = each(
+    "",
+    "# a comment",
+    "5\t./a",
+    "5\t./a\tA/a\t",
+    "5 ./a A/a",
+    "-5\t./a\tA/a",
+    "+5\t./a\tA/a",
+    "05\t./a\tA/a",
+    "1,005\t./a\tA/a",
+    "99999999999999999999\t./a\tA/a",
+    "5\t\tA/a",
+    "5\t./a\t",
+    "5\t./../a\tA/a",
+    "5\t./a\t/A/a",
+    "5\t./a\t\\A\\a",
+    "5\t./a\tA/../../a",
+    "5\t./a\tA/.. /a",
+    "5\t./a\tA\\..\\a",
+    "5\t./a\tA//a",
+    "5\t./a\t./a",
+    "5\t./a\tA/",
+    "5\t./a\tA/\u{1b}[2J",
+    "5\t./a\rb\tA/a",
+  )
+
+  expect read("{heading}{first_row}{row}\n") fails :unreadable(4)
+}
+
+expect read(concat([heading, "5\t./a", [0xf1], "o\tA/a\n", first_row])) fails :unreadable(3)
+expect read(sample.replace("\tto\n", "\n")) fails :unreadable(2)
+
+test "a heading that no plan would write is refused" {
+  (right, wrong) = each(
+    ("# Copy", "Copy"),
+    ("'s drive", ""),
+    ("2 files", "2 file"),
+    ("1,005", "1005"),
+    (", ", " "),
+    ("5 bytes\n", "5 bytes \n"),
+  )
+
+  expect read(sample.replace(right, wrong)) fails :unreadable(1)
+}

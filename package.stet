@@ -5,4 +5,4 @@ limits src/main.stet
   may run nothing
   may read args
   may edit $--out
-  only src/main may use files
+  only src/main, src/tree may use files

@@ -4,5 +4,5 @@ stet 55 sha384:26ddffcae810c9e652173bd82c143449b901fbec22662ef3d37be99e9c436ea6b
 limits src/main.stet
   may run nothing
   may read args
-  may edit $--out
-  only src/main, src/tree may use files
+  may edit $--out, $--to
+  only src/main, src/copying, src/tree may use files

@@ -53,7 +53,7 @@ pub fn Folder.is_within(self, outer: Folder) -> Bool {
 // Nobody holds the files of such a folder, though they're listed.
 pub fn Folder.is_in_trash(self) -> Bool { @names.any(name => is_trash(name)) }
 
-fn is_trash(name: Str) -> Bool {
+pub fn is_trash(name: Str) -> Bool {
   lower = name.lower_ascii()
   if lower.strip_prefix(".trash-") is some(user) {
     return not user.is_empty() and user.bytes.all(c => c.is_digit())

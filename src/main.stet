@@ -1,4 +1,4 @@
-// The command line, and all reading and writing of files.
+// The command line, the reading and saving of listings and lists, and all printing.
 import cli
 import error
 import file_trees
@@ -6,6 +6,8 @@ import io
 import printf
 import system
 import unicode
+import ./copy_list
+import ./copying { Copier }
 import ./drive { Drive }
 import ./plan { Plan }
 import ./reports
@@ -13,13 +15,14 @@ import ./sizes
 import ./space { Room }
 import ./wanted { Wish }
 
-// Reads listings of members' drives, and plans which drives to borrow.
+// Reads listings of members' drives, plans which drives to borrow, and copies from them.
 // A listing is a file that's named for its member, such as ana.txt.
 // Make one with `dir /s /a`, or with `ls -lAR && echo END`.
 type Command =
   | check(listings: Listings)  // show each listing's dialect, and whether it's complete
   | catalog(listings: Listings, CatalogOptions)  // show who holds each file
   | plan(listings: Listings, PlanOptions)  // choose drives to borrow, and write their copy lists
+  | follow(list: cli.File, CopyOptions)  // follow a copy list, from a borrowed drive to yours
 
 data CatalogOptions {
   search: Text?,  // only files with this in their path, whatever its case and accents
@@ -33,7 +36,13 @@ data PlanOptions {
   out: cli.File?,    // a new folder for the copy lists. Without it, the plan is only shown
 } where not want.is_empty(), "name at least one folder with --want"
 
-Command is cli.Cli
+data CopyOptions {
+  from: cli.File,  // the top of the lender's drive
+  to: cli.File,    // the top of your drive
+}
+
+Command is cli.Cli { follow as "copy" }
+CopyOptions is cli.Cli { from as "--from FOLDER", to as "--to FOLDER" }
 CatalogOptions is cli.Cli { search as "-s --search TEXT" }
 
 PlanOptions is cli.Cli {
@@ -73,6 +82,7 @@ fn run(command: Command) -> u8 {
     :check(listings) => check(read_drives(listings))
     :catalog(listings, options) => show_catalog(read_drives(listings), options)
     :plan(listings, options) => make_plan(listings, options)
+    :follow(list, options) => follow_list(list.path(), options.from.path(), options.to.path())
   }
 }
 
@@ -145,6 +155,37 @@ fn save_copy_lists(lists: [reports.CopyList], folder: Path) {
   }) catch error.Error(failure) {
     fail Refusal { message: "--out needs a new or empty folder that can be written: {failure}" }
   }
+}
+
+fn follow_list(list: Path, from: Path, to: Path) -> u8 {
+  lender = io.Folder.open_to_read(from) catch e { fail not_a_folder("--from", e) }
+  mine = io.Folder.open_to_edit(to) catch e { fail not_a_folder("--to", e) }
+  if io.is_same_file(from, to) {
+    fail Refusal { message: "--from and --to are the same folder" }
+  }
+
+  text = io.read(list)
+  rows = copy_list.read(text) catch damage { fail Refusal { message: damage.message() } }
+
+  var copier = Copier(lender, mine), copied = 0, owned = 0
+  for row in rows {
+    verdict = copier.follow(row)
+    if reports.row_line(row, verdict) is some(line) { io.write_stdout(line) }
+    match verdict {
+      :copied => copied += 1
+      :already_mine => owned += 1
+      :failed(failure) => io.print_error("drives: {failure.unquoted()}")
+      :in_the_way | :missing | :changed(_) => {}
+    }
+  }
+
+  not_copied = rows.size - copied - owned
+  io.write_stdout(reports.copy_summary(copied, owned, not_copied))
+  if not_copied > 0 { has_gaps } else { 0 }
+}
+
+fn not_a_folder(option: Str, failure: io.Error) -> Refusal {
+  Refusal { message: "{option} needs an existing folder: {failure.unquoted()}" }
 }
 
 fn warn_of_flaws(drives: [Drive]) {

@@ -3,6 +3,8 @@ import io
 import text_search
 import unicode
 import ./catalog { Catalog, Presence, Source, Version }
+import ./copy_list { Row }
+import ./copying { Verdict }
 import ./drive { Drive }
 import ./plan { Outcome, Plan, Transfer }
 
@@ -177,6 +179,22 @@ fn heading(member: Str, transfers: [Transfer]) -> Text {
 fn amount(transfers: [Transfer]) -> Text {
   total = transfers.sum(transfer => i128(transfer.source.size))
   "{counted(transfers.size, "file")}, {bytes(total)}"
+}
+
+// A file that's already there gets no line, so that a second run shows only what's left.
+pub fn row_line(row: Row, verdict: Verdict) -> Text? {
+  match verdict {
+    :already_mine => none
+    :in_the_way => "in the way: {row.to}\n"
+    :missing => "missing: {row.from}\n"
+    :changed(size) => "changed: {row.from}, now {bytes(size)}\n"
+    :copied => "copied: {row.to}\n"
+    :failed(_) => "failed: {row.to}\n"
+  }
+}
+
+pub fn copy_summary(copied: Int, owned: Int, not_copied: Int) -> Text {
+  "{grouped(copied)} copied, {grouped(owned)} already yours, {grouped(not_copied)} not copied\n"
 }
 
 fn and_more(count: Int) -> Text {

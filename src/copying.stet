@@ -1,0 +1,73 @@
+// Follows the rows of a copy list, from a lender's drive to the borrower's.
+import codec
+import io
+import ./copy_list { Row }
+import ./listing { is_trash }
+import ./tree { Place, Tree, joined }
+
+// What became of a row.
+pub type Verdict =
+  | already_mine
+  | in_the_way
+  | missing
+  | changed(size: Int)
+  | copied
+  | failed(io.Error)
+
+pub type Copier { lender: Tree, mine: Tree }
+
+pub fn Copier.new(take lender: io.Folder, take mine: io.Folder) -> Copier {
+  Copier { lender: Tree(lender), mine: Tree(mine) }
+}
+
+pub fn Copier.follow(edit self, row: Row) -> Verdict {
+  @settle(row) catch e { :failed(e) }
+}
+
+fn Copier.settle(edit self, row: Row) -> Verdict {
+  target = @mine.find(row.destination)
+  if is_mine(row, target) { return :already_mine }
+  if target.occupant is not :nothing { return :in_the_way }
+
+  if has_trash(row.source[..row.source.size - 1]) { return :missing }
+  source = @lender.find(row.source)
+  :file(size) = source.occupant else return :missing
+  if has_trash(source.folders) { return :missing }
+  if size != row.size { return :changed(size) }
+
+  @copy_file(source, target, size)
+  :copied
+}
+
+// A file in the trash never stands in for a wanted one.
+fn is_mine(row: Row, target: Place) -> Bool {
+  target.occupant == :file(row.size) and not has_trash(target.folders)
+}
+
+fn has_trash(folders: [Text]) -> Bool { folders.any(name => is_trash(name)) }
+
+// The bytes go in a draft, which takes the copy's name once it's whole and on the disk.
+fn Copier.copy_file(edit self, source: Place, target: Place, size: Int) {
+  original = @lender.top.open(source.path())
+  @mine.note_new(target)
+  folder = target.folders.join("/")
+  if not folder.is_empty() { @mine.top.make_folders(folder) }
+
+  draft_path = joined(folder, ".drives-{codec.hex(Random.bytes(8))}.part")
+  draft = @mine.top.create_new(draft_path, replacing: none)
+  {
+    fill(draft, original, size)
+    @mine.top.rename_new(draft_path, target.path(), durable: false)
+  } catch e {
+    @mine.top.remove(draft_path)
+    fail e
+  }
+
+  @mine.top.sync(folder)
+}
+
+fn fill(draft: io.File, original: io.File, size: Int) {
+  original.fail_if_changed(() => original.read_with(chunk => draft.add(chunk)))
+  if draft.size() != size { fail original.error(:changed) }
+  draft.sync()
+}

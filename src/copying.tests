@@ -1,0 +1,246 @@
+// These tests run `drives copy` on a simulated machine, from the folder ana to the folder me.
+import file_details
+import io
+import server/scenarios { CommandResult, main_host, read_file, run_command, write_file }
+import ./helpers { listing_by }
+import ./listing { Lister }
+import ./main as drives
+import ./reports
+
+const command = "copy list.txt --from ana --to me"
+
+// A path and what the file holds.
+type Held = (Text, Text)
+
+// A size, a `from` and a `to`.
+type Line = (Int, Text, Text)
+
+fn list_of(lines: [Line]) -> Text {
+  total = reports.counted(lines.sum(line => line.0), "byte")
+  "# Copy from ana's drive: {reports.counted(lines.size, "file")}, {total}\n# bytes\tfrom\tto\n"
+    + lines.map(((size, from, to)) => "{size}\t{from}\t{to}\n").join("")
+}
+
+fn with_drives(lent: [Held], own: [Held], list: Str, scene: fn()) {
+  scenarios.run(drives.main, autostart: false, () => {
+    main_host().run_function(() => for top in ["ana", "me"] { io.make_folders("./{top}") })
+    for (path, text) in lent { write_file("ana/{path}", text) }
+    for (path, text) in own { write_file("me/{path}", text) }
+    write_file("list.txt", list)
+    scene()
+  })
+}
+
+// Every file below that top, in order.
+fn files_on(top: Str) -> List<Held> {
+  main_host().run_function(() => {
+    folder = io.Folder.open_to_read("./{top}")
+    files = folder.walk(enter: _ => true).filter(entry => entry.stat.kind is :file)
+    files.map(entry => (entry.name, folder.read_text(entry.name))).sorted()
+  })
+}
+
+fn is_there(path: Str) -> Bool {
+  main_host().run_function(() => io.Folder.open_to_read(".").exists(path))
+}
+
+fn partly(stdout: Str) -> CommandResult { CommandResult { exit_code: 1, stdout } }
+
+test "a plan's list is followed, and a second run has nothing left" with scenarios {
+  lent: List<Held> = [
+    ("Cursos/Python/a.mp4", "aaaaa"),
+    ("Cursos/Python/guía.pdf", "guide 2"),
+    ("Cursos/Python/tema 1/b.mp4", "bbbb"),
+  ]
+  own: List<Held> = [("Python/a.mp4", "aaaaa"), ("Python/guía.pdf", "old")]
+  made: List<Held> = [("Python/guía (7 bytes).pdf", "guide 2"), ("Python/tema 1/b.mp4", "bbbb")]
+  stdout = """
+    copied: Python/guía (7 bytes).pdf
+    copied: Python/tema 1/b.mp4
+    2 copied, 0 already yours, 0 not copied
+
+    """
+  lister = each(Lister.all)
+  with_drives(lent, own, "", () => {
+    write_file("ana.txt", listing_by(lister, lent.map(file => (file.0, file.1.size))))
+    write_file("me.txt", listing_by(:ls, own.map(file => (file.0, file.1.size))))
+    expect run_command("plan ana.txt --have me.txt -w Python -f 1MB --cluster 1 -o lists").exit_code
+      == 0
+
+    follow = "copy lists/ana.txt --from ana --to me"
+    expect run_command(follow) == CommandResult { stdout }
+    expect run_command(follow)
+      == CommandResult { stdout: "0 copied, 2 already yours, 0 not copied\n" }
+    expect files_on("me") == (own + made).sorted() and files_on("ana") == lent
+  })
+}
+
+test "a list from Windows finds names in another case, or with a Mac's accents" with scenarios {
+  list = list_of([
+    (5, `E:\Cursos\Python\a.mp4`, "Python/a.mp4"),
+    (7, `E:\Cursos\Python\guía.pdf`, "Python/guía.pdf"),
+    (0, `E:\Cursos\Python\__init__.py`, "Python/__init__.py"),
+  ])
+  lent: List<Held> = [
+    ("cursos/PYTHON/gui\u{301}a.pdf", "guide 2"),
+    ("cursos/PYTHON/__init__.py", ""),
+  ]
+  stdout = """
+    copied: Python/guía.pdf
+    copied: Python/__init__.py
+    2 copied, 1 already yours, 0 not copied
+
+    """
+  with_drives(lent, [("python/A.MP4", "aaaaa")], "\u{feff}" + list.replace("\n", "\r\n"), () => {
+    expect run_command(command) == CommandResult { stdout }
+    expect files_on("me")
+      == [("python/A.MP4", "aaaaa"), ("python/__init__.py", ""), ("python/guía.pdf", "guide 2")]
+  })
+}
+
+// Rows that copy each file to the path that it has on the lender's drive.
+fn list_for(files: [Held]) -> Text {
+  list_of(files.map(((path, text)) => (text.size, "./{path}", path)))
+}
+
+test "what's in the way is left alone" with scenarios {
+  lent: List<Held> = [
+    ("Python/a.mp4", "aaaaa"),
+    ("Python/docs", "ddd"),
+    ("Python/tema/b.mp4", "bbbb"),
+    ("Python/z.txt", "zz"),
+  ]
+  own: List<Held> = [
+    ("Python/A.mp4", "my own"),
+    ("Python/Tema", "notes"),
+    ("Python/docs/x.txt", "x"),
+  ]
+  stdout = """
+    in the way: Python/a.mp4
+    in the way: Python/docs
+    in the way: Python/tema/b.mp4
+    copied: Python/z.txt
+    1 copied, 0 already yours, 3 not copied
+
+    """
+  with_drives(lent, own, list_for(lent), () => {
+    expect run_command(command) == partly(stdout)
+    expect files_on("me") == own + [("Python/z.txt", "zz")]
+  })
+}
+
+test "what the lender no longer has is reported, and makes no folder" with scenarios {
+  list = list_of([
+    (5, "./Python/a.mp4", "Python/a.mp4"),
+    (4, "./Python/b.mp4", "Python/b.mp4"),
+    (3, "./Python/docs", "Python/docs"),
+    (2, "./.Trash-1000/Python/c.txt", "Python/c.txt"),
+    (2, "./Python/z.txt", "Python/z.txt"),
+    (2, "./one", "Other/one"),
+    (2, "./long", "Other/long"),
+    (2, "./one/x", "Other/x"),
+  ])
+  lent: List<Held> = [
+    ("Python/b.mp4", "bbbbbbb"),
+    ("Python/docs/x.txt", "xxx"),
+    (".Trash-1000/Python/c.txt", "cc"),
+    ("Python/z.txt", "zz"),
+    ("one", "1"),
+    ("long", "l".repeat(1_007)),
+  ]
+  stdout = """
+    missing: ./Python/a.mp4
+    changed: ./Python/b.mp4, now 7 bytes
+    missing: ./Python/docs
+    missing: ./.Trash-1000/Python/c.txt
+    copied: Python/z.txt
+    changed: ./one, now 1 byte
+    changed: ./long, now 1,007 bytes
+    missing: ./one/x
+    1 copied, 0 already yours, 7 not copied
+
+    """
+  with_drives(lent, [("leeme.txt", "hola")], list, () => {
+    expect run_command(command) == partly(stdout)
+    expect files_on("me") == [("Python/z.txt", "zz"), ("leeme.txt", "hola")]
+    expect not is_there("me/Other")
+  })
+}
+
+test "the trash isn't fetched from under any spelling, and doesn't stand in" with scenarios {
+  list = list_of([
+    (1, "./.Trash./a", "A/a"),
+    (1, "./.Trashes/b", "A/b"),
+    (1, "./A/.Trash", "A/.Trash"),
+    (1, "./A/.Trash", ".Trash./c"),
+  ])
+  lent: List<Held> = [(".Trash/a", "a"), (".Trashes./b", "b"), ("A/.Trash", "t")]
+  stdout = """
+    missing: ./.Trash./a
+    missing: ./.Trashes/b
+    copied: A/.Trash
+    in the way: .Trash./c
+    1 copied, 0 already yours, 3 not copied
+
+    """
+  with_drives(lent, [(".Trash/c", "c")], list, () => {
+    expect run_command(command) == partly(stdout)
+  })
+}
+
+test "no link is followed below either top, though a top may be one" with scenarios {
+  list = list_of([
+    (1, "./to file", "A/1"),
+    (1, "./to folder/a", "A/2"),
+    (1, "./A/a", "to file"),
+    (1, "./A/a", "to folder/a"),
+    (1, "./A/a", "to folder/b"),
+  ])
+  stdout = """
+    missing: ./to file
+    missing: ./to folder/a
+    in the way: to file
+    in the way: to folder/a
+    in the way: to folder/b
+    0 copied, 0 already yours, 5 not copied
+
+    """
+  with_drives([("A/a", "a")], [("A/a", "m")], list, () => {
+    main_host().run_function(
+      () => for top in ["ana", "me"] {
+        file_details.make_symlink("A/a", "./{top}/to file")
+        file_details.make_symlink("A", "./{top}/to folder")
+      }
+    )
+    main_host().run_function(() => file_details.make_symlink("me", "usb"))
+
+    expect run_command("copy list.txt --from ana --to usb") == partly(stdout)
+    expect run_command("copy list.txt --from me --to usb")
+      == refused("--from and --to are the same folder")
+  })
+}
+
+fn refused(message: Str) -> CommandResult {
+  CommandResult { exit_code: 2, stderr: "drives: {message}\n" }
+}
+
+test "nothing is copied from a damaged list, or without two folders" with scenarios {
+  lent: List<Held> = [("Python/a.mp4", "aaaaa"), ("Python/b.mp4", "bbbb")]
+  list = list_for(lent)
+  with_drives(lent, [], list, () => {
+    expect run_command("copy list.txt --from eva --to me")
+      == refused("--from needs an existing folder: eva: no such file or folder")
+    expect run_command("copy list.txt --from ana --to list.txt")
+      == refused("--to needs an existing folder: list.txt: it isn't a folder")
+    expect run_command("copy list.txt --from ana --to me/../ana/")
+      == refused("--from and --to are the same folder")
+    expect run_command("copy eva.txt --from ana --to me")
+      == refused("eva.txt: no such file or folder")
+
+    write_file("list.txt", list.trim_suffix("4\t./Python/b.mp4\tPython/b.mp4\n"))
+    expect run_command(command) == refused("the list was cut short or changed")
+    write_file("list.txt", list.replace("\tPython/b.mp4", "\tPython/../../b.mp4"))
+    expect run_command(command) == refused("line 4 can't be read")
+    expect not is_there("me/Python")
+  })
+}

@@ -1,5 +1,6 @@
 // Follows the rows of a copy list, from a lender's drive to the borrower's.
 import codec
+import file_details
 import io
 import ./copy_list { Row }
 import ./listing { is_trash }
@@ -67,7 +68,15 @@ fn Copier.copy_file(edit self, source: Place, target: Place, size: Int) {
 }
 
 fn fill(draft: io.File, original: io.File, size: Int) {
-  original.fail_if_changed(() => original.read_with(chunk => draft.add(chunk)))
-  if draft.size() != size { fail original.error(:changed) }
+  before = file_details.metadata_of(original)
+  original.read_with(chunk => draft.add(chunk))
+  after = file_details.metadata_of(original)
+
+  // `changed` also shows a file that was replaced, or whose date was put back after an edit.
+  if (before.size, before.modified, before.changed) != (after.size, after.modified, after.changed)
+      or draft.size() != size {
+    fail original.error(:changed)
+  }
+
   draft.sync()
 }

@@ -1,7 +1,8 @@
 // These tests run `drives copy` on a simulated machine, from the folder ana to the folder me.
 import file_details
 import io
-import server/scenarios { CommandResult, main_host, read_file, run_command, write_file }
+import sim
+import server/scenarios { CommandResult, main_host, read_file, run_command, wait, write_file }
 import ./helpers { listing_by }
 import ./listing { Lister }
 import ./main as drives
@@ -242,5 +243,79 @@ test "nothing is copied from a damaged list, or without two folders" with scenar
     write_file("list.txt", list.replace("\tPython/b.mp4", "\tPython/../../b.mp4"))
     expect run_command(command) == refused("line 4 can't be read")
     expect not is_there("me/Python")
+  })
+}
+
+test "a row that fails leaves no file, and doesn't stop the rest" with scenarios {
+  lent: List<Held> = [("A/large", "l".repeat(50_000)), ("B/b", "b"), ("C/c", "c"), ("D/d", "d")]
+  stdout = """
+    failed: A/large
+    failed: B/b
+    failed: C/c
+    copied: D/d
+    1 copied, 0 already yours, 3 not copied
+
+    """
+  with_drives(lent, [("C/mine", "m")], list_for(lent), () => {
+    main_host().edit_disk(disk => {
+      disk.free_bytes = 20_000
+      disk.denied = ["ana/B", "me/C"]
+    })
+
+    result = run_command(command)
+    expect result.exit_code == 1 and result.stdout == stdout
+    expect result.stderr.lines().map(line => line.cut_last(':').1)
+      == [some(" the disk is full"), some(" access is denied"), some(" access is denied")]
+
+    main_host().edit_disk(disk => { disk.denied = [] })
+    expect files_on("me") == [("C/mine", "m"), ("D/d", "d")] and not is_there("me/B")
+  })
+}
+
+// More than a run makes to copy one file.
+const file_operations = 70
+
+// Runs the command, and does something else just before one of its file operations.
+fn run_disturbed(disturb: concurrent fn()) -> CommandResult {
+  operation = each(1..=file_operations)
+  (result, disturbed) =
+    sim.pause_at_file_operation(operation, 1m, () => run_command(command), _ => disturb())
+  if operation == file_operations { expect disturbed is none }
+  result
+}
+
+test "a file that changes meanwhile is copied as it was, as it is, or not at all" with scenarios {
+  first = "1".repeat(20_000)
+  second = "2".repeat(each(10_000, 20_000, 30_000))
+  with_drives([("A/a", first)], [], list_for([("A/a", first)]), () => {
+    result = run_disturbed(() => {
+      wait(1s)
+      main_host().run_function(() => {
+        file = io.open_to_write("ana/A/a")
+        file.write_at(0, second)
+        file.resize(second.size)
+      })
+    })
+
+    if result.exit_code == 0 {
+      expect files_on("me") is [("A/a", text)]
+        and text.size == first.size
+        and (text == first or text == second)
+    } else {
+      expect result.stdout.starts_with("failed: A/a\n") or result.stdout.starts_with("changed: ")
+      expect files_on("me").is_empty()
+    }
+  })
+}
+
+test "a file that I save at the same place meanwhile isn't replaced" with scenarios {
+  lent: List<Held> = [("A/a", "lent")]
+  with_drives(lent, [("A/b", "b")], list_for(lent), () => {
+    result = run_disturbed(() => main_host().run_function(() => {
+      io.save_new("me/A/a", "my own") catch io.Error { reason: :exists, .. } {}
+    }))
+
+    expect files_on("me")
+      == [("A/a", if result.exit_code == 0 { "lent" } else { "my own" }), ("A/b", "b")]
   })
 }

@@ -78,7 +78,7 @@ Following a list
   spelled exactly as in the list.
 - A copy gets today's date and the permissions of any new file. A failed copy may leave its new folders.
 - A run only removes the unfinished copies of its own list, from the folders that its rows lead to.
-- If such a copy can't be removed, or a folder with a file that's already mine can't be synced, that's
-  said on standard error and doesn't change the row's outcome.
+- If such a copy can't be removed, or what an earlier run left can't be synced, that's said on standard
+  error and doesn't change the row's outcome.
 - A second run with the same `--to` waits for the first, if the disk has locks.
 - A `--from` or `--to` that can't be opened is refused. A run stops with exit code 2 if it can't print.

@@ -1,8 +1,8 @@
 // Follows the rows of a copy list, from a lender's drive to the borrower's.
-import codec
 import file_details
 import io
 import ./copy_list { Row }
+import ./drafts { Drafts }
 import ./listing { is_trash }
 import ./tree { Place, Tree, joined }
 
@@ -15,10 +15,17 @@ pub type Verdict =
   | copied
   | failed(io.Error)
 
-pub type Copier { lender: Tree, mine: Tree }
+// The sets hold paths of folders on the borrower's drive, so that each is dealt with once.
+pub type Copier {
+  lender: Tree,
+  mine: Tree,
+  drafts: Drafts,
+  recovered: Set<Text> = Set(),
+  lasting: Set<Text> = Set(),
+}
 
-pub fn Copier.new(take lender: io.Folder, take mine: io.Folder) -> Copier {
-  Copier { lender: Tree(lender), mine: Tree(mine) }
+pub fn Copier.new(take lender: io.Folder, take mine: io.Folder, take drafts: Drafts) -> Copier {
+  Copier { lender: Tree(lender), mine: Tree(mine), drafts }
 }
 
 pub fn Copier.follow(edit self, row: Row) -> Verdict {
@@ -27,6 +34,7 @@ pub fn Copier.follow(edit self, row: Row) -> Verdict {
 
 fn Copier.settle(edit self, row: Row) -> Verdict {
   target = @mine.find(row.destination)
+  @recover(target) catch e { warn("couldn't tidy up after an earlier run", e) }
   if is_mine(row, target) { return :already_mine }
   if target.occupant is not :nothing { return :in_the_way }
 
@@ -47,20 +55,55 @@ fn is_mine(row: Row, target: Place) -> Bool {
 
 fn has_trash(folders: [Text]) -> Bool { folders.any(name => is_trash(name)) }
 
+fn warn(risk: Str, failure: io.Error) { io.print_error("drives: {risk}: {failure.unquoted()}") }
+
+// An earlier run may have stopped in this place's folder. It could have left a draft, whatever
+// becomes of that row this time, or a copy whose name isn't on the disk yet.
+fn Copier.recover(edit self, place: Place) {
+  folder = place.folder()
+  if not @recovered.add(folder) { return }
+
+  names = @mine.listed_in(folder)
+  if names.is_empty() { return }
+
+  for name in names {
+    if @drafts.has(name) { @mine.top.remove(joined(folder, name), durable: false) }
+  }
+
+  @mine.top.sync(folder)
+  @sync_way_to(place)
+}
+
+// Makes the name of each folder on the way last. One that was there may not be on the disk yet
+// either, if the run that made it was killed.
+fn Copier.sync_way_to(edit self, place: Place) {
+  var parent = ""
+  for name in place.folders {
+    folder = joined(parent, name)
+    if not @lasting.has(folder) {
+      @mine.top.sync(parent)
+      @lasting.add(folder)
+    }
+
+    parent = folder
+  }
+}
+
 // The bytes go in a draft, which takes the copy's name once it's whole and on the disk.
 fn Copier.copy_file(edit self, source: Place, target: Place, size: Int) {
   original = @lender.top.open(source.path())
   @mine.note_new(target)
-  folder = target.folders.join("/")
-  if not folder.is_empty() { @mine.top.make_folders(folder) }
+  folder = target.folder()
+  if not folder.is_empty() { @mine.top.make_folders(folder, durable: false) }
+  @sync_way_to(target)
 
-  draft_path = joined(folder, ".drives-{codec.hex(Random.bytes(8))}.part")
+  draft_path = joined(folder, @drafts.new_name())
   draft = @mine.top.create_new(draft_path, replacing: none)
   {
     fill(draft, original, size)
     @mine.top.rename_new(draft_path, target.path(), durable: false)
   } catch e {
-    @mine.top.remove(draft_path)
+    @mine.top.remove(draft_path) catch stuck { warn("couldn't remove an unfinished copy", stuck) }
     fail e
   }
 

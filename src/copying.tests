@@ -2,7 +2,9 @@
 import file_details
 import io
 import sim
-import server/scenarios { CommandResult, main_host, read_file, run_command, wait, write_file }
+import server/scenarios {
+  CommandResult, main_host, power_loss, remove_file, run_command, wait, write_file,
+}
 import ./helpers { listing_by }
 import ./listing { Lister }
 import ./main as drives
@@ -317,5 +319,55 @@ test "a file that I save at the same place meanwhile isn't replaced" with scenar
 
     expect files_on("me")
       == [("A/a", if result.exit_code == 0 { "lent" } else { "my own" }), ("A/b", "b")]
+  })
+}
+
+const course: List<Held> = [
+  ("Python/tema 1/ejemplos/a.mp4", "a".repeat(9_000)),
+  ("Python/tema 1/b", "bb"),
+  ("c", ""),
+]
+
+// These look like the unfinished files of other programs, and of another list.
+const lookalikes: List<Held> = [
+  ("Python/tema 1/.b.part", "1"),
+  ("Python/tema 1/.drives-{"0".repeat(32)}-{"0".repeat(16)}.part", "2"),
+  ("c.tmp", "3"),
+]
+
+// Each copy is whole if it's there, and is there if it was reported. Nothing else has changed.
+fn check_copies(own: [Held], stdout: Str) {
+  now = files_on("me")
+  expect own.all(file => now.has(file)) and files_on("ana") == course.sorted()
+  for (path, text) in course {
+    match now.first_where(file => file.0 == path) {
+      some(file) => { expect file.1 == text }
+      none => { expect not stdout.contains("copied: {path}\n") }
+    }
+  }
+}
+
+test "whatever stops a run, the copies are whole, and the next run finishes" with scenarios {
+  own = each(copy lookalikes, [])
+  is_cut_between = each(false, true)
+  with_drives(course, own, list_for(course), () => {
+    first = simulate(() => run_command(command))
+    if is_cut_between { power_loss() }
+    check_copies(own, first.stdout)
+
+    second = run_command(command)
+    expect second.exit_code == 0 and second.stderr == ""
+    power_loss()
+    expect files_on("me") == (copy course + own).sorted()
+  })
+}
+
+test "scraps are removed even if their row can no longer be copied" with scenarios {
+  lent: List<Held> = [("A/a", "lent")]
+  with_drives(lent, [], list_for(lent), () => {
+    _ = simulate(only: [:crash], () => run_command(command))
+    remove_file("ana/A/a")
+    result = run_command(command)
+    expect files_on("me") == if result.exit_code == 0 { copy lent } else { [] }
   })
 }

@@ -8,6 +8,7 @@ import system
 import unicode
 import ./copy_list
 import ./copying { Copier }
+import ./drafts { Drafts }
 import ./drive { Drive }
 import ./plan { Plan }
 import ./reports
@@ -167,7 +168,7 @@ fn follow_list(list: Path, from: Path, to: Path) -> u8 {
   text = io.read(list)
   rows = copy_list.read(text) catch damage { fail Refusal { message: damage.message() } }
 
-  var copier = Copier(lender, mine), copied = 0, owned = 0
+  var copier = Copier(lender, mine, Drafts.of(text)), copied = 0, owned = 0
   for row in rows {
     verdict = copier.follow(row)
     if reports.row_line(row, verdict) is some(line) { io.write_stdout(line) }

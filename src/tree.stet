@@ -8,7 +8,9 @@ pub type Occupant = nothing | file(size: Int) | other
 // `folders` and `name` are spelled as on the drive, as far as they exist.
 pub data Place { folders: List<Text>, name: Text, occupant: Occupant }
 
-pub fn Place.path(self) -> Text { joined(@folders.join("/"), @name) }
+pub fn Place.folder(self) -> Text { @folders.join("/") }
+
+pub fn Place.path(self) -> Text { joined(@folder(), @name) }
 
 pub fn joined(folder: Str, name: Str) -> Text {
   if folder.is_empty() { name } else { "{folder}/{name}" }
@@ -40,6 +42,12 @@ pub fn Tree.find(edit self, names: [Text]) -> Place {
   }
 
   Place { folders: copy spelled[..names.size - 1], name: spelled[names.size - 1], occupant }
+}
+
+// The names that `find` has seen in this folder. There are none if it didn't get that far.
+pub fn Tree.listed_in(self, folder: Str) -> List<Text> {
+  names = @listed.get(folder) else return []
+  names.values().join([])
 }
 
 // Notes the names that are about to be made for this place. It's no harm if they never are.

@@ -2,8 +2,10 @@
 import file_details
 import io
 import sim
+import tasks
 import server/scenarios {
-  CommandResult, main_host, power_loss, remove_file, run_command, wait, write_file,
+  CommandResult, check_concurrent, main_host, power_loss, remove_file, run_command, wait,
+  write_file,
 }
 import ./helpers { listing_by }
 import ./listing { Lister }
@@ -369,5 +371,29 @@ test "scraps are removed even if their row can no longer be copied" with scenari
     remove_file("ana/A/a")
     result = run_command(command)
     expect files_on("me") == if result.exit_code == 0 { copy lent } else { [] }
+  })
+}
+
+test "two runs at once act as if one came after the other" with scenarios {
+  other = each(list_for([("A/a", "1")]), list_of([(1, "./A/b", "a/A")]))
+  with_drives([("A/a", "1"), ("A/b", "2")], [], list_for([("A/a", "1")]), () => {
+    write_file("other.txt", other)
+    check_concurrent(command, "copy other.txt --from ana --to me")
+  })
+}
+
+test "two runs at once harm no file, on a disk like FAT that has no locks" with scenarios {
+  with_drives(course, lookalikes, list_for(course), () => {
+    main_host().edit_disk(disk => {
+      disk.has_flock = false
+      disk.supports_links = false
+      disk.ignores_case = true
+      disk.fixed_mode = 0o755
+    })
+
+    results = simulate(only: [:slow], () => tasks.map_index(2, _ => run_command(command)))
+    for result in results { check_copies(lookalikes, result.stdout) }
+    expect run_command(command).exit_code == 0
+    expect files_on("me") == (copy course + lookalikes).sorted()
   })
 }

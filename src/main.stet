@@ -168,6 +168,10 @@ fn follow_list(list: Path, from: Path, to: Path) -> u8 {
   text = io.read(list)
   rows = copy_list.read(text) catch damage { fail Refusal { message: damage.message() } }
 
+  // Runs take turns, or they could make both `Python` and `python`, or remove each other's drafts.
+  // No file is harmed by that, so a disk that can't be locked is still copied to.
+  _turn = some(mine.lock()) catch _ { none }
+
   var copier = Copier(lender, mine, Drafts.of(text)), copied = 0, owned = 0
   for row in rows {
     verdict = copier.follow(row)

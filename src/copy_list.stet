@@ -12,6 +12,13 @@ pub type Row {
   pub readonly source: List<Text>,
   pub readonly destination: List<Text>,
 } where not source.is_empty() and not destination.is_empty()
+  // No name leads up or across, so neither path can leave its drive.
+  claim every name in @source { is_step_down(name) }
+  claim every name in @destination { is_step_down(name) }
+
+spec fn is_step_down(name: Str) -> Bool {
+  name != "" and name != "." and name != ".." and not name.has('/') and not name.has('\\')
+}
 
 pub type Damage = cut_short | unreadable(line_number: Int)
 
@@ -23,6 +30,16 @@ pub fn Damage.message(self) -> Text {
 }
 
 pub fn read(bytes: [u8]) -> List<Row> {
+  // A list is only followed if it ends with a line break, and its rows add up to its heading.
+  claim if succeeds { bytes.ends_with("\n") }
+  claim if succeeds {
+    lines_of(bytes) is some(lines)
+      and parse_heading(lines[0]) is some(totals)
+      and result.size == totals.files
+      and result.size == lines.size - 2
+      and result.sum(row => row.size) == totals.bytes
+  }
+
   lines = lines_of(bytes) else fail Damage.cut_short
   totals = parse_heading(lines[0]) else fail Damage.unreadable(1)
   columns = lines.get(1) else fail Damage.cut_short

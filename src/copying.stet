@@ -29,10 +29,51 @@ pub fn Copier.new(take lender: io.Folder, take mine: io.Folder, take drafts: Dra
 }
 
 pub fn Copier.follow(edit self, row: Row) -> Verdict {
+  // Nothing here can replace a file. Bytes are only added to a file that was just created.
+  claim never uses files except [
+    files.read,
+    io.Folder.make_folders,
+    io.Folder.create_new,
+    io.File.add,
+    io.File.sync,
+    io.Folder.sync,
+    io.Folder.rename_new,
+    io.Folder.remove,
+  ]
+  claim before io.File.add(file, _) {
+    any io.Folder.create_new returned draft { file.name == draft.name }
+  }
+
+  // Only a draft is renamed, and only once it's on the disk.
+  claim before io.Folder.rename_new(_, from, _, _, _) {
+    any io.Folder.create_new(path: created) returned draft {
+      created == from and any io.File.sync(file) returned _ { file.name == draft.name }
+    }
+  }
+
+  // Only the draft that was just created is removed, or a file with the name of one of this list's.
+  claim before io.Folder.remove(_, removed, _) {
+    (last io.Folder.create_new(path: removed) returned _)
+      or (last Drafts.has(_, name) returned true
+        and (removed == name or removed.ends_with("/{name}")))
+  }
+
+  // A row is only called copied if every step of its copy worked.
+  claim (result is :copied) == (Copier.copy_file returned _)
+
   @settle(row) catch e { :failed(e) }
 }
 
 fn Copier.settle(edit self, row: Row) -> Verdict {
+  // A file of another size, or in the trash, is neither taken for mine nor fetched.
+  claim if succeeds and result is :already_mine {
+    last Tree.find returned place and is_held(place, row.size)
+  }
+
+  claim before Copier.copy_file(_, source, target, size) {
+    size == row.size and is_held(source, size) and target.occupant is :nothing
+  }
+
   target = @mine.find(row.destination)
   @recover(target) catch e { warn("couldn't tidy up after an earlier run", e) }
   if is_mine(row, target) { return :already_mine }
@@ -46,6 +87,12 @@ fn Copier.settle(edit self, row: Row) -> Verdict {
 
   @copy_file(source, target, size)
   :copied
+}
+
+spec fn is_held(place: Place, size: Int) -> Bool {
+  place.occupant is :file(found)
+    and found == size
+    and every name in place.folders { not is_trash(name) }
 }
 
 // A file in the trash never stands in for a wanted one.
@@ -91,6 +138,12 @@ fn Copier.sync_way_to(edit self, place: Place) {
 
 // The bytes go in a draft, which takes the copy's name once it's whole and on the disk.
 fn Copier.copy_file(edit self, source: Place, target: Place, size: Int) {
+  claim before io.Folder.rename_new(_, _, to, _, _) {
+    to == target.path() and fill(size: size) returned _
+  }
+
+  claim if succeeds { io.Folder.rename_new returned _ }
+
   original = @lender.top.open(source.path())
   @mine.note_new(target)
   folder = target.folder()
@@ -111,6 +164,10 @@ fn Copier.copy_file(edit self, source: Place, target: Place, size: Int) {
 }
 
 fn fill(draft: io.File, original: io.File, size: Int) {
+  claim if succeeds {
+    any io.File.size(file) returned written { file.name == draft.name and written == size }
+  }
+
   before = file_details.metadata_of(original)
   original.read_with(chunk => draft.add(chunk))
   after = file_details.metadata_of(original)

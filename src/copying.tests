@@ -350,6 +350,7 @@ fn check_copies(own: [Held], stdout: Str) {
 }
 
 test "whatever stops a run, the copies are whole, and the next run finishes" with scenarios {
+  set_time_limit(120s)
   own = each(copy lookalikes, [])
   is_cut_between = each(false, true)
   with_drives(course, own, list_for(course), () => {

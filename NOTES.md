@@ -1,10 +1,12 @@
 # Notes
 
 ## Open questions about the spec
-- **Is a file in my trash "already mine" to `copy`?** The ticket's first step says so of any file at `to`
-  with the row's size, but rule 8 says that it never stands in for a wanted one. Rule 8 wins, so such a
-  row is `in the way`, even after a run that copied it there. Only a `to` that leads into the trash, as
-  one from a lender's folder `.Trash.` does, meets this.
+- **Are `a<b` and `a>b` one file, if their sizes are equal?** `a_b` stands for each, so a plan takes them
+  for copies and fetches one, even from a single drive, as it does with `a` and `A`. If their sizes
+  differ, both are fetched.
+- **Should a lender's folder `.Trash.` be renamed?** A FAT drive saves it as `.Trash`, and `copy` takes it
+  for a `.Trash` of mine, so its copies can land in my trash. There rule 8 outranks rule 13, and the next
+  plan fetches them again. ` (folder)` after such a name would keep both rules.
 
 ## Rules that must always hold
 1. Files with the same name but different byte sizes are never treated as copies.
@@ -19,6 +21,8 @@
 10. Copying never replaces, changes or removes a file that either of us had, and writes only below `--to`.
 11. However a run ends, each copy that's under its name has exactly the lender's bytes, at the size that
     the list gives.
+12. A plan never gives a new file or folder a name with any of `: * ? " < > |` in it.
+13. Once I've followed a plan, the next one doesn't fetch those files again.
 
 ## Other rules
 Listings
@@ -44,13 +48,17 @@ Listings
 Copies
 - Names are compared without regard to case, to spaces at either end or to dots at the end, which
   Windows and FAT drives drop. Accents count, and dates don't.
-- A name that FAT can't hold, such as `Tema 1: ¿qué es?`, stays as it is in the copy list.
+- In a plan, names are also the same if they are once rule 12's characters are changed to `_`. So if I
+  have `a:b` at another size, the copy is `a_b (5 bytes)`. `catalog` and `copy` keep such names apart.
+- A copy goes into a folder of mine with those characters only if my listing has it at that very path.
+  It does so even if the lender has the changed name. If I have both, the lender's spelling decides.
 - In `--search` and `--want`, a slash and a backslash are the same.
 - In the catalog, copies have the same name and size. In a plan they also have the same path from the
   wanted folder down, wherever each drive keeps that folder.
 - `--want` takes a folder's name, or several names in a row such as `Cursos/Python`, at any depth. All
   folders that match are merged. A file in two wanted folders is fetched once, into the outer one.
   The path that a listing was made of counts too, so `--want Media` matches all of `/media/usb`.
+  A Windows drive's letter doesn't, so `--want E_` only finds a folder `E_` or `E:`.
 - Copies go in the wanted folder at the top of your drive, and keep clear of the files, links and folders
   in your listing. Without `--have`, your drive is taken to be empty.
 - Of two sizes, yours keeps the plain name, or else the larger does. A folder that has the name of one
@@ -72,6 +80,7 @@ Following a list
   control character, makes its line unreadable. So does a blank line.
 - A missing last line break is reported first, then the first unreadable line, and then wrong totals.
 - Each name on a path is chosen by itself. If `Python` and `python` both exist, only one is looked into.
+- A row whose `to` is a file in my trash is `in the way`, whatever its size.
 - A `from` is in the trash if it is as the list spells it, or as the drive does.
 - A link, a pipe or a device is `in the way` on my drive, and `missing` on the lender's.
 - Each folder is listed once in a run. A name that another program adds later is only seen if it's

@@ -4,6 +4,14 @@ import ./catalog { key_of }
 import ./listing { as_saved }
 import ./sizes { ByteCount }
 
+const refused_by_fat = ascii_set(`:*?"<>|`)
+
+// Changes each character that a FAT drive can't hold to an underscore.
+pub fn for_fat(name: Str) -> Text {
+  name.bytes.map(byte => if refused_by_fat.has(byte) { '_' } else { byte }).into_text()
+    else panic("only ASCII was changed")
+}
+
 // A file that can't have its own name is saved as in `guide (1234 bytes).pdf`.
 fn size_tag(size: ByteCount) -> Text { " ({size} bytes)" }
 
@@ -148,6 +156,14 @@ pub fn Destinations.place(edit self, folder: Str, name: Str, size: ByteCount) ->
 
     free_name = tagged(free_name, size)
   }
+}
+
+test for_fat {
+  `a:b*c?d"e<f>g|h.txt`  => "a_b_c_d_e_f_g_h.txt"
+  "Tema 1: ¿qué es?.mp4" => "Tema 1_ ¿qué es_.mp4"
+  "??"                   => "__"
+  "aux.c"                => "aux.c"
+  "[C++]; l'été=？"      => "[C++]; l'été=？"
 }
 
 test "a tag can be taken off again" {

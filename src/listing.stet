@@ -27,12 +27,15 @@ pub data Folder {
   links: List<Text> = [],
 }
 
-// Its path from the top of the drive, with a slash after each name.
-pub fn Folder.path_from_top(self) -> Text {
+// Its names, less the drive's letter.
+pub fn Folder.names_from_top(self) -> [Text] {
   has_letter = @separator == :backslash and @names.first() is some(name) and name.ends_with(":")
   depth = if has_letter { 1 } else { 0 }
-  @names[depth..].map(name => "{name}/").join("")
+  @names[depth..]
 }
+
+// Its path from the top of the drive, with a slash after each name.
+pub fn Folder.path_from_top(self) -> Text { @names_from_top().map(name => "{name}/").join("") }
 
 // Whether its path shows that it's the top of the drive, as `.` and `E:\` do. A path such as
 // `/media/usb` doesn't, since it looks just like the last folder of a longer listing.

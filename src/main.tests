@@ -462,3 +462,51 @@ test "a Mac's listing is complete without the folders that ls can't open" with s
     expect run_command("check ana.txt") == CommandResult { stdout }
   })
 }
+
+test "either of two lenders can lend a file, if one has its changed name" with scenarios {
+  original: (Text, Int) = ("Redes: inicio/¿qué es?.mp4", 5)
+  changed: (Text, Int) = ("Redes_ inicio/¿qué es_.mp4", 5)
+  command = "plan ana.txt beto.txt --free 1MB --cluster 1 --want"
+  from_beto = """
+    Borrow 1 drive:
+      beto: 2 files, 12 bytes
+    The copies take up 12 bytes of the 1,000,000 that are free.
+
+    Redes: inicio: 0 already yours, 2 to copy
+
+    """
+  from_ana = """
+    Borrow 1 drive:
+      ana: 2 files, 8 bytes
+    The copies take up 8 bytes of the 1,000,000 that are free.
+
+    Redes_ inicio: 0 already yours, 2 to copy
+
+    """
+  with_club(() => {
+    write_file("ana.txt", helpers.listing_by(:ls, [original]))
+    write_file("beto.txt", helpers.listing_by(:dir, [("Redes_ inicio/b.pdf", 7), changed]))
+    expect run_command("{command} 'Redes: inicio'") == CommandResult { stdout: from_beto }
+
+    write_file("ana.txt", helpers.listing_by(:ls, [("Redes: inicio/c.pdf", 3), original]))
+    write_file("beto.txt", helpers.listing_by(:dir, [changed]))
+    expect run_command("{command} 'Redes_ inicio'") == CommandResult { stdout: from_ana }
+  })
+}
+
+test "the catalog keeps a changed name apart from the original" with scenarios {
+  stdout = """
+    a?, 5 bytes
+      ana: ./a?
+      absent from beto
+    a_, 5 bytes
+      beto: ./a_
+      absent from ana
+
+    """
+  with_club(() => {
+    write_file("ana.txt", helpers.listing_by(:ls, [("a?", 5)]))
+    write_file("beto.txt", helpers.listing_by(:ls, [("a_", 5)]))
+    expect run_command("catalog ana.txt beto.txt") == CommandResult { stdout }
+  })
+}

@@ -4,7 +4,7 @@
 part placing, survey
 
 import ./catalog { Catalog, FileId, Source, Version, key_of }
-import ./destinations { Destinations, is_clear_of, is_made, is_reachable, path_key }
+import ./destinations { Destinations, for_fat, is_clear_of, is_made, is_reachable, path_key }
 import ./drive { Drive }
 import ./listing { File, Folder, Listing }
 
@@ -22,8 +22,11 @@ pub fn Wish.parse(text: Str) -> Wish? {
   Wish { label: names.join("/"), keys: names.map(name => folder_key(name)) }
 }
 
+// A name that was changed for a FAT drive stands for the original.
+fn name_key(name: Str) -> Text { key_of(for_fat(name)) }
+
 // A wanted folder is still itself after it has given way to a file of the same name.
-fn folder_key(name: Str) -> Text { key_of(destinations.untagged_folder(name)) }
+fn folder_key(name: Str) -> Text { name_key(destinations.untagged_folder(name)) }
 
 // Returns where the wanted folder first starts in a path.
 fn Wish.start_in(self, keys: [Text]) -> Size? {
@@ -141,7 +144,7 @@ pub fn collect(wishes: [Wish], lenders: [Drive], own: Listing?) -> Collection {
 data Match { wish: Size, path: Text, plain_path: Text, key: Text }
 
 // The key and the name that a file of this folder has in the catalog.
-fn Match.key_for(self, file: File) -> Text { "{@key}/{key_of(plain_name(file))}" }
+fn Match.key_for(self, file: File) -> Text { "{@key}/{name_key(plain_name(file))}" }
 
 fn Match.name_for(self, file: File) -> Text { "{@plain_path}/{plain_name(file)}" }
 
@@ -153,7 +156,9 @@ fn matches_of(folder: Folder, wishes: [Wish]) -> List<Match> {
 
   if folder.is_in_trash() { return [] }
 
-  keys = folder.names.map(name => folder_key(name))
+  // The drive's letter is left out, or `E:` would pass for a folder `E_`.
+  all_names = folder.names_from_top()
+  keys = all_names.map(name => folder_key(name))
   var starts = List<(Size, Size)>()
   for position, wish in wishes {
     if wish.start_in(keys) is some(start) { starts.push((start, position)) }
@@ -161,7 +166,7 @@ fn matches_of(folder: Folder, wishes: [Wish]) -> List<Match> {
 
   starts.sort()
   starts.map(((start, wish)) => {
-    names = folder.names[start..]
+    names = all_names[start..]
     plain_path = names.map(name => destinations.untagged_folder(name)).join("/")
     Match { wish, path: names.join("/"), plain_path, key: key_from(keys, start) }
   })

@@ -1,4 +1,5 @@
 import ./helpers { drive_with, listing_by, ls_listing }
+import ./listing { Lister }
 
 fn wishes_of(texts: [Text]) -> List<Wish> {
   texts.map(text => Wish.parse(text) else panic("no name"))
@@ -146,4 +147,30 @@ test "a copy gives way to a system folder whose contents are missing" {
   name = each("lost+found", ".fseventsd", ".Trashes")
   own = ".:\ntotal 0\n\n./A:\ndrwx------ 2 a a 64 Mar 15 14:30 {name}\nEND\n"
   expect destinations_for("A", "A/{name}", own) == ["A/{name} (5 bytes)"]
+}
+
+test "a changed name stands for the original, on a lender's drive and in a wish" {
+  lenders = [
+    drive_with("ana", [("R: 1/T: 2/a?", 5)]),
+    drive_with("beto", [("r_ 1/t_ 2/A_", 5)]),
+    drive_with("carla", [("R_ 1/T: 2/a_", 5)]),
+  ]
+
+  want = each("R: 1", "R_ 1", "R: 1/T_ 2", "T: 2")
+  expect collect(wishes_of([want]), lenders, none).needs.map(need => need.version.holders())
+    == [[0, 1, 2]]
+}
+
+test "the borrower's file is theirs under either name, but only at its size" {
+  lent = each("A:/d|/x?", "A_/d_/x_")
+  own = each("A:/d|/x?", "A_/d_/x_", "old/A_/d|/x_ (5 bytes)", "A_ (folder)/d_/x_")
+  expect destinations_for("A_", lent, ls_listing([(own, 5)])) == []
+  expect destinations_for("A_", lent, ls_listing([(own, 7)])).size == 1
+}
+
+test "a drive's letter isn't taken for a folder with a changed name" {
+  lister = each(Lister.dir, :powershell)
+  lenders = [Drive.read("ana", listing_by(lister, [("x", 1), ("E_/y", 2)]))]
+  own = Drive.read("me", listing_by(lister, [("y", 2)])).listing
+  expect needs_of(collect(wishes_of(["E_"]), lenders, own)) == [("E_/y", 2, [0])]
 }

@@ -492,3 +492,58 @@ test "the command agrees with a plain model" (theirs: DrawnFiles, mine: DrawnFil
     expect files_on("me") == after.sorted() and files_on("ana") == lent.sorted()
   })
 }
+
+// Plans for all of one folder, follows the list, and checks that the next plan has nothing to
+// fetch.
+fn check_whole_job(want: Str, lent: [Held], own: [Held], planned: Str, made: [Held]) {
+  plan = "plan ana.txt --have me.txt --want '{want}' --free 1MB --cluster 1"
+  copied = made.map(file => "copied: {file.0}\n").join("")
+  with_drives(lent, own, "", () => {
+    write_file("ana.txt", listing_of("ana"))
+    write_file("me.txt", listing_of("me"))
+    expect run_command("{plan} --out lists") == CommandResult { stdout: planned }
+    expect run_command("copy lists/ana.txt --from ana --to me")
+      == CommandResult { stdout: "{copied}{made.size} copied, 0 already yours, 0 not copied\n" }
+    expect files_on("me") == (own + made).sorted() and files_on("ana") == lent.sorted()
+
+    write_file("me.txt", listing_of("me"))
+    expect run_command(plan).stdout
+      == "Borrow no drives.\n\n{want}: {lent.size} already yours, 0 to copy\n"
+  })
+}
+
+fn listing_of(top: Str) -> Text {
+  listing_by(:ls, files_on(top).map(file => (file.0, file.1.size)))
+}
+
+test "files are copied under names that FAT can hold, and aren't fetched again" with scenarios {
+  lent: List<Held> = [
+    ("Cursos/C++: básico/Tema 1: ¿qué es?.mp4", "aaaaa"),
+    ("Cursos/C++: básico/Tema 2: listas/a:b*c?d\"e<f>g|h.txt", "bbb"),
+    ("Cursos/C++: básico/Tema 2: listas/aux.c", "cccc"),
+  ]
+  made: List<Held> = [
+    ("C++_ básico/Tema 1_ ¿qué es_.mp4", "aaaaa"),
+    ("C++_ básico/Tema 2_ listas/a_b_c_d_e_f_g_h.txt", "bbb"),
+    ("C++_ básico/Tema 2_ listas/aux.c", "cccc"),
+  ]
+  planned = """
+    Borrow 1 drive:
+      ana: 3 files, 12 bytes
+    The copies take up 12 bytes of the 1,000,000 that are free.
+
+    C++: básico: 0 already yours, 3 to copy
+
+    """
+  check_whole_job("C++: básico", lent, [("notas.txt", "n")], planned, made)
+}
+
+test "an older list is followed as it's written, even beside the changed name" with scenarios {
+  file: Held = ("Python/¿qué es?.mp4", "aaaaa")
+  own: Held = (each("notas.txt", "Python/¿qué es_.mp4"), "nnnnn")
+  stdout = "copied: Python/¿qué es?.mp4\n1 copied, 0 already yours, 0 not copied\n"
+  with_drives([file], [own], list_of([(5, "./{file.0}", file.0)]), () => {
+    expect run_command(command) == CommandResult { stdout }
+    expect files_on("me") == [file, own].sorted()
+  })
+}

@@ -1,5 +1,6 @@
 // Where copies go on the borrower's drive. No two get the same place, even on a disk that ignores
-// case, and none gets the place of a file that's already there.
+// case, and none gets the place of a file that's already there. New names are ones that FAT can
+// hold.
 import ./catalog { key_of }
 import ./listing { as_saved }
 import ./sizes { ByteCount }
@@ -66,6 +67,8 @@ pub spec fn is_clear_of(path: Str, file: Str) -> Bool {
 pub type Destinations {
   pub readonly files: Set<Text> = Set(),
   pub readonly folder_spellings: Map<Text, Text> = Map(),
+  // The keys of the files that were there already, as they'd be on a FAT drive.
+  namesakes: Set<Text> = Set(),
 }
   claim every key, spelling in @folder_spellings {
     not @files.has(key) and is_made(spelling, @folder_spellings)
@@ -100,8 +103,11 @@ pub fn Destinations.new(taken: [Text]) -> Destinations {
 
   var files = Set<Text>()
   for path in taken { files.put(path_key(path)) }
-  Destinations { files }
+  Destinations { namesakes: Set.of(files.map(key => for_fat(key))), files }
 }
+
+// Whether a file has this place, or has a name that this one would stand for.
+fn Destinations.has_file(self, key: Str) -> Bool { @files.has(key) or @namesakes.has(for_fat(key)) }
 
 // Returns how this path of folders is spelled on the drive, which is as it was first seen. Do this
 // for every file before placing any, so that it's a file that gives way and not a whole folder.
@@ -122,11 +128,11 @@ fn Destinations.make_folder(edit self, parent: Str, name: Str) -> Text {
   claim is_made(result, @folder_spellings) and identical(@files, old @files)
   claim every key, _ in old @folder_spellings { @folder_spellings.has(key) }
 
-  var free_name = "{name}"
+  var free_name = for_fat(name)
   loop {
     path = joined(parent, free_name)
     key = path_key(path)
-    if not @files.has(key) { return @folder_spellings.get_or_insert(key, path) }
+    if not @has_file(key) { return @folder_spellings.get_or_insert(key, path) }
     free_name.add(folder_tag)
   }
 }
@@ -143,13 +149,13 @@ pub fn Destinations.place(edit self, folder: Str, name: Str, size: ByteCount) ->
   claim is_reachable(result, @folder_spellings)
     and identical(@folder_spellings, old @folder_spellings)
 
-  var free_name = "{name}"
+  var free_name = for_fat(name)
   loop {
     invariant not free_name.has('/') and identical(self, old self)
 
     path = joined(folder, free_name)
     key = path_key(path)
-    if not @folder_spellings.has(key) and not @files.has(key) {
+    if not @folder_spellings.has(key) and not @has_file(key) {
       @files.put(key)
       return path
     }

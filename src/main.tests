@@ -3,6 +3,7 @@ import server/scenarios {
   CommandResult, check_all_or_nothing, check_concurrent, read_file, run_command, write_file,
 }
 import ./helpers
+import ./listing { Lister }
 
 const club = embed "../examples/club/"
 const mine: [u8] = embed "../examples/mine.txt"
@@ -508,5 +509,35 @@ test "the catalog keeps a changed name apart from the original" with scenarios {
     write_file("ana.txt", helpers.listing_by(:ls, [("a?", 5)]))
     write_file("beto.txt", helpers.listing_by(:ls, [("a_", 5)]))
     expect run_command("catalog ana.txt beto.txt") == CommandResult { stdout }
+  })
+}
+
+test "a changed name is mine already, and is what a file with no room is called" with scenarios {
+  lent: List<(Text, Int)> = [
+    ("Cursos/C++: básico/Tema 1: ¿qué es?.mp4", 5),
+    ("Cursos/C++: básico/Tema 3: ¿y ahora?.mp4", 6),
+    ("Cursos/C++: básico/Tema 4: ¿fin?.mp4", 50),
+    ("Cursos/C++: básico/Tema 2: listas/a:b*c?d\"e<f>g|h.txt", 3),
+    ("Cursos/C++: básico/Tema 2: listas/aux.c", 4),
+  ]
+  own: List<(Text, Int)> = [
+    ("C++_ básico/Tema 1_ ¿qué es_.mp4", 5),
+    ("C++_ básico/Tema 2_ listas/a_b_c_d_e_f_g_h.txt", 3),
+    ("C++_ básico/Tema 2_ listas/aux.c", 4),
+  ]
+  stdout = """
+    Borrow 1 drive:
+      ana: 1 file, 6 bytes
+    The copies take up 6 bytes of the 10 that are free.
+
+    C++: básico: 3 already yours, 1 to copy, no room for 1 (50 bytes)
+      no room: C++_ básico/Tema 4_ ¿fin_.mp4, 50 bytes
+
+    """
+  with_club(() => {
+    write_file("ana.txt", helpers.listing_by(:ls, lent))
+    write_file("me.txt", helpers.listing_by(each(Lister.all), own))
+    expect run_command("plan ana.txt --have me.txt --want 'C++: básico' --free 10 --cluster 1")
+      == CommandResult { exit_code: 1, stdout }
   })
 }

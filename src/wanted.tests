@@ -174,3 +174,35 @@ test "a drive's letter isn't taken for a folder with a changed name" {
   own = Drive.read("me", listing_by(lister, [("y", 2)])).listing
   expect needs_of(collect(wishes_of(["E_"]), lenders, own)) == [("E_/y", 2, [0])]
 }
+
+test "a copy's file and folders get names that FAT can hold" {
+  expect destinations_for("C: 1", "old?/C: 1/<a>/b*|\".c", ls_listing([])) == ["C_ 1/_a_/b___.c"]
+  expect destinations_for("CON", "CON/aux.c", ls_listing([])) == ["CON/aux.c"]
+}
+
+test "names that are changed to the same one don't share a place" {
+  lent: List<(Text, Int)> = [("A/x:", 1), ("A/x?", 3), ("A/x_", 2), ("A/d*", 4), ("A/d|/y", 5)]
+  collection = collect(wishes_of(["A"]), [drive_with("ana", lent)], none)
+  expect collection.needs.map(need => need.destination)
+    == ["A/d_ (4 bytes)", "A/d_/y", "A/x_", "A/x_ (2 bytes)", "A/x_ (1 bytes)"]
+}
+
+test "names that are changed to the same one are copies if their sizes are equal" {
+  lenders = [drive_with("ana", [("A/a<b", 5), ("A/a>b", 5)])]
+  expect needs_of(collect(wishes_of(["A"]), lenders, none)) == [("A/a_b", 5, [0])]
+}
+
+test "a copy gives way to what the borrower has under either name" {
+  name = each("x?", "x_", "X:")
+  lent = each("A/x?", "A/x_")
+  file = ls_listing([("{each("A", "old/A")}/{name}", 7)])
+  expect destinations_for("A", lent, file) == ["A/x_ (5 bytes)"]
+  expect destinations_for("A", "{lent}/y", file) == ["A/x_ (folder)/y"]
+  expect destinations_for("A", lent, ls_listing([("A/{name}/y", 7)])) == ["A/x_ (5 bytes)"]
+}
+
+test "a folder that the borrower keeps somewhere else doesn't lend its spelling" {
+  own = ls_listing([("Cursos/C: 1/T: 2/x", 7)])
+  expect destinations_for("C: 1", "C: 1/T: 2/y", own) == ["C_ 1/T_ 2/y"]
+  expect destinations_for("C: 1", "C: 1/T: 2/x", own) == ["C_ 1/T_ 2/x (5 bytes)"]
+}

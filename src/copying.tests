@@ -547,3 +547,25 @@ test "an older list is followed as it's written, even beside the changed name" w
     expect files_on("me") == [file, own].sorted()
   })
 }
+
+test "on a Linux drive, my files and folders still count under their original names"
+    with scenarios {
+  own: List<Held> = [("Python/Tema 2: listas/a: uno.txt", "aaaaa")]
+  lacked: List<Held> = [
+    ("Python/Tema 2: listas/b: dos.txt", "bbb"),
+    ("Python/Tema 3: mapas/c.txt", "cccc"),
+  ]
+  made: List<Held> = [
+    ("Python/Tema 2: listas/b_ dos.txt", "bbb"),
+    ("Python/Tema 3_ mapas/c.txt", "cccc"),
+  ]
+  planned = """
+    Borrow 1 drive:
+      ana: 2 files, 7 bytes
+    The copies take up 7 bytes of the 1,000,000 that are free.
+
+    Python: 1 already yours, 2 to copy
+
+    """
+  check_whole_job("Python", own + lacked, own, planned, made)
+}

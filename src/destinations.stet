@@ -69,6 +69,10 @@ pub type Destinations {
   pub readonly folder_spellings: Map<Text, Text> = Map(),
   // The keys of the files that were there already, as they'd be on a FAT drive.
   namesakes: Set<Text> = Set(),
+  // The exact paths of the folders that were there already.
+  pub readonly existing: Set<Text> = Set(),
+  // Those folders, by the keys that they'd have if their last names were changed for FAT.
+  originals: Map<Text, Text> = Map(),
 }
   claim every key, spelling in @folder_spellings {
     not @files.has(key) and is_made(spelling, @folder_spellings)
@@ -97,13 +101,15 @@ fn joined(folder: Str, name: Str) -> Text {
   if folder.is_empty() { name } else { "{folder}/{name}" }
 }
 
-// Starts with the paths of the files that are already on the drive.
-pub fn Destinations.new(taken: [Text]) -> Destinations {
+// Starts with the paths of the files and of the folders that are already on the drive.
+pub fn Destinations.new(taken: [Text], existing: Set<Text> = Set()) -> Destinations {
   claim every path in taken { result.files.has(path_key(path)) }
 
   var files = Set<Text>()
   for path in taken { files.put(path_key(path)) }
-  Destinations { namesakes: Set.of(files.map(key => for_fat(key))), files }
+  var places = Destinations { namesakes: Set.of(files.map(key => for_fat(key))), files, existing }
+  for folder in existing { _ = places.make_folders(folder) }
+  places
 }
 
 // Whether a file has this place, or has a name that this one would stand for.
@@ -128,13 +134,38 @@ fn Destinations.make_folder(edit self, parent: Str, name: Str) -> Text {
   claim is_made(result, @folder_spellings) and identical(@files, old @files)
   claim every key, _ in old @folder_spellings { @folder_spellings.has(key) }
 
-  var free_name = for_fat(name)
+  var free_name = "{name}"
   loop {
-    path = joined(parent, free_name)
-    key = path_key(path)
-    if not @has_file(key) { return @folder_spellings.get_or_insert(key, path) }
+    if @try_folder(parent, free_name) is some(made) { return made }
     free_name.add(folder_tag)
   }
+}
+
+// A folder that's there already keeps its spelling, and a new one's name is changed for FAT.
+// Returns none if a file has the name.
+fn Destinations.try_folder(edit self, parent: Str, name: Str) -> Text? {
+  proved require is_made(parent, @folder_spellings) and not name.has('/')
+
+  path = joined(parent, name)
+  key = path_key(path)
+  if @files.has(key) { return none }
+  if @folder_spellings.get(key) is some(known) { return known }
+
+  changed = joined(parent, for_fat(name))
+  changed_key = path_key(changed)
+  if @existing.has(path) {
+    _ = @originals.get_or_insert(changed_key, path)
+    return @folder_spellings.get_or_insert(key, path)
+  }
+
+  if @folder_at(changed_key) is some(known) { return known }
+  if @has_file(changed_key) { return none }
+  @folder_spellings.get_or_insert(changed_key, changed)
+}
+
+// The folder that has this place, or else one whose name this one would stand for.
+fn Destinations.folder_at(self, key: Str) -> Text? {
+  @folder_spellings.get(key) else @originals.get(key)
 }
 
 // Returns a free place for a file, in a folder that `make_folders` returned.
@@ -155,7 +186,7 @@ pub fn Destinations.place(edit self, folder: Str, name: Str, size: ByteCount) ->
 
     path = joined(folder, free_name)
     key = path_key(path)
-    if not @folder_spellings.has(key) and not @has_file(key) {
+    if @folder_at(key) is none and not @has_file(key) {
       @files.put(key)
       return path
     }

@@ -11,22 +11,29 @@ fn places_on(own: Listing?, wishes: [Wish]) -> Destinations {
   listing = own else return Destinations([])
   var files = List<Text>(), folders = Set<Text>()
   for folder in listing.folders {
-    path = folder.path_from_top()
-    if path.strip_suffix("/") is some(below_top) { folders.add(below_top) }
-    for name in folder.subfolders { folders.add(path + name) }
-  }
-
-  // These come second, so that a folder is spelled as the one at the top of the drive is.
-  for folder in listing.folders {
     for found in matches_of(folder, wishes) {
       folders.add(found.path)
       for file in folder.files { files.push("{found.path}/{file.name}") }
     }
   }
 
-  var places = Destinations(listing.occupied_paths() + files)
+  // These folders come second, so that each is spelled as the one at the top of the drive is.
+  var places = Destinations(listing.occupied_paths() + files, folders_in(listing))
   for folder in folders { _ = places.make_folders(folder) }
   places
+}
+
+// Returns the path of each folder that the listing shows, if only on the way to another.
+fn folders_in(listing: Listing) -> Set<Text> {
+  var folders = Set<Text>()
+  for folder in listing.folders {
+    path = folder.path_from_top()
+    var rest: Str = path
+    while parent_of(rest) is some(parent) and folders.add(parent) { rest = parent }
+    for name in folder.subfolders { folders.add(path + name) }
+  }
+
+  folders
 }
 
 spec fn are_clear_of(needs: [Need], files: Set<Text>) -> Bool {

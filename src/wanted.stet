@@ -4,7 +4,9 @@
 part placing, survey
 
 import ./catalog { Catalog, FileId, Source, Version, key_of }
-import ./destinations { Destinations, for_fat, is_clear_of, is_made, is_reachable, path_key }
+import ./destinations {
+  Destinations, for_fat, is_clear_of, is_made, is_reachable, parent_of, path_key,
+}
 import ./drive { Drive }
 import ./listing { File, Folder, Listing }
 

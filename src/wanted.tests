@@ -206,3 +206,49 @@ test "a folder that the borrower keeps somewhere else doesn't lend its spelling"
   expect destinations_for("C: 1", "C: 1/T: 2/y", own) == ["C_ 1/T_ 2/y"]
   expect destinations_for("C: 1", "C: 1/T: 2/x", own) == ["C_ 1/T_ 2/x (5 bytes)"]
 }
+
+test "a copy goes into the borrower's folder under its original name, and only that is kept" {
+  own = each(ls_listing([("C: 1/T: 2/x", 7)]), listing_by(:ls, [("C: 1/T: 2/x", 7)]))
+  folder = each("C: 1", "old/c: 1", "C_ 1")
+  expect destinations_for("C: 1", "{folder}/y?", own) == ["C: 1/y_"]
+  expect destinations_for("C: 1", "{folder}/{each("t: 2", "T_ 2")}/d?/y", own) == ["C: 1/T: 2/d_/y"]
+  expect destinations_for("C: 1", "{folder}/T: 3/T: 2/y", own) == ["C: 1/T_ 3/T_ 2/y"]
+}
+
+test "an empty folder keeps its spelling too" {
+  own = "Directory: E:\\\nd-----  3/15/2024  2:30 PM    A*\nEND\n"
+  expect destinations_for("A*", "A*/x", own) == ["A*/x"]
+}
+
+test "if the borrower has a folder under several names, the lender's spelling decides" {
+  files: List<(Text, Int)> = [("A/d:/x", 7), ("A/d?/x", 7), ("A/d_/e:/x", 7)]
+  own = ls_listing(each(copy files, files.reversed()))
+  (lent, destination) = each(
+    ("A/d:/y", "A/d:/y"),
+    ("A/d?/y", "A/d?/y"),
+    ("A/d_/y", "A/d_/y"),
+    ("A/d*/y", "A/d_/y"),
+    ("A/d:/e:/y", "A/d:/e_/y"),
+    ("A/d_/e:/y", "A/d_/e:/y"),
+  )
+
+  expect destinations_for("A", lent, own) == [destination]
+}
+
+test "the borrower's folder doesn't give way to a file with its other name" {
+  (folder, file) = each(("d:", "d_"), ("d_", "d:"))
+  own = ls_listing([("A/{file}", 7), ("A/{folder}/x", 7)])
+  expect destinations_for("A", "A/{folder}/y", own) == ["A/{folder}/y"]
+}
+
+test "a folder that an older plan tagged is still used" {
+  own = ls_listing([("A/d:", 7), ("A/d: (folder)/x", 7)])
+  expect destinations_for("A", "A/d:/y", own) == ["A/d: (folder)/y"]
+}
+
+// In each case `copy` would have to make the folder, though the listing has one much like it.
+test "a folder's spelling isn't kept on a path that the borrower doesn't have" {
+  expect destinations_for("A", "A/d:/y", ls_listing([("A/x", 7), ("a/d:/x", 7)])) == ["A/d_/y"]
+  expect destinations_for("A", "A/d:/e:/y", ls_listing([("A/D:", 7), ("A/d:/e:/x", 7)]))
+    == ["A/d_ (folder)/e_/y"]
+}

@@ -27,7 +27,19 @@ table Place              | path: Str {
   deleted                | ".Trash-1000/files/A/x"
   deleted_deep           | "old/$Recycle.Bin/Cursos/A/d/x"
   deleted_in_a_wish      | "A/.Trashes/B/x"
+  odd_file               | "A/o:1"
+  changed_file           | "A/o_1"
+  odd_folder             | "A/o:1/x*"
+  other_odd_folder       | "A/O|1/x_"
+  changed_folder         | "A/o_1/x<"
+  odd_in_odd             | "A/o:1/p>2/x"
+  odd_in_changed         | "a/o_1/p>2/x"
+  odd_at_the_top         | "o:1/x*"
+  odd_elsewhere          | "old/A/o:1/p>2/y"
 }
+
+// Whether it has a name that FAT can't hold, or one that stands for such a name.
+fn Place.is_odd(self) -> Bool { changed(@path).has('_') }
 
 fn Place.is_deleted(self) -> Bool { self is :deleted | :deleted_deep | :deleted_in_a_wish }
 
@@ -38,6 +50,8 @@ table Want  | path: Str {
   outer     | "Cursos"
   two_names | "Cursos/A"
   two_more  | "A/d"
+  odd       | "o:1"
+  changed   | "A/o_1"
 }
 
 type SmallSize = Int where 0 <= it <= 5
@@ -71,12 +85,18 @@ fn plain(path: Str) -> Text {
     .join("/")
 }
 
+fn changed(path: Str) -> Text {
+  var text = "{path}"
+  for character in [":", "*", "?", "\"", "<", ">", "|"] { text = text.replace(character, "_") }
+  text
+}
+
 // What the file is known as in that wanted folder, if it's in there.
 fn identity_in(want: Want, file: Held) -> Entry? {
   if file.place.is_deleted() { return none }
 
-  path = "/{plain(file.place.path)}"
-  start = try path.find_bytes("/{plain(want.path)}/")
+  path = "/{changed(plain(file.place.path))}"
+  start = try path.find_bytes("/{changed(plain(want.path))}/")
   (path[start + 1..], file.size)
 }
 
@@ -117,6 +137,7 @@ fn check_plan(club: Club, room: Room) {
   check_nothing_is_forgotten(plan, club, copied)
   check_nothing_is_overwritten(plan, club)
   check_fewest_drives(plan, club, copied)
+  check_new_names(plan, club)
   check_nothing_is_fetched_again(plan, club)
 }
 
@@ -133,7 +154,7 @@ fn copied_by(plan: Plan, club: Club) -> Set<Entry> {
     identity = identities(club.wants, file)[0]
     expect copied.add(identity)
     untagged = transfer.destination.replace(" (folder)", "").replace(" ({file.size} bytes)", "")
-    expect plain(untagged) == identity.0
+    expect changed(plain(untagged)) == identity.0
   }
 
   copied
@@ -168,7 +189,7 @@ fn check_nothing_is_forgotten(plan: Plan, club: Club, copied: Set<Entry>) {
     kept = club.own.filter(file => not file.place.is_deleted())
     known = entries_of(kept) + copied.keys() + left_out
     for (path, size) in club.lent().filter_map(file => identity_in(want, file)) {
-      expect known.any(file => "/{plain(file.0)}".ends_with("/{path}") and file.1 == size)
+      expect known.any(file => "/{changed(plain(file.0))}".ends_with("/{path}") and file.1 == size)
     }
 
     expect outcome.is_found()
@@ -204,7 +225,17 @@ fn check_fewest_drives(plan: Plan, club: Club, copied: Set<Entry>) {
   }
 }
 
-// After the plan is followed, the next one only has the files that there was no room for.
+// Rule 12. Only a folder that the borrower has, at that very path, may be one that FAT can't hold.
+fn check_new_names(plan: Plan, club: Club) {
+  copies = plan.transfers.map(transfer => transfer.destination)
+  existing = folders_above(entries_of(club.own).map(file => file.0))
+  for path in folders_above(copies).difference(existing).keys() + copies {
+    name = path.cut_last('/').1 else path
+    expect changed(name) == name
+  }
+}
+
+// Rule 13. After the plan is followed, the next one only has the files that there was no room for.
 fn check_nothing_is_fetched_again(plan: Plan, club: Club) {
   copies = plan.transfers.map(transfer => (transfer.destination, Int(transfer.source.size)))
   next = plan_for(club, entries_of(club.own) + copies, Room { free: 1_000, cluster: 1 })
@@ -235,10 +266,10 @@ test "what's in the borrower's trash changes no copy" (club: Club, deleted: List
   expect plan_for(club, trash + own, room).transfers == plan_for(club, own, room).transfers
 }
 
-fn random_files(edit rng: random.Rng, count: Size) -> List<Held> {
+fn random_files(edit rng: random.Rng, places: [Place], count: Size) -> List<Held> {
   var files = List<Held>()
   for _ in 0..count {
-    files.push(Held { place: Place.all[rng.below(Place.all.size)], size: 4 + rng.below(2) })
+    files.push(Held { place: places[rng.below(places.size)], size: 4 + rng.below(2) })
   }
 
   files
@@ -246,14 +277,22 @@ fn random_files(edit rng: random.Rng, count: Size) -> List<Held> {
 
 // Generated clubs are often nearly empty. These have every dialect, and many files in common.
 test "a busy club's plan keeps every rule, for every two wanted folders" {
-  wants: List<Want> = [each(Want.all), each(Want.all)]
+  check_busy_clubs([each(Want.all), each(Want.all)], Place.all.filter(place => not place.is_odd()))
+}
+
+test "so does that of a club with names that FAT can't hold" {
+  wants: List<Want> = [each(Want.first, :odd, :changed), each(Want.all)]
+  check_busy_clubs(wants, Place.all.filter(place => place.is_odd() or place is :top | :like_a_wish))
+}
+
+fn check_busy_clubs(wants: [Want], places: [Place]) {
   for round in 0..6 {
     var rng = random.new(round + 10 * Int(wants[0]) + 100 * Int(wants[1])), members = List<Member>()
     for lister in Lister.all {
-      members.push(Member { files: random_files(edit rng, 10), lister, is_complete: true })
+      members.push(Member { files: random_files(edit rng, places, 10), lister, is_complete: true })
     }
 
-    own = random_files(edit rng, 5)
+    own = random_files(edit rng, places, 5)
     club = Club { members, own, own_lister: Lister.all[round % 3], wants: copy wants }
     check_plan(club, room_for(rng.below(80), rng.below(20), has_clusters: round < 3))
   }

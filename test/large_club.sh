@@ -33,3 +33,22 @@ code=0
 "$PROGRAM" plan member*.txt --want Cursos --free 50GB --cluster 1 --out half > summary || code=$?
 [ "$code" -eq 1 ]
 [ "$(cat half/* | grep -vc '^#')" -eq 50000 ]
+
+# The same 100,000 files, on a Linux drive and with names that FAT can't hold.
+awk 'BEGIN {
+  print ".:\ntotal 0"
+  for (course = 0; course < 1000; course++) {
+    printf "\n./Cursos: todos/Curso %d: ¿qué es?:\ntotal 0\n", course
+    for (lesson = 0; lesson < 100; lesson++) {
+      printf "-rw-r--r-- 1 a a 1000000 Mar 15 14:30 Lección %d: ¿y ahora?.mp4\n", lesson
+    }
+  }
+  print "END"
+}' > linux.txt
+
+"$PROGRAM" plan linux.txt --want 'Cursos: todos' --free 100GB --cluster 1 --out changed > summary
+[ "$(grep -v '^#' changed/linux.txt | cut -f3 | grep -vc '[:?]')" -eq 100000 ]
+
+sed 's/: /_ /g; s/?/_/g' linux.txt > mine.txt
+"$PROGRAM" plan linux.txt --have mine.txt --want 'Cursos: todos' --free 100GB > summary
+grep -q '100,000 already yours, 0 to copy' summary

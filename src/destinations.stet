@@ -7,8 +7,20 @@ import ./sizes { ByteCount }
 
 const refused_by_fat = ascii_set(`:*?"<>|`)
 
+spec fn is_refused(byte: u8) -> Bool { byte is ':' | '*' | '?' | '"' | '<' | '>' | '|' }
+
+pub spec fn fits_fat(text: [u8]) -> Bool {
+  every byte in text { not is_refused(byte) }
+}
+
 // Changes each character that a FAT drive can't hold to an underscore.
 pub fn for_fat(name: Str) -> Text {
+  claim result.size == name.size
+  claim every at, byte in name.bytes {
+    result[at] == if is_refused(byte) { '_' } else { byte }
+  }
+
+  if name.bytes.find_in(refused_by_fat) is none { return name }
   name.bytes.map(byte => if refused_by_fat.has(byte) { '_' } else { byte }).into_text()
     else panic("only ASCII was changed")
 }
@@ -18,6 +30,7 @@ fn size_tag(size: ByteCount) -> Text { " ({size} bytes)" }
 
 fn tagged(name: Str, size: ByteCount) -> Text {
   claim if not name.has('/') { not result.has('/') }
+  claim if fits_fat(name) { fits_fat(result) }
 
   match name.cut_last('.') {
     (stem, some(extension)) if not stem.is_empty() => "{stem}{size_tag(size)}.{extension}"
@@ -63,6 +76,13 @@ pub spec fn is_clear_of(path: Str, file: Str) -> Bool {
   }
 }
 
+// Whether FAT can hold all of the path, or all that comes after one of the `existing` folders.
+pub spec fn new_names_fit(path: Str, existing: Set<Text>) -> Bool {
+  fits_fat(path) or any folder in existing {
+    is_above(folder, path) and fits_fat(path.bytes[folder.size..])
+  }
+}
+
 // The paths that are in use, by their keys. Paths have a slash between their names.
 pub type Destinations {
   pub readonly files: Set<Text> = Set(),
@@ -77,6 +97,14 @@ pub type Destinations {
   claim every key, spelling in @folder_spellings {
     not @files.has(key) and is_made(spelling, @folder_spellings)
   }
+  claim every _, spelling in @originals {
+    is_made(spelling, @folder_spellings) and @existing.has(spelling)
+  }
+  claim every _, spelling in @folder_spellings { is_fit_folder(spelling, @existing) }
+
+pub spec fn is_fit_folder(path: Str, existing: Set<Text>) -> Bool {
+  existing.has(path) or new_names_fit(path, existing)
+}
 
 // Whether each folder on the way to the path is one of these.
 pub spec fn is_reachable(path: Str, folders: Map<Text, Text>) -> Bool {
@@ -104,6 +132,7 @@ fn joined(folder: Str, name: Str) -> Text {
 // Starts with the paths of the files and of the folders that are already on the drive.
 pub fn Destinations.new(taken: [Text], existing: Set<Text> = Set()) -> Destinations {
   claim every path in taken { result.files.has(path_key(path)) }
+  claim identical(result.existing, existing)
 
   var files = Set<Text>()
   for path in taken { files.put(path_key(path)) }
@@ -119,6 +148,7 @@ fn Destinations.has_file(self, key: Str) -> Bool { @files.has(key) or @namesakes
 // for every file before placing any, so that it's a file that gives way and not a whole folder.
 pub fn Destinations.make_folders(edit self, path: Str) -> Text {
   claim is_made(result, @folder_spellings) and identical(@files, old @files)
+  claim is_fit_folder(result, @existing) and identical(@existing, old @existing)
   claim every key, _ in old @folder_spellings { @folder_spellings.has(key) }
 
   if @folder_spellings.get(path_key(path)) is some(known) { return known }
@@ -131,7 +161,9 @@ pub fn Destinations.make_folders(edit self, path: Str) -> Text {
 
 fn Destinations.make_folder(edit self, parent: Str, name: Str) -> Text {
   proved require is_made(parent, @folder_spellings) and not name.has('/')
+  proved require is_fit_folder(parent, @existing)
   claim is_made(result, @folder_spellings) and identical(@files, old @files)
+  claim is_fit_folder(result, @existing) and identical(@existing, old @existing)
   claim every key, _ in old @folder_spellings { @folder_spellings.has(key) }
 
   var free_name = "{name}"
@@ -145,6 +177,13 @@ fn Destinations.make_folder(edit self, parent: Str, name: Str) -> Text {
 // Returns none if a file has the name.
 fn Destinations.try_folder(edit self, parent: Str, name: Str) -> Text? {
   proved require is_made(parent, @folder_spellings) and not name.has('/')
+  proved require is_fit_folder(parent, @existing)
+  claim if result is some(made) {
+    is_made(made, @folder_spellings) and is_fit_folder(made, @existing)
+  }
+
+  claim identical(@files, old @files) and identical(@existing, old @existing)
+  claim every key, _ in old @folder_spellings { @folder_spellings.has(key) }
 
   path = joined(parent, name)
   key = path_key(path)
@@ -154,8 +193,9 @@ fn Destinations.try_folder(edit self, parent: Str, name: Str) -> Text? {
   changed = joined(parent, for_fat(name))
   changed_key = path_key(changed)
   if @existing.has(path) {
+    @folder_spellings[key] = path
     _ = @originals.get_or_insert(changed_key, path)
-    return @folder_spellings.get_or_insert(key, path)
+    return path
   }
 
   if @folder_at(changed_key) is some(known) { return known }
@@ -171,6 +211,8 @@ fn Destinations.folder_at(self, key: Str) -> Text? {
 // Returns a free place for a file, in a folder that `make_folders` returned.
 pub fn Destinations.place(edit self, folder: Str, name: Str, size: ByteCount) -> Text {
   proved require is_made(folder, @folder_spellings) and not name.has('/')
+  proved require is_fit_folder(folder, @existing)
+  claim new_names_fit(result, @existing) and identical(@existing, old @existing)
 
   // The place was free, and from now on it and all the earlier ones are taken.
   claim not (old @files).has(path_key(result)) and not @folder_spellings.has(path_key(result))
@@ -182,7 +224,7 @@ pub fn Destinations.place(edit self, folder: Str, name: Str, size: ByteCount) ->
 
   var free_name = for_fat(name)
   loop {
-    invariant not free_name.has('/') and identical(self, old self)
+    invariant not free_name.has('/') and fits_fat(free_name) and identical(self, old self)
 
     path = joined(folder, free_name)
     key = path_key(path)

@@ -8,6 +8,8 @@ fn places_on(own: Listing?, wishes: [Wish]) -> Destinations {
     if own is some(listing) and listing.occupies(path) { result.files.has(path_key(path)) }
   }
 
+  claim every path in result.existing { own is some(listing) and has_folder(listing, path) }
+
   listing = own else return Destinations([])
   var files = List<Text>(), folders = Set<Text>()
   for folder in listing.folders {
@@ -23,14 +25,38 @@ fn places_on(own: Listing?, wishes: [Wish]) -> Destinations {
   places
 }
 
-// Returns the path of each folder that the listing shows, if only on the way to another.
+// Whether it shows a folder at this path from the top of the drive, if only on the way to another.
+pub spec fn has_folder(listing: Listing, path: Str) -> Bool {
+  any folder in listing.folders {
+    is_above(path, folder.path_from_top())
+      or any name in folder.subfolders { path == folder.path_from_top() + name }
+  }
+}
+
 fn folders_in(listing: Listing) -> Set<Text> {
+  claim every path in result { has_folder(listing, path) }
+
   var folders = Set<Text>()
   for folder in listing.folders {
+    invariant every known in folders { has_folder(listing, known) }
+
     path = folder.path_from_top()
     var rest: Str = path
-    while parent_of(rest) is some(parent) and folders.add(parent) { rest = parent }
-    for name in folder.subfolders { folders.add(path + name) }
+    while parent_of(rest) is some(parent) {
+      invariant every known in folders { has_folder(listing, known) }
+      invariant every above: Text {
+        if is_above(above, rest) { is_above(above, path) }
+      }
+
+      folders.add(parent)
+      rest = parent
+    }
+
+    for name in folder.subfolders {
+      invariant every known in folders { has_folder(listing, known) }
+
+      folders.add(path + name)
+    }
   }
 
   folders
@@ -47,10 +73,12 @@ spec fn are_clear_of(needs: [Need], files: Set<Text>) -> Bool {
 fn with_destinations(take versions: List<Version>, take places: Destinations) -> List<Need> {
   claim result.map(need => need.version) == old versions
   claim are_apart(result) and are_clear_of(result, (old places).files)
+  claim every need in result { new_names_fit(need.destination, (old places).existing) }
 
   var folders = List<Text>(), needs = List<Need>()
   for version in versions {
     invariant every folder in folders { is_made(folder, places.folder_spellings) }
+    invariant every folder in folders { is_fit_folder(folder, places.existing) }
 
     folders.push(places.make_folders(version.name.cut_last('/').0))
   }
@@ -59,6 +87,8 @@ fn with_destinations(take versions: List<Version>, take places: Destinations) ->
     invariant needs.map(need => need.version) == (old versions)[..index]
     invariant places.files.has_all((old places).files)
     invariant every folder in folders { is_made(folder, places.folder_spellings) }
+    invariant every folder in folders { is_fit_folder(folder, places.existing) }
+    invariant every need in needs { new_names_fit(need.destination, places.existing) }
     invariant every need in needs { path_key(need.destination) returns _ }
     invariant every need in needs {
       places.files.has(path_key(need.destination))

@@ -227,6 +227,7 @@ spec fn Survey.is_served(self, wish: Size, folder: WantedFolder, needed: [Size])
 fn Survey.finish(self, wishes: [Wish], take places: Destinations) -> Collection {
   claim every need in result.needs { @catalog.versions.has(need.version) }
   claim are_apart(result.needs) and are_clear_of(result.needs, (old places).files)
+  claim every need in result.needs { new_names_fit(need.destination, (old places).existing) }
   claim result.needs.all_distinct(need => need.version.id())
   claim result.folders.size == wishes.size
   claim every wish, folder in result.folders {

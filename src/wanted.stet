@@ -5,7 +5,8 @@ part placing, survey
 
 import ./catalog { Catalog, FileId, Source, Version, key_of }
 import ./destinations {
-  Destinations, for_fat, is_clear_of, is_made, is_reachable, parent_of, path_key,
+  Destinations, fits_fat, for_fat, is_above, is_clear_of, is_fit_folder, is_made, is_reachable,
+  new_names_fit, parent_of, path_key,
 }
 import ./drive { Drive }
 import ./listing { File, Folder, Listing }
@@ -122,6 +123,19 @@ pub fn collect(wishes: [Wish], lenders: [Drive], own: Listing?) -> Collection {
     every path: Text {
       if listing.occupies(path) {
         every need in result.needs { is_clear_of(need.destination, path) }
+      }
+    }
+  }
+
+  // A character that FAT can't hold is only ever in a path of folders that the borrower has
+  // already.
+  claim if succeeds {
+    every need in result.needs {
+      fits_fat(need.destination) or any folder: Text {
+        own is some(listing)
+          and has_folder(listing, folder)
+          and is_above(folder, need.destination)
+          and fits_fat(need.destination.bytes[folder.size..])
       }
     }
   }

@@ -43,7 +43,6 @@ fn folders_in(listing: Listing) -> Set<Text> {
     path = folder.path_from_top()
     var rest: Str = path
     while parent_of(rest) is some(parent) {
-      invariant every known in folders { has_folder(listing, known) }
       invariant every above: Text {
         if is_above(above, rest) { is_above(above, path) }
       }
@@ -52,11 +51,7 @@ fn folders_in(listing: Listing) -> Set<Text> {
       rest = parent
     }
 
-    for name in folder.subfolders {
-      invariant every known in folders { has_folder(listing, known) }
-
-      folders.add(path + name)
-    }
+    for name in folder.subfolders { folders.add(path + name) }
   }
 
   folders

@@ -1,4 +1,4 @@
-// Finds paths on a drive that's plugged in, and compares their names as a plan does. It only reads.
+// Finds paths on a drive that's plugged in, and compares names as the catalog does. It only reads.
 import io
 import ./catalog { key_of }
 

@@ -82,3 +82,97 @@ Each was tried. README.md or NOTES.md names all but the last two.
   in a folder is called absent.
 - **An `ls` heading with no `total` line after it makes a listing incomplete.** I believe that older Macs
   print an empty folder that way, but couldn't check. If so, their owners can't use `--have`.
+
+## 2027-01-08, second review, of 47150ab
+
+The code is as in the review above, so this one looked elsewhere and doesn't repeat its findings. Again
+the `ls` listings were real, those of Windows were written by script, and no FAT drive was at hand.
+
+- A real tree of 43,022 files was planned, copied and planned again, with no row failed or fetched twice.
+  A 4.4 GB file was copied exactly, after a first try that hit a limit on file size and left no scrap.
+- 20,000 clubs of randomly damaged listings, with extreme sizes, `--free` and `--cluster`. No crash, and
+  `copy` refused none of the lists that their plans wrote.
+- 1,500 choices of lenders, against trying every set. Each was the fewest.
+- 100 lenders with overlapping files, 2,000 wanted folders, 100,000 folders of one name, and a 240 MB
+  PowerShell listing. Each took under 3 s.
+- 24 options of `ls`, greetings, accents in `--search`, odd member names and `--out` paths, one drive's
+  top inside the other's, and names with Unicode spaces or a final CR, such as a Mac's `Icon\r`. That
+  last isn't called unreadable, as NOTES.md says it would be, but it's copied as `Icon`, with no harm.
+
+### Bugs, worst first
+
+**1. A plain `dir /s /a` with `·` in some names is read in the wrong encoding, and is still complete.**
+Save this as `beto.txt` in UTF-8, and run `iconv -f UTF-8 -t CP850 beto.txt > ana.txt`:
+
+     El volumen de la unidad E es ANA
+     El número de serie del volumen es: 5C1A-90F2
+
+     Directorio de E:\
+
+    15/03/2024  14:30    <DIR>          Python básico
+                   0 archivos              0 bytes
+
+     Directorio de E:\Python básico
+
+    15/03/2024  14:30                 5 guía.pdf
+    15/03/2024  14:30                 6 Tema 1 · Listas.mp4
+    15/03/2024  14:30                 7 Tema 2 · Bucles.mp4
+                   3 archivos             18 bytes
+
+         Total de archivos en la lista:
+                   3 archivos             18 bytes
+                   1 dirs       1.000.000 bytes libres
+
+Then run `drives plan ana.txt --want "Python básico" --free 1GB`.
+
+- Right answer: borrow Ana's drive for 3 files. README.md says that a plain `dir /s /a` works unless the
+  code page lacks a character, and CP850 has all of these. With `-` for `·`, it's read as CP850.
+- It did: `no files listed` and `absent from ana`, with no warning. `check` says `Windows-1252` and
+  `complete`. The names become `gu¡a.pdf` and `Tema 1 ú Listas.mp4`.
+- With `beto.txt --have ana.txt`, it fetches all three, which I already have. If the lender's folder is
+  just `Python`, the plan is made, and `copy` says `missing` for each row.
+- In an English listing, a single `m³.xls` beside `Python básico/guía.pdf` does the same. The first
+  review's gap went the other way, and needed a listing that had been saved again in Windows-1252.
+
+**2. Some text before a listing isn't ignored, and spoils a good listing.** Take the one above, in CP850
+and with `-` for `·`, and put one line before it.
+
+- Right answer: the same as without that line. NOTES.md says "Text before a listing, such as a greeting,
+  is ignored."
+- With `Aquí está mi listado.` in Windows-1252, as an editor that takes the file for ANSI would save it,
+  it did as in bug 1: `complete`, and `Python básico` is `absent`, with no warning.
+- With the title `Directorio de mi memoria USB`, the listing is incomplete, so `--have` refuses it.
+  Before a whole `ls` listing, that title gives `dir, Spanish`, 0 files and `it was cut short`, and none
+  of that lender's files can be planned. So does `Directory of Ana's drive`, as `dir, English`.
+
+**3. Files in a `lost+found` inside a wanted folder are fetched again after they've been copied.** It's
+rare, but a backup of a Linux disk can have them. Ana has `P/lost+found/a`, and lists her drive with
+`ls -lAR && echo END`. I plan with `--want P`, follow the list, and list my drive with README.md's Linux
+command.
+
+- Right answer: the next plan doesn't fetch it again (rule 13).
+- It did: `copied: P/lost+found/a`, and then `Borrow 1 drive` again, with no warning.
+
+### Gaps that could hurt, for the owner to decide
+
+Each was tried. README.md or NOTES.md names the rule behind each of the first six.
+
+- **Copied software may not run, though its folder is called complete.** `App/lib/x.so -> x.so.1` and an
+  empty folder were left behind, and `App/run` lost its permission to run. Neither command mentions it.
+- **A listing that's saved with `>>` after an older one keeps the older one's files.** It's complete, and
+  a file that I've deleted since is `already yours`, so it's never fetched.
+- **One name with a backslash, anywhere on my Linux drive, stops every plan.** That's so even in the trash,
+  as in `.Trash-1000/a\b`. I'm told `line 7 can't be read` and `make it again`, which can't help.
+- **An unfinished copy counts as a file of the collection.** After a killed `copy`, my new listing has its
+  `.drives-….part`. My plan counts it as `1 already yours`, and another member's plan borrows my drive for
+  those 208 MB. Ctrl-C leaves one too.
+- **A folder inside one of the same name doesn't match by itself.** Unpacking an archive often gives
+  `Python/Python/a.mp4`. If I have that, Ana's `Python/a.mp4` is still fetched, and a lender who has both
+  is asked for both.
+- **Naming the folder another way fetches it again.** After I follow `--want Python`, a plan with
+  `--want Cursos/Python` fetches the same file from the same place. So does `--want Cursos --want Python`.
+- **A lender can be asked for a path through a junction, which `copy` won't follow.** With `E:\Acceso` as a
+  junction to `E:\Cursos`, and the files listed under both, the list has `E:\Acceso\Python\a.mp4`. That's
+  `missing`, though `E:\Cursos\Python\a.mp4` is there. I believe that `dir /s` lists both, but couldn't check.
+- **An `ls` that counts in blocks is complete, with wrong sizes.** With `BLOCK_SIZE=1024` set, README.md's
+  command shows a 5 MB file as 4883, and it's planned into `--free 1MB`. `copy` then says `changed`.

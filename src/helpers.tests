@@ -1,3 +1,4 @@
+import ./decoding { Encoding }
 import ./drive { Drive }
 import ./listing { Lister, Listing }
 
@@ -95,3 +96,30 @@ fn powershell_block(folder: Contents) -> Text {
   for (name, size) in folder.files { text.add("-a----  3/15/2024  2:30 PM  {size} {name}\n") }
   text
 }
+
+const in_cp850: Map<Char, u8> = Map.of_pairs([
+  ('á', 0xa0),
+  ('é', 0x82),
+  ('í', 0xa1),
+  ('ó', 0xa2),
+  ('ú', 0xa3),
+  ('ñ', 0xa4),
+  ('Ú', 0xe9),
+  ('¡', 0xad),
+  ('·', 0xfa),
+  ('³', 0xfc),
+])
+
+// The bytes of a text whose only characters beyond ASCII are those above.
+pub fn bytes_in(encoding: Encoding, text: Str) -> List<u8> {
+  match encoding {
+    :utf8 => copy text.bytes
+    :cp850 => text.char_list().map(c => in_cp850.get(c) else u8(Int(c)))
+    :windows_1252 => text.char_list().map(c => u8(Int(c)))
+    :utf16 => text.char_list().flat_map(c => u16(Int(c)).le_bytes().map(byte => byte))
+  }
+}
+
+// The lines that a Spanish `dir` prints before its first heading.
+pub const dir_header =
+  " El volumen de la unidad E es ANA\n El número de serie del volumen es: 5C1A-90F2\n\n"

@@ -541,3 +541,24 @@ test "a changed name is mine already, and is what a file with no room is called"
       == CommandResult { exit_code: 1, stdout }
   })
 }
+
+test "a dir listing in CP850 isn't misread for the dots in its names" with scenarios {
+  names = ["guía.pdf", "Tema 1 · Listas.mp4", "Tema 2 · Bucles.mp4"]
+  text = helpers.listing_by(:dir, names.map(name => ("Python básico/{name}", 5)))
+  with_club(() => {
+    write_file("ana.txt", helpers.bytes_in(:cp850, helpers.dir_header + text))
+    expect run_command("plan ana.txt -w 'Python básico' -f 1GB").stdout
+      .ends_with("\nPython básico: 0 already yours, 3 to copy\n")
+  })
+}
+
+test "badly encoded names in an ls listing are unreadable, and garble no other" with scenarios {
+  file = "-rw-r--r-- 1 a a 5 Mar 15 14:30"
+  badly_encoded = helpers.bytes_in(:windows_1252, "{file} año.txt\n{file} canción.mp3\n")
+  stdout = "guía.pdf, 5 bytes\n  me: ./guía.pdf\n"
+  stderr = "me's listing is incomplete:\n  line 4 can't be read\n  line 5 can't be read\n"
+  with_club(() => {
+    write_file("me.txt", concat([".:\ntotal 8\n{file} guía.pdf\n", badly_encoded, "END\n"]))
+    expect run_command("catalog me.txt") == CommandResult { stdout, stderr }
+  })
+}

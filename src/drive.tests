@@ -1,4 +1,4 @@
-import ./helpers { files_of, listing_by, spelled_by }
+import ./helpers { bytes_in, dir_header, files_of, listing_by, spelled_by }
 import ./listing { Lister }
 
 const ana: [u8] = embed "../examples/club/ana.txt"
@@ -164,5 +164,64 @@ test "a listing with any one line wrapped is incomplete, and invents no file" {
       expect files_of(wrapped).all(file => whole.has(file))
       expect not wrapped.is_complete()
     }
+  }
+}
+
+// The bytes of some of these are better Spanish in the wrong code page.
+table Word  | text: Str {
+  ascii     | "notas"
+  small     | "guía"
+  capitals  | "MÚSICA"
+  first_e   | "éxito"
+  exclaimed | "¡Hola!"
+  dotted    | "1 · 2 · 3"
+  cubed     | "m³"
+  serial    | "El número de serie del volumen es 1"
+}
+
+const byte_encodings: List<Encoding> = [:utf8, :cp850, :windows_1252]
+
+test "a dir listing with its serial number is read as it was written, whatever else it says" (
+  names: List<Word>,
+  greeting: List<Word>,
+) {
+  files = List.filled_by(names.size, at => ("{names[at].text} {at}", 5))
+  text = dir_header + listing_by(:dir, files)
+  before = bytes_in(each(byte_encodings), greeting.map(word => "{word.text}\n").join(""))
+  encoding = each(byte_encodings)
+  drive = Drive.read("ana", concat([before, bytes_in(encoding, text)]))
+  expect drive.encoding == encoding and drive.listing.is_complete()
+  expect files_of(drive.listing) == files.map(((name, size)) => ("E:\\{name}", size))
+}
+
+data Named { word: Word, is_link: Bool, is_utf8: Bool }
+
+test "one name in UTF-8 has all of an ls listing read so, and each bad name reported" (
+  entries: List<Named>,
+  greeting: Word,
+) {
+  code_page = each(Encoding.cp850, :windows_1252)
+  var bytes = concat(["{greeting.text}:\n\n.:\ntotal 0\n"])
+  var files = List<(Text, Int)>(), flaws = List<listing.Flaw>()
+  for at, entry in entries {
+    name = "{entry.word.text} {at}"
+    (mode, target) = if entry.is_link { ("lrwxrwxrwx", " -> año") } else { ("-rw-r--r--", "") }
+    bytes.extend("{mode} 1 josé josé 5 Mar 15 14:30 ")
+    bytes.extend(bytes_in(if entry.is_utf8 { :utf8 } else { code_page }, name))
+    bytes.extend("{target}\n")
+    if not entry.is_utf8 and entry.word != :ascii {
+      flaws.push(:unreadable(at + 5))
+    } else if not entry.is_link {
+      files.push(("./{name}", 5))
+    }
+  }
+
+  bytes.extend("END\n")
+  drive = Drive.read("ana", bytes)
+  if entries.any(entry => entry.is_utf8 and entry.word != :ascii) {
+    expect drive.encoding == :utf8
+    expect files_of(drive.listing) == files and drive.listing.flaws == flaws
+  } else {
+    expect drive.encoding == decoding.decode(bytes).0
   }
 }

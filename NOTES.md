@@ -37,7 +37,10 @@ Listings
   size could then begin in the owner's or the group's column, as in `ana 100 234`, can't be read.
 - Only blank lines may follow the closing line, unless they're followed by another whole listing.
 - Text before a listing, such as a greeting, is ignored. Links and empty folders aren't copied.
-- A listing that's as good Spanish in CP850 as in Windows-1252 is read as CP850, which `dir` writes.
+- A `dir` listing's own serial number is the one just before a heading, with only blank lines between.
+  In `ls`, the names in headings show UTF-8 too, but a greeting, an owner or a link's target doesn't.
+- If the encoding has to be guessed, a listing that's as good Spanish in CP850 as in Windows-1252 is read
+  as CP850, which `dir` writes.
 - A name with a control character, a backslash or undecodable bytes counts as an unreadable line. So
   does one of only dots and spaces, or with a `?` in `dir` or PowerShell.
 - A line that's no part of the dialect may be the rest of a wrapped one, so the file or folder that's

@@ -21,6 +21,7 @@ const cp850_characters: List<Char> = (
 const windows_1252_characters: List<Char> =
   "€\u{fffd}‚ƒ„…†‡ˆ‰Š‹Œ\u{fffd}Ž\u{fffd}\u{fffd}‘’“”•–—˜™š›œ\u{fffd}žŸ".char_list()
 
+// Guesses the encoding, without knowing which bytes are names.
 pub fn decode(bytes: [u8]) -> (Encoding, Text) {
   if bytes.strip_prefix([0xef, 0xbb, 0xbf]) is some(rest) { return (:utf8, rest.utf8_lossy()) }
   if bytes.strip_prefix([0xff, 0xfe]) is some(rest) { return (:utf16, from_utf16(rest, :little)) }
@@ -32,6 +33,18 @@ pub fn decode(bytes: [u8]) -> (Encoding, Text) {
     (:windows_1252, from_code_page(bytes, from_windows_1252))
   } else {
     (:cp850, from_code_page(bytes, from_cp850))
+  }
+}
+
+// The encodings that leave ASCII as it is, so that a wrong guess among them still shows the
+// dialect.
+pub type ByteEncoding = Encoding where it != :utf16
+
+pub fn decode_as(encoding: ByteEncoding, bytes: [u8]) -> Text {
+  match encoding {
+    :cp850 => from_code_page(bytes, from_cp850)
+    :windows_1252 => from_code_page(bytes, from_windows_1252)
+    else => bytes.utf8_lossy()
   }
 }
 

@@ -1,5 +1,5 @@
 // A member's drive, as known from the bytes of its listing.
-import ./decoding { Encoding }
+import ./decoding { ByteEncoding, Encoding }
 import ./listing { Listing, final_line, is_end_mark }
 import ./powershell
 import ./unix_ls
@@ -17,9 +17,28 @@ pub table Dialect    | label: Str {
 pub data Drive { member: Text, dialect: Dialect, encoding: Encoding, listing: Listing }
 
 pub fn Drive.read(member: Str, bytes: [u8]) -> Drive {
-  (encoding, text) = decoding.decode(bytes)
+  (guess, text) = decoding.decode(bytes)
+  drive = Drive.of_text(member, guess, text)
+  shown = shown_encoding(drive, bytes) else return drive
+  if shown == guess {
+    drive
+  } else {
+    Drive.of_text(member, shown, decoding.decode_as(shown, bytes))
+  }
+}
+
+fn Drive.of_text(member: Str, encoding: Encoding, text: Str) -> Drive {
   (dialect, listing) = read_text(text)
   Drive { member, dialect, encoding, listing }
+}
+
+// A sign in the listing itself outranks the guess that the drive was read by.
+fn shown_encoding(guessed: Drive, bytes: [u8]) -> ByteEncoding? {
+  match guessed.dialect {
+    :dir_english | :dir_spanish => windows_dir.shown_encoding(bytes)
+    :ls if guessed.encoding is :cp850 | :windows_1252 and unix_ls.has_utf8_name(bytes) => :utf8
+    else => none
+  }
 }
 
 fn read_text(text: Str) -> (Dialect, Listing) {

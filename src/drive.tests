@@ -225,3 +225,23 @@ test "one name in UTF-8 has all of an ls listing read so, and each bad name repo
     expect drive.encoding == decoding.decode(bytes).0
   }
 }
+
+test "a greeting's serial number doesn't decide, if the listing has none of its own" {
+  greeting = bytes_in(:windows_1252, "El número de serie del volumen es: 5C1A-90F2\nSaludos\n")
+  text = listing_by(each(Lister.all), [("guía", 1), ("canción", 2), ("año", 3)])
+  expect Drive.read("ana", concat([greeting, bytes_in(:cp850, text)])).encoding == :cp850
+}
+
+test "a name in UTF-8 counts wherever ls prints it, even if the file is left out" {
+  bad = bytes_in(:windows_1252, "-rw-r--r-- 1 a a 5 Mar 15 14:30 año\n".repeat(3))
+  good = each(
+    concat(["/media/josé:\ntotal 0\n"]),
+    concat(["./a", [0xf1], "o/guía:\ntotal 0\n"]),
+    concat(["drwxr-xr-x 1 jos", [0xe9], " a 5 Mar 15 14:30 guía\n"]),
+    concat(["-rw-r--r-- 1 a a 4K Mar 15 14:30 guía\n"]),
+    concat(["-rw-r--r-- 1 a a 5 Mar 15 14:30 'mi guía'\n"]),
+    concat(["-rw-r--r-- 1 a a 5 Mar 15 14:30 gu\u{fffd}a\n"]),
+  )
+
+  expect Drive.read("ana", concat([good, bad])).encoding == :utf8
+}

@@ -235,9 +235,11 @@ pub fn Draft.report_stray(edit self, line_number: Int) {
 // Notes a link or a device. Its name may be followed by `mark` and a target. A name can have that
 // mark in it too, so every name that it might have is noted.
 pub fn Draft.add_link(edit self, text: Str, mark: Str, line_number: Int) {
-  if not @is_folder_open { return @report(:unreadable(line_number)) }
-
   parts = text.split_text(mark)
+  if not @is_folder_open or parts[0].contains(decoding.lost_character) {
+    return @report(:unreadable(line_number))
+  }
+
   for count in 1..=parts.size {
     @folders[@folders.size - 1].links.push(parts[..count].join(mark))
   }

@@ -1,5 +1,6 @@
 // Reads the output of `ls -lR`, from GNU, BusyBox or BSD.
 import ./dates
+import ./decoding { lost_character }
 import ./listing { Draft, Listing }
 import ./sizes { ByteCount }
 
@@ -97,6 +98,34 @@ pub fn read(lines: [Str]) -> Listing {
 
 // Whether only `ls` would print this line.
 pub fn is_typical(line: Str) -> Bool { is_content(parse_line(line)) }
+
+// Whether any name is well-formed UTF-8 beyond ASCII. A greeting, an owner and a link's target
+// aren't names.
+pub fn has_utf8_name(bytes: [u8]) -> Bool {
+  lines = bytes.lines()
+  for at, line in lines {
+    if line.is_ascii() { continue }
+
+    text = line.utf8_lossy()
+    for name in names_in(text, next: lines.get(at + 1) else []) {
+      is_well_formed = line.utf8() is not none or not name.contains(lost_character)
+      if is_well_formed and not name.is_ascii() { return true }
+    }
+  }
+
+  false
+}
+
+// Only the line after a heading tells it from a greeting.
+fn names_in(line: Str, next: [u8]) -> List<Str> {
+  if starts_with_mode(line) {
+    entry = split_entry(line) else return []
+    return [if line[0] == 'l' { entry.name.cut_text(arrow).0 } else { entry.name }]
+  }
+
+  :heading(path) = parse_line(line) else return []
+  if is_typical(next.utf8_lossy()) { path.split_text("/") } else { [] }
+}
 
 fn is_content(line: Line) -> Bool {
   line is :total | :file(_, _) | :rounded_file | :subfolder(_) | :special(_) | :quoted_entry(_)

@@ -562,3 +562,48 @@ test "badly encoded names in an ls listing are unreadable, and garble no other" 
     expect run_command("catalog me.txt") == CommandResult { stdout, stderr }
   })
 }
+
+const spaced_dir = """
+   Volume in drive E is DATA
+   Volume Serial Number is 1A2B-3C4D
+
+   Directory of E:\\
+
+  03/15/2024  02:30 PM    <DIR>          P
+                 0 File(s)              0 bytes
+
+   Directory of E:\\P
+
+  03/15/2024  02:30 PM    <DIR>          .
+  03/15/2024  02:30 PM    <DIR>          ..
+  03/15/2024  02:30 PM    <DIR>           01 Intro
+  03/15/2024  02:30 PM                 7   b.mp4
+  03/15/2024  02:30 PM               300 .drives-df0f3c3059b794c02c85116248961423-9593e274bb45afeb.part
+                 2 File(s)            307 bytes
+
+   Directory of E:\\P\\ 01 Intro
+
+  03/15/2024  02:30 PM    <DIR>          .
+  03/15/2024  02:30 PM    <DIR>          ..
+  03/15/2024  02:30 PM                 5 a.mp4
+                 1 File(s)              5 bytes
+
+       Total Files Listed:
+                 3 File(s)            312 bytes
+                 9 Dir(s)  10,000,000,000 bytes free
+
+  """.replace("\n", "\r\n")
+
+test "a dir listing is complete, though names in it start with spaces" with scenarios {
+  stdout = """
+    member  dialect       encoding  files  bytes  listing
+    me      dir, English  UTF-8         3    312  complete
+
+    """
+  with_club(() => {
+    write_file("me.txt", spaced_dir)
+    expect run_command("check me.txt") == CommandResult { stdout }
+    expect run_command("catalog me.txt -s b.mp4").stdout
+      == "  b.mp4, 7 bytes\n  me: E:\\P\\  b.mp4\n"
+  })
+}

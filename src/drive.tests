@@ -245,3 +245,20 @@ test "a name in UTF-8 counts wherever ls prints it, even if the file is left out
 
   expect Drive.read("ana", concat([good, bad])).encoding == :utf8
 }
+
+type Indent = Int where 0 <= it <= 20
+
+test "names keep the spaces that they start with, in every dialect" (
+  paths: List<(Indent, Indent)>,
+) {
+  lister = each(Lister.all)
+  name = each("a", "01 Intro", "234 a.mp4")
+  files =
+    paths.map(((folder, file)) => ("P/{" ".repeat(folder)}{name}/{" ".repeat(file)}{name}", 1))
+  listing = read_text(listing_by(lister, files)).1
+  expect listing.is_complete()
+  expect files_of(listing).sorted()
+    == files.map(((path, size)) => (spelled_by(lister, "/{path}"), size)).sorted()
+  expect listing.folders.flat_map(folder => folder.subfolders.map(inner => folder.path_of(inner)))
+    == listing.folders[1..].map(folder => folder.path)
+}

@@ -43,6 +43,8 @@ Listings
   as CP850, which `dir` writes.
 - A name with a control character, a backslash or undecodable bytes counts as an unreadable line. So
   does one of only dots and spaces, or with a `?` in `dir` or PowerShell.
+- Names keep the spaces that they start with. In a listing whose every entry could have the short names of
+  `dir /x` before it, a file that seems to start with spaces is an unreadable line instead.
 - A line that's no part of the dialect may be the rest of a wrapped one, so the file or folder that's
   named just before it is left out.
 - A quoted name of a folder or a link counts as a file's does, but a link's quoted target doesn't. The

@@ -92,7 +92,10 @@ fn dir_total(files: [(Text, Int)]) -> Text {
 
 fn powershell_block(folder: Contents) -> Text {
   var text = "    Directory: {spelled_by(:powershell, folder.path)}\n\n"
-  for name in folder.subfolders { text.add("d-----  3/15/2024  2:30 PM{" ".repeat(15)} {name}\n") }
+  for name in folder.subfolders {
+    text.add("d-----  3/15/2024  2:30 PM{" ".repeat(15)} {name}\n")
+  }
+
   for (name, size) in folder.files {
     text.add("-a----  3/15/2024  2:30 PM{"{size}".pad_start(15)} {name}\n")
   }

@@ -60,6 +60,9 @@ fn parse_line(line: Str) -> Line {
   parse_entry(line.trim_end()) else :other
 }
 
+// How many characters after the time a name starts.
+const length_width = 16
+
 fn parse_entry(line: Str) -> Line? {
   (mode, some(after_mode)) = line.cut(' ') else return none
   if not (5 <= mode.size <= 6 and mode.bytes.all(c => mode_letters.has(c))) { return none }
@@ -67,7 +70,10 @@ fn parse_entry(line: Str) -> Line? {
   columns = try dates.after_windows_date(after_mode)
 
   // Version 7 starts a link's mode with l. Version 5 ends it with l, as it does a OneDrive file's.
-  if mode[0] == 'd' { return :subfolder(columns.trim_start()) }
+  if mode[0] == 'd' {
+    return :subfolder(listing.after_padding(columns, length_width))
+  }
+
   if mode[0] == 'l' { return :link(columns.trim_start().trim_prefix("0 ")) }
   (length, some(name)) = columns.trim_start().cut(' ') else return none
   size = try sizes.parse_exact(length)

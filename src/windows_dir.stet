@@ -30,6 +30,7 @@ pub fn read(lines: [Str]) -> Listing {
     listing.final_line(lines) is some(last) and is_last_line(last)
   }
 
+  has_short_names = may_have_short_names(lines)
   var draft = Draft(:dir), in_folder = Total {}, in_all = Total {}
   var has_begun = false, is_summing_up = false, has_grand_total = false
   for index, line in lines {
@@ -39,7 +40,7 @@ pub fn read(lines: [Str]) -> Listing {
 
     line_number = index + 1
     if not line.is_blank() { draft.resume() }
-    match parse_line(line) {
+    match parse_line(line, has_short_names) {
       :heading(path) => {
         if draft.is_folder_open { draft.report(:unreadable(line_number)) }
         draft.open_folder(path, line_number)
@@ -107,11 +108,13 @@ const filler_starts: List<Text> = [
   "El número de serie",
 ]
 
-fn parse_line(line: Str) -> Line {
+fn parse_line(line: Str, has_short_names: Bool = false) -> Line {
   claim if result is :free_space { is_last_line(line) and not line.is_blank() }
 
   if line.is_blank() { return :filler }
-  if dates.after_windows_date(line) is some(rest) { return parse_entry(rest) else :other }
+  if dates.after_windows_date(line) is some(rest) {
+    return parse_entry(rest, has_short_names) else :other
+  }
 
   text = line.trim_start()
   heading = text.strip_prefix("Directory of ") else text.strip_prefix("Directorio de ")
@@ -144,17 +147,43 @@ fn parse_total(text: Str) -> Total? {
   Total { files: try sizes.parse_exact(files), bytes: try sizes.parse_exact(bytes) }
 }
 
+// `dir /x` puts a column of short names before the names, and leaves it blank where there's none.
+const short_name_width = 12
+
+// One entry without that column shows that a name's leading spaces are its own.
+fn may_have_short_names(lines: [Str]) -> Bool {
+  lines.all(line => match parse_line(line) {
+    :file(name, _) | :subfolder(name) => starts_with_short_name(name)
+    else => true
+  })
+}
+
+fn starts_with_short_name(text: Str) -> Bool {
+  column = text.first_chars(short_name_width)
+  not column.trim_end().has(' ') and text[column.size..].starts_with(" ")
+}
+
+// How many characters after the start of a mark such as `<DIR>` the next column starts.
+const mark_width = 15
+
 // Reads what follows an entry's date.
-fn parse_entry(columns: Str) -> Line? {
+fn parse_entry(columns: Str, has_short_names: Bool = false) -> Line? {
   text = columns.trim_start()
-  if text.strip_prefix("<DIR> ") is some(name) { return :subfolder(name.trim_start()) }
-  if text.strip_prefix("<SYMLINK> ") is some(name) { return :file_link(name.trim_start()) }
-  folder_link = text.strip_prefix("<SYMLINKD> ") else text.strip_prefix("<JUNCTION> ")
-  if folder_link is some(name) { return :folder_link(name.trim_start()) }
+  if name_after("<DIR> ", text) is some(name) {
+    return :subfolder(if has_short_names { name.trim_start() } else { name })
+  }
+
+  if name_after("<SYMLINK> ", text) is some(name) { return :file_link(name) }
+  folder_link = name_after("<SYMLINKD> ", text) else name_after("<JUNCTION> ", text)
+  if folder_link is some(name) { return :folder_link(name) }
 
   (size, name) = try (split_at_column(columns) else split_at_space(text))
-  if name.starts_with("  ") { return none }  // `dir /x` puts a column of short names here.
+  if has_short_names and name.starts_with(" ") { return none }
   :file(name, size)
+}
+
+fn name_after(mark: Str, text: Str) -> Str? {
+  listing.after_padding(try text.strip_prefix(mark), mark_width - mark.size)
 }
 
 // How many characters after the time a size ends.

@@ -71,7 +71,19 @@ test "an entry out of its columns is only read if its size is certain" {
   expect parse_entry(" 1.234 my notes.txt") is some(:file("my notes.txt", 1_234))
   expect parse_entry(" 12 01 intro.mp4") is some(:file("01 intro.mp4", 12))
   expect parse_entry(" 1 234 notes.txt") is none
-  expect parse_entry("             1,234              notes.txt") is none
+  expect parse_entry("             1,234              notes.txt", has_short_names: true) is none
+}
+
+test "the blank short names of dir /x aren't taken for spaces in the names" {
+  listing = read_texts([
+    ` Directory of E:\`,
+    `03/15/2024  02:30 PM    <DIR>                       P`,
+    `03/15/2024  02:30 PM    <DIR>          SYSTEM~1     System Volume Information`,
+    `03/15/2024  02:30 PM                12              notes.txt`,
+  ])
+
+  expect listing.flaws.has(:unreadable(4)) and files_of(listing).is_empty()
+  expect listing.folders[0].subfolders[0] == "P"
 }
 
 test "another user's part of the recycle bin needn't be listed" {

@@ -569,3 +569,22 @@ test "on a Linux drive, my files and folders still count under their original na
     """
   check_whole_job("Python", own + lacked, own, planned, made)
 }
+
+// What a member learns from the listing of my drive, as its owner and as a borrower.
+fn reports_on_my_drive(files: [Held]) -> List<CommandResult> {
+  write_file("me.txt", listing_by(:ls, files.map(file => (file.0, file.1.size))))
+  write_file("ana.txt", listing_of("ana"))
+  [
+    run_command("catalog me.txt"),
+    run_command("plan me.txt -w Python -f 1GB"),
+    run_command("plan ana.txt --have me.txt -w Python -f 1GB"),
+  ]
+}
+
+test "wherever a run is killed, only its whole copies count in the next listing" with scenarios {
+  with_drives(course, [], list_for(course), () => {
+    _ = simulate(only: [:crash], () => run_command(command))
+    left = files_on("me")
+    expect reports_on_my_drive(left) == reports_on_my_drive(left.filter(file => course.has(file)))
+  })
+}

@@ -27,6 +27,7 @@ table Place              | path: Str {
   deleted                | ".Trash-1000/files/A/x"
   deleted_deep           | "old/$Recycle.Bin/Cursos/A/d/x"
   deleted_in_a_wish      | "A/.Trashes/B/x"
+  scrap                  | "A/.drives-b97f1d88370305ac8dd550a89ee4646a-887783d5eccbc8d5.part"
   odd_file               | "A/o:1"
   changed_file           | "A/o_1"
   odd_folder             | "A/o:1/x*"
@@ -41,7 +42,10 @@ table Place              | path: Str {
 // Whether it has a name that FAT can't hold, or one that stands for such a name.
 fn Place.is_odd(self) -> Bool { changed(@path).has('_') }
 
-fn Place.is_deleted(self) -> Bool { self is :deleted | :deleted_deep | :deleted_in_a_wish }
+// Whether it's in the trash, or counts as if it were.
+fn Place.is_deleted(self) -> Bool {
+  self is :deleted | :deleted_deep | :deleted_in_a_wish | :scrap
+}
 
 table Want  | path: Str {
   first     | "A"

@@ -16,7 +16,7 @@
 5. Every wanted file that I lack is on exactly one copy list, or I'm told that there's no room for it.
 6. Following a plan never puts one file on top of another.
 7. I'm never sent to borrow a drive that the plan could do without.
-8. A file in the trash is never fetched, and never stands in for one that I want.
+8. A file in the trash, or an unfinished copy, is never fetched, and never stands in for one that I want.
 9. A listing that shows that it starts below the top of a drive never counts as proof that a file is absent.
 10. Copying never replaces, changes or removes a file that either of us had, and writes only below `--to`.
 11. However a run ends, each copy that's under its name has exactly the lender's bytes, at the size that
@@ -71,6 +71,8 @@ Copies
   Later plans recognize both kinds of renaming.
 - Rule 6 covers the trash too. A copy that would replace a file there, as one from a folder `.Trash.`
   could, gets its size in its name.
+- An unfinished copy is named `.drives-`, 32 hex digits, `-`, 16 more and `.part`, in any case. A copy that
+  would get such a name, as one with a dot after it could, gets its size in its name.
 
 Plans
 - In `--free`, a GB is 10⁹ bytes and a GiB is 2³⁰. With a unit, a point or a comma starts a fraction.
@@ -85,8 +87,8 @@ Following a list
   control character, makes its line unreadable. So does a blank line.
 - A missing last line break is reported first, then the first unreadable line, and then wrong totals.
 - Each name on a path is chosen by itself. If `Python` and `python` both exist, only one is looked into.
-- A row whose `to` is a file in my trash is `in the way`, whatever its size.
-- A `from` is in the trash if it is as the list spells it, or as the drive does.
+- A row whose `to` is a file in my trash, or an unfinished copy, is `in the way`, whatever its size.
+- A `from` is in the trash, or an unfinished copy, if it is as the list spells it, or as the drive does.
 - A link, a pipe or a device is `in the way` on my drive, and `missing` on the lender's.
 - Each folder is listed once in a run. A name that another program adds later is only seen if it's
   spelled exactly as in the list.

@@ -1,5 +1,6 @@
 // Who holds what. This is the only module that decides that two files are copies.
 import unicode
+import ./drafts { is_scrap }
 import ./drive { Drive }
 import ./listing { as_saved }
 import ./sizes { ByteCount }
@@ -7,11 +8,12 @@ import ./sizes { ByteCount }
 // One line of a listing. `drive` is a position in the list of drives.
 pub data Source { drive: Size, path: Text, size: ByteCount }
 
-// Whether its drive's listing has a file of that path and size, outside the trash.
+// Whether its drive's listing has a file of that path and size, outside the trash, that's no scrap.
 pub spec fn Source.is_listed(self, drives: [Drive]) -> Bool {
   drives.get(@drive) is some(drive) and any folder in drive.listing.folders {
-    not folder.is_in_trash()
-      and any file in folder.files { @path == folder.path_of(file.name) and @size == file.size }
+    not folder.is_in_trash() and any file in folder.files {
+      @path == folder.path_of(file.name) and @size == file.size and not is_scrap(file.name)
+    }
   }
 }
 
@@ -84,7 +86,7 @@ pub fn Catalog.add(edit self, key: Str, name: Str, take source: Source) -> ignor
   position
 }
 
-// Catalogs every file outside the trash by its name, whatever folder it's in.
+// Catalogs every file but trash and scraps by its name, whatever folder it's in.
 pub fn Catalog.of(drives: [Drive]) -> Catalog {
   claim every source: Source {
     if result.has_source(source) { source.is_listed(drives) }
@@ -95,6 +97,7 @@ pub fn Catalog.of(drives: [Drive]) -> Catalog {
     for folder in drive.listing.folders {
       if folder.is_in_trash() { continue }
       for file in folder.files {
+        if is_scrap(file.name) { continue }
         source = Source { drive: index, path: folder.path_of(file.name), size: file.size }
         catalog.add(key_of(file.name), file.name, source)
       }

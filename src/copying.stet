@@ -2,7 +2,7 @@
 import file_details
 import io
 import ./copy_list { Row }
-import ./drafts { Drafts }
+import ./drafts { Drafts, is_scrap }
 import ./listing { is_trash }
 import ./tree { Place, Tree, joined }
 
@@ -65,7 +65,7 @@ pub fn Copier.follow(edit self, row: Row) -> Verdict {
 }
 
 fn Copier.settle(edit self, row: Row) -> Verdict {
-  // A file of another size, or in the trash, is neither taken for mine nor fetched.
+  // A scrap, or a file of another size or in the trash, is neither taken for mine nor fetched.
   claim if succeeds and result is :already_mine {
     last Tree.find returned place and is_held(place, row.size)
   }
@@ -79,10 +79,11 @@ fn Copier.settle(edit self, row: Row) -> Verdict {
   if is_mine(row, target) { return :already_mine }
   if target.occupant is not :nothing { return :in_the_way }
 
-  if has_trash(row.source[..row.source.size - 1]) { return :missing }
+  last = row.source.size - 1
+  if is_discarded(row.source[..last], row.source[last]) { return :missing }
   source = @lender.find(row.source)
   :file(size) = source.occupant else return :missing
-  if has_trash(source.folders) { return :missing }
+  if is_discarded(source.folders, source.name) { return :missing }
   if size != row.size { return :changed(size) }
 
   @copy_file(source, target, size)
@@ -92,15 +93,18 @@ fn Copier.settle(edit self, row: Row) -> Verdict {
 spec fn is_held(place: Place, size: Int) -> Bool {
   place.occupant is :file(found)
     and found == size
+    and not is_scrap(place.name)
     and every name in place.folders { not is_trash(name) }
 }
 
-// A file in the trash never stands in for a wanted one.
+// A scrap, or a file in the trash, never stands in for a wanted one.
 fn is_mine(row: Row, target: Place) -> Bool {
-  target.occupant == :file(row.size) and not has_trash(target.folders)
+  target.occupant == :file(row.size) and not is_discarded(target.folders, target.name)
 }
 
-fn has_trash(folders: [Text]) -> Bool { folders.any(name => is_trash(name)) }
+fn is_discarded(folders: [Text], name: Str) -> Bool {
+  is_scrap(name) or folders.any(folder => is_trash(folder))
+}
 
 fn warn(risk: Str, failure: io.Error) { io.print_error("drives: {risk}: {failure.unquoted()}") }
 

@@ -7,7 +7,7 @@ import server/scenarios {
   CommandResult, check_concurrent, main_host, power_loss, remove_file, run_command, wait,
   write_file,
 }
-import ./helpers { listing_by }
+import ./helpers { listing_by, scrap }
 import ./listing { Lister }
 import ./main as drives
 import ./reports
@@ -191,6 +191,23 @@ test "the trash isn't fetched from under any spelling, and doesn't stand in" wit
   with_drives(lent, [(".Trash/c", "c")], list, () => {
     expect run_command(command) == partly(stdout)
   })
+}
+
+test "a scrap that an older list names isn't fetched, and doesn't stand in" with scenarios {
+  lent: List<Held> = [("A/{scrap}", "a"), ("B/{scrap}", "b")]
+  list = list_of([
+    (1, "./A/{scrap}", "A/{scrap}"),
+    (1, "./A/{scrap}.", "A/a"),
+    (1, "./B/{scrap}", "B/{scrap}"),
+  ])
+  stdout = """
+    missing: ./A/{scrap}
+    missing: ./A/{scrap}.
+    in the way: B/{scrap}
+    0 copied, 0 already yours, 3 not copied
+
+    """
+  with_drives(lent, [lent[1]], list, () => { expect run_command(command) == partly(stdout) })
 }
 
 test "no link is followed below either top, though a top may be one" with scenarios {

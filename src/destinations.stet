@@ -2,6 +2,7 @@
 // case, and none gets the place of a file that's already there. New names are ones that FAT can
 // hold.
 import ./catalog { key_of }
+import ./drafts { is_scrap }
 import ./listing { as_saved }
 import ./sizes { ByteCount }
 
@@ -208,7 +209,8 @@ fn Destinations.folder_at(self, key: Str) -> Text? {
   @folder_spellings.get(key) else @originals.get(key)
 }
 
-// Returns a free place for a file, in a folder that `make_folders` returned.
+// Returns a free place for a file, in a folder that `make_folders` returned. Under a scrap's name
+// it wouldn't count, and would be fetched again.
 pub fn Destinations.place(edit self, folder: Str, name: Str, size: ByteCount) -> Text {
   proved require is_made(folder, @folder_spellings) and not name.has('/')
   proved require is_fit_folder(folder, @existing)
@@ -228,7 +230,9 @@ pub fn Destinations.place(edit self, folder: Str, name: Str, size: ByteCount) ->
 
     path = joined(folder, free_name)
     key = path_key(path)
-    if @folder_at(key) is none and not @has_file(key) {
+    if @folder_at(key) is none
+        and not @has_file(key)
+        and not is_scrap(key.cut_last('/').1 else key) {
       @files.put(key)
       return path
     }

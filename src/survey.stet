@@ -65,6 +65,7 @@ fn Survey.add_lender(edit self, lenders: [Drive], drive: Size, wishes: [Wish]) {
         }
       }
 
+      if is_scrap(file.name) { continue }
       source = Source { drive, path: folder.path_of(file.name), size: file.size }
       @add_lent_file(source, file, matches)
     }
@@ -124,6 +125,7 @@ fn Survey.add_own(edit self, listing: Listing, wishes: [Wish]) {
       for file in folder.files {
         invariant @only_owns(listing, wishes)
 
+        if is_scrap(file.name) { continue }
         @add_own_file(found, file)
         prove shows(listing.folders, wishes, found.wish, (found.key_for(file), file.size))
       }

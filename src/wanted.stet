@@ -8,6 +8,7 @@ import ./destinations {
   Destinations, fits_fat, for_fat, is_above, is_clear_of, is_fit_folder, is_made, is_reachable,
   new_names_fit, parent_of, path_key,
 }
+import ./drafts { is_scrap }
 import ./drive { Drive }
 import ./listing { File, Folder, Listing }
 
@@ -66,7 +67,7 @@ pub spec fn stands_for(one: FileId, other: FileId) -> Bool {
   one.1 == other.1 and one.0.ends_with(other.0)
 }
 
-// Whether these folders of a listing have the file in that wanted folder, outside the trash.
+// Whether these folders of a listing have the file in that wanted folder, as no trash or scrap.
 pub spec fn shows(folders: [Folder], wishes: [Wish], wish: Int, id: FileId) -> Bool {
   any folder in folders {
     not folder.is_in_trash() and is_among(matches_of(folder, wishes), folder.files, wish, id)
@@ -75,7 +76,9 @@ pub spec fn shows(folders: [Folder], wishes: [Wish], wish: Int, id: FileId) -> B
 
 spec fn is_among(matches: [Match], files: [File], wish: Int, id: FileId) -> Bool {
   any found in matches {
-    found.wish == wish and any file in files { id == (found.key_for(file), file.size) }
+    found.wish == wish and any file in files {
+      not is_scrap(file.name) and id == (found.key_for(file), file.size)
+    }
   }
 }
 
@@ -110,7 +113,7 @@ pub fn collect(wishes: [Wish], lenders: [Drive], own: Listing?) -> Collection {
   // No file is needed twice.
   claim if succeeds { result.needs.all_distinct(need => need.version.id()) }
 
-  // Every source is in its lender's listing, at that path and size, and isn't in the trash.
+  // Every source is in its lender's listing, at that path and size, and is no trash or scrap.
   claim if succeeds {
     every need in result.needs {
       every source in need.version.sources { source.is_listed(lenders) }

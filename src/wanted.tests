@@ -1,4 +1,4 @@
-import ./helpers { drive_with, listing_by, ls_listing }
+import ./helpers { drive_with, listing_by, ls_listing, scrap }
 import ./listing { Lister }
 
 fn wishes_of(texts: [Text]) -> List<Wish> {
@@ -251,4 +251,11 @@ test "a folder's spelling isn't kept on a path that the borrower doesn't have" {
   expect destinations_for("A", "A/d:/y", ls_listing([("A/x", 7), ("a/d:/x", 7)])) == ["A/d_/y"]
   expect destinations_for("A", "A/d:/e:/y", ls_listing([("A/D:", 7), ("A/d:/e:/x", 7)]))
     == ["A/d_ (folder)/e_/y"]
+}
+
+test "no copy gets a name that would make it a scrap" {
+  tagged = scrap.replace(".part", " (5 bytes).part")
+  (lent, destination) = each((copy tagged, tagged), ("{scrap}.", "{scrap} (5 bytes)."))
+  expect destinations_for("A", "A/{lent}", ls_listing([])) == ["A/{destination}"]
+  expect destinations_for("A", "A/{lent}", ls_listing([("A/{destination}", 5)])) == []
 }

@@ -7,7 +7,7 @@ import server/scenarios {
   CommandResult, check_concurrent, main_host, power_loss, remove_file, run_command, wait,
   write_file,
 }
-import ./helpers { listing_by, scrap }
+import ./helpers { listing_by, ls_listing_of, scrap }
 import ./listing { Lister }
 import ./main as drives
 import ./reports
@@ -603,5 +603,39 @@ test "wherever a run is killed, only its whole copies count in the next listing"
     _ = simulate(only: [:crash], () => run_command(command))
     left = files_on("me")
     expect reports_on_my_drive(left) == reports_on_my_drive(left.filter(file => course.has(file)))
+  })
+}
+
+test "lists from listings of ../ana and /media/beto are followed from the drives' tops"
+    with scenarios {
+  ana = ls_listing_of("../ana", [("P/a.mp4", 5), ("leeme.txt", 1)])
+  beto = ls_listing_of("/media/beto", [("Cursos/P/b.mp4", 6), ("Cursos/P/c.mp4", 7)])
+  planned = """
+    Borrow 2 drives:
+      beto: 2 files, 13 bytes
+      ana: 1 file, 5 bytes
+    The copies take up 18 bytes of the 1,000,000 that are free.
+
+    P: 0 already yours, 3 to copy
+
+    These folders may have more files than are listed. Ask ana, beto for a complete listing.
+
+    """
+  from_beto = """
+    copied: P/b.mp4
+    missing: ./Cursos/P/c.mp4
+    1 copied, 0 already yours, 1 not copied
+
+    """
+  with_drives([("P/a.mp4", "aaaaa"), ("leeme.txt", "b")], [("notas.txt", "n")], "", () => {
+    write_file("beto/Cursos/P/b.mp4", "bbbbbb")
+    write_file("ana.txt", ana)
+    write_file("beto.txt", beto)
+    result = run_command("plan ana.txt beto.txt --want P --free 1MB --cluster 1 --out lists")
+    expect result.exit_code == 0 and result.stdout == planned
+    expect run_command("copy lists/ana.txt --from ana --to me")
+      == CommandResult { stdout: "copied: P/a.mp4\n1 copied, 0 already yours, 0 not copied\n" }
+    expect run_command("copy lists/beto.txt --from beto --to me") == partly(from_beto)
+    expect files_on("me") == [("P/a.mp4", "aaaaa"), ("P/b.mp4", "bbbbbb"), ("notas.txt", "n")]
   })
 }

@@ -64,6 +64,11 @@ pub fn listing_by(lister: Lister, files: [(Text, Int)], is_complete: Bool = true
   blocks.join("\n") + if is_complete { ending } else { "" }
 }
 
+// Lists a drive that holds these files as `ls -lAR TOP` would.
+pub fn ls_listing_of(top: Str, files: [(Text, Int)]) -> Text {
+  top + listing_by(:ls, files).trim_prefix(".").replace("\n./", "\n{top}/")
+}
+
 // How that program spells a path that starts with a slash.
 pub fn spelled_by(lister: Lister, path: Str) -> Text {
   if lister == :ls { ".{path}" } else { "E:\\" + path.trim_prefix("/").replace("/", `\`) }

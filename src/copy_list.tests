@@ -1,5 +1,5 @@
 import ./drive { Drive }
-import ./helpers { listing_by }
+import ./helpers { listing_by, ls_listing_of }
 import ./listing { Lister }
 import ./plan { Plan }
 import ./space { Room }
@@ -46,6 +46,65 @@ test "what a plan writes is read back, in any dialect and through Windows" {
   for row in rows {
     expect row.destination.join("/") == row.to and row.source.join("/") == "Cursos/{row.to}"
   }
+}
+
+// The rows of the list that a plan for all of P writes, as `copy` reads them.
+fn rows_for(listed: Str) -> List<Row> {
+  drives = [Drive.read("ana", listed)]
+  wish = Wish.parse("P") else panic("it's a name")
+  plan = Plan.of(wanted.collect([wish], drives, none), Room { free: 1_000_000, cluster: 1 })
+  reports.copy_lists(plan, drives).flat_map(list => read(list.text))
+}
+
+table Step | text: Str {
+  nothing  | ""
+  here     | "."
+  up       | ".."
+  dotted   | "..a"
+  name     | "media"
+  wanted   | "P"
+  letter   | "E:"
+  long     | `\\?\E:`
+}
+
+test "copy accepts the list for any listing, whatever paths it was made of" (
+  tops: List<List<Step>>,
+) {
+  lister = each(Lister.all)
+  var listed = ""
+  for at, steps in tops {
+    top = steps.map(step => step.text).join(lister.separator.text)
+    files: List<(Text, Int)> = [("P/a", at)]
+    listed.add(
+      if lister == :ls {
+        ls_listing_of(top, files)
+      } else {
+        listing_by(lister, files).replace("E:", top)
+      }
+    )
+  }
+
+  files = helpers.files_of(Drive.read("ana", listed).listing)
+  expect rows_for(listed).map(row => Int(row.size)).sorted() == files.map(file => file.1)
+}
+
+type Branch = Int where 0 <= it <= 2
+type Branches = List<List<Branch>> where it.size > 0
+
+test "a row starts at the deepest folder that holds a whole listing from / or .." (
+  branches: Branches,
+) {
+  start = each("", "/media/ana", "..", "../ana", "../../P/ana", "./../ana", "/../media//ana/")
+  tops = branches.map(branch => branch.map(number => "d{number}"))
+  var listed = "", shared = tops[0].size
+  for at, top in tops {
+    listed.add(ls_listing_of(start + top.map(name => "/{name}").join(""), [("P/a", at)]))
+    while top.first_items(shared) != tops[0][..shared] { shared -= 1 }
+  }
+
+  rows = rows_for(listed).sorted_by(row => row.size)
+  expect rows.map(row => row.from)
+    == tops.map(top => "./" + top[shared..].map(name => "{name}/").join("") + "P/a")
 }
 
 test "a list that's cut at any byte is refused" {

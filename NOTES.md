@@ -23,6 +23,7 @@
     the list gives.
 12. A plan never gives a new file or folder a name with any of `: * ? " < > |` in it.
 13. Once I've followed a plan, the next one doesn't fetch those files again.
+14. `copy` accepts every list that a plan writes.
 
 ## Other rules
 Listings
@@ -80,6 +81,8 @@ Plans
 - Files are chosen first, and then the fewest drives that hold them. If that search is too long, the
   plan says that fewer might do, though none of its drives can simply be left out.
 - The summary names the first ten files of each folder that there's no room for, and counts the rest.
+- Any path with `..` in it is shortened in a list, in every dialect. If a listing's paths start in
+  different places, such as `/` and `..`, no folder is known to hold it, and only the `/` or `..` is dropped.
 - `--out` has to be a new or empty folder. Your `--have` listing is never treated as a lender's.
 
 Following a list

@@ -97,9 +97,8 @@ fn parse_row(line: [u8]) -> Row? {
   }
 }
 
-// No name has a backslash in it, so one shows the dialect.
 fn source_names(from: Str) -> List<Text>? {
-  separator: Separator = if from.has('\\') { :backslash } else { :slash }
+  separator = listing.separator_in(from)
   parts = from.split_text(separator.text)
   if parts.has("..") or not is_name(parts[parts.size - 1], separator) { return none }
 

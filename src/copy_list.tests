@@ -107,6 +107,12 @@ test "a row starts at the deepest folder that holds a whole listing from / or ..
     == tops.map(top => "./" + top[shared..].map(name => "{name}/").join("") + "P/a")
 }
 
+test "a relative path is kept, and paths that start in different places share no folder" {
+  (other, from) = each(("usb", "usb/P/a"), ("/usb", "./usb/P/a"), ("../../usb", "./usb/P/a"))
+  listed = ls_listing_of(other, [("P/a", 2)]) + ls_listing_of("../usb", [("P/a", 1)])
+  expect rows_for(listed).map(row => row.from) == [from, "./usb/P/a"]
+}
+
 test "a list that's cut at any byte is refused" {
   text = sample.replace("\n", each("\n", "\r\n"))
   expect read(text).size == 2

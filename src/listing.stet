@@ -69,6 +69,11 @@ pub fn Folder.path_of(self, name: Str) -> Text {
   "{@path.trim_suffix(@separator.text)}{@separator.text}{name}"
 }
 
+// What its names are counted from: whether that's `/`, and how many times `..` leads up first.
+fn Folder.origin(self) -> (Bool, Int) {
+  (@path_of("").starts_with("/"), @path.split_text(@separator.text).count(name => name == ".."))
+}
+
 // A reason to think that the drive may hold files that its listing doesn't show.
 pub type Flaw =
   | unknown_dialect
@@ -139,6 +144,33 @@ fn Folder.paths_after(self, start: Str) -> List<Text> {
   }
 
   @files.map(file => start + file.name) + @links.map(link => start + link)
+}
+
+// How many names lead to the deepest folder that holds the whole listing.
+pub fn Listing.base_depth(self) -> Size {
+  first = @folders.first() else return 0
+  var shared: [Text] = first.names
+  for folder in @folders {
+    if folder.origin() != first.origin() { return 0 }
+    while not folder.names.starts_with(shared) { shared = shared[..shared.size - 1] }
+  }
+
+  shared.size
+}
+
+// How a copy list gives the path of a listed file. One from `/` or `..` only leads to the file on
+// the lender's own computer, so it starts at the folder that holds the whole listing instead.
+pub fn path_to_follow(path: Str, base_depth: Size) -> Text {
+  separator = separator_in(path)
+  if not path.starts_with("/") and not path.split_text(separator.text).has("..") { return path }
+
+  names = names_along(path, separator) else panic("a listed path can be read")
+  "./" + names[base_depth..].join("/")
+}
+
+// No name has a backslash in it, so one shows the dialect.
+pub fn separator_in(path: Str) -> Separator {
+  if path.has('\\') { :backslash } else { :slash }
 }
 
 // Some folder is listed, and each is within a listed one that is the top of the drive.
@@ -316,7 +348,8 @@ fn unlisted_folders(folders: [Folder]) -> List<Flaw> {
 // put `\\?\` before a long one.
 pub fn names_along(path: Str, separator: Separator) -> List<Text>? {
   var names = List<Text>()
-  for name in path.trim_prefix(`\\?\`).split_text(separator.text) {
+  unprefixed = if separator == :backslash { path.trim_prefix(`\\?\`) } else { path }
+  for name in unprefixed.split_text(separator.text) {
     if name == "" or name == "." or (name == ".." and names.is_empty()) { continue }
     if not is_name(name, separator) { return none }
     names.push(name)

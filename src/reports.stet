@@ -6,6 +6,7 @@ import ./catalog { Catalog, Presence, Source, Version }
 import ./copy_list { Row }
 import ./copying { Verdict }
 import ./drive { Drive }
+import ./listing { path_to_follow }
 import ./plan { Outcome, Plan, Transfer }
 
 // A damaged listing can have a flaw on every line, and the first few show what's wrong.
@@ -149,27 +150,33 @@ pub fn copy_lists(plan: Plan, drives: [Drive]) -> List<CopyList> {
     drives.get(share.drive) is some(drive)
       and result[at].member == drive.member
       and result[at].text.bytes
-        == heading(drive.member, share.transfers).bytes + rows(share.transfers)
+        == heading(drive.member, share.transfers).bytes
+          + rows(share.transfers, drive.listing.base_depth())
   }
 
-  plan.shares().map(share => copy_list(drives[share.drive].member, share.transfers))
+  plan.shares().map(share => copy_list(drives[share.drive], share.transfers))
 }
 
 // The columns are separated by tabs, so that a person or a script can follow them.
-pub spec fn rows(transfers: [Transfer]) -> [u8] {
-  transfers.flat_map(each => "{each.source.size}\t{each.source.path}\t{each.destination}\n".bytes)
+pub spec fn rows(transfers: [Transfer], base_depth: Size) -> [u8] {
+  transfers.flat_map(each => {
+    "{each.source.size}\t{path_to_follow(each.source.path, base_depth)}\t{each.destination}\n".bytes
+  })
 }
 
-fn copy_list(member: Str, transfers: [Transfer]) -> CopyList {
-  claim result.member == member
-  claim result.text.bytes == heading(member, transfers).bytes + rows(transfers)
+fn copy_list(drive: Drive, transfers: [Transfer]) -> CopyList {
+  claim result.member == drive.member
+  claim result.text.bytes
+    == heading(drive.member, transfers).bytes + rows(transfers, drive.listing.base_depth())
 
-  var text = heading(member, transfers)
+  base_depth = drive.listing.base_depth()
+  var text = heading(drive.member, transfers)
   for transfer in transfers {
-    text.add("{transfer.source.size}\t{transfer.source.path}\t{transfer.destination}\n")
+    from = path_to_follow(transfer.source.path, base_depth)
+    text.add("{transfer.source.size}\t{from}\t{transfer.destination}\n")
   }
 
-  CopyList { member, text }
+  CopyList { member: drive.member, text }
 }
 
 fn heading(member: Str, transfers: [Transfer]) -> Text {

@@ -639,3 +639,16 @@ test "lists from listings of ../ana and /media/beto are followed from the drives
     expect files_on("me") == [("P/a.mp4", "aaaaa"), ("P/b.mp4", "bbbbbb"), ("notas.txt", "n")]
   })
 }
+
+test "a lender's folder .Trash. isn't copied into my trash" with scenarios {
+  planned = """
+    Borrow 1 drive:
+      ana: 1 file, 1 byte
+    The copies take up 1 byte of the 1,000,000 that are free.
+
+    P: 0 already yours, 1 to copy
+
+    """
+  own: Held = (each("P/.Trash/old", "notas.txt"), "n")
+  check_whole_job("P", [("P/.Trash./x", "i")], [own], planned, [("P/.Trash. (folder)/x", "i")])
+}

@@ -27,6 +27,8 @@ table Place              | path: Str {
   deleted                | ".Trash-1000/files/A/x"
   deleted_deep           | "old/$Recycle.Bin/Cursos/A/d/x"
   deleted_in_a_wish      | "A/.Trashes/B/x"
+  like_my_trash          | "A/.Trashes./x"
+  like_any_trash         | "A/d/ $RECYCLE.BIN/x"
   scrap                  | "A/.drives-b97f1d88370305ac8dd550a89ee4646a-887783d5eccbc8d5.part"
   odd_file               | "A/o:1"
   changed_file           | "A/o_1"
@@ -142,6 +144,7 @@ fn check_plan(club: Club, room: Room) {
   check_nothing_is_overwritten(plan, club)
   check_fewest_drives(plan, club, copied)
   check_new_names(plan, club)
+  check_nothing_lands_in_the_trash(plan, club)
   check_nothing_is_fetched_again(plan, club)
 }
 
@@ -236,6 +239,16 @@ fn check_new_names(plan: Plan, club: Club) {
   for path in folders_above(copies).difference(existing).keys() + copies {
     name = path.cut_last('/').1 else path
     expect changed(name) == name
+  }
+}
+
+// No copy goes into a folder that's trash on any disk, unless mine already has it as no trash.
+fn check_nothing_lands_in_the_trash(plan: Plan, club: Club) {
+  kept = club.own.filter(file => not file.place.is_deleted())
+  existing = folders_above(entries_of(kept).map(file => file.0))
+  copies = plan.transfers.map(transfer => transfer.destination)
+  for folder in folders_above(copies).difference(existing) {
+    expect not listing.is_trash(plain(folder.cut_last('/').1 else folder))
   }
 }
 

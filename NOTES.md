@@ -4,9 +4,6 @@
 - **Are `a<b` and `a>b` one file, if their sizes are equal?** `a_b` stands for each, so a plan takes them
   for copies and fetches one, even from a single drive, as it does with `a` and `A`. If their sizes
   differ, both are fetched.
-- **Should a lender's folder `.Trash.` be renamed?** A FAT drive saves it as `.Trash`, and `copy` takes it
-  for a `.Trash` of mine, so its copies can land in my trash. There rule 8 outranks rule 13, and the next
-  plan fetches them again. ` (folder)` after such a name would keep both rules.
 
 ## Rules that must always hold
 1. Files with the same name but different byte sizes are never treated as copies.
@@ -70,8 +67,8 @@ Copies
 - Of two sizes, yours keeps the plain name, or else the larger does. A folder that has the name of one
   of your files gets ` (folder)` after it, even if it's the wanted folder itself.
   Later plans recognize both kinds of renaming.
-- Rule 6 covers the trash too. A copy that would replace a file there, as one from a folder `.Trash.`
-  could, gets its size in its name.
+- A new folder is renamed if its name compares equal to a trash folder's, whatever disk I have. If I
+  already have it as no trash, as a Linux drive may, it's used, unless the real trash is beside it.
 - An unfinished copy is named `.drives-`, 32 hex digits, `-`, 16 more and `.part`, in any case. A copy that
   would get such a name, as one with a dot after it could, gets its size in its name.
 

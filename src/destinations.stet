@@ -3,7 +3,7 @@
 // hold.
 import ./catalog { key_of }
 import ./drafts { is_scrap }
-import ./listing { as_saved }
+import ./listing { as_saved, is_trash }
 import ./sizes { ByteCount }
 
 const refused_by_fat = ascii_set(`:*?"<>|`)
@@ -39,7 +39,8 @@ fn tagged(name: Str, size: ByteCount) -> Text {
   }
 }
 
-// A folder gets this after its name if one of the borrower's files has that name.
+// A folder gets this after its name if one of the borrower's files has that name, or if it would
+// become trash.
 const folder_tag = " (folder)"
 
 // Returns the name that a file had before a plan tagged it, so that it isn't fetched again.
@@ -137,8 +138,19 @@ pub fn Destinations.new(taken: [Text], existing: Set<Text> = Set()) -> Destinati
 
   var files = Set<Text>()
   for path in taken { files.put(path_key(path)) }
+
+  // Nothing may go into a folder of the trash, so it takes its place as a file does.
+  var usable = List<Text>()
+  for folder in existing {
+    if folder.split('/').any(name => is_trash(name)) {
+      files.put(path_key(folder))
+    } else {
+      usable.push(folder)
+    }
+  }
+
   var places = Destinations { namesakes: Set.of(files.map(key => for_fat(key))), files, existing }
-  for folder in existing { _ = places.make_folders(folder) }
+  for folder in usable { _ = places.make_folders(folder) }
   places
 }
 
@@ -175,7 +187,7 @@ fn Destinations.make_folder(edit self, parent: Str, name: Str) -> Text {
 }
 
 // A folder that's there already keeps its spelling, and a new one's name is changed for FAT.
-// Returns none if a file has the name.
+// Returns none if a file has the name, or if a disk could take a new one for trash.
 fn Destinations.try_folder(edit self, parent: Str, name: Str) -> Text? {
   proved require is_made(parent, @folder_spellings) and not name.has('/')
   proved require is_fit_folder(parent, @existing)
@@ -200,7 +212,7 @@ fn Destinations.try_folder(edit self, parent: Str, name: Str) -> Text? {
   }
 
   if @folder_at(changed_key) is some(known) { return known }
-  if @has_file(changed_key) { return none }
+  if @has_file(changed_key) or is_trash(key_of(name)) { return none }
   @folder_spellings.get_or_insert(changed_key, changed)
 }
 

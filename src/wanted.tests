@@ -140,7 +140,27 @@ test "dots at the end of a name don't lead a copy on top of another file" {
 
 test "a copy doesn't replace even a file in the trash" {
   own = ls_listing([("A/.Trash/x", 5)])
-  expect destinations_for("A", "A/.Trash./x", own) == ["A/.Trash/x (5 bytes)"]
+  expect destinations_for("A", "A/.Trash./x", own) == ["A/.Trash. (folder)/x"]
+  expect destinations_for("A", "A/.Trash", own) == ["A/.Trash (5 bytes)"]
+}
+
+test "a folder that would become trash is renamed, and is recognized afterward" {
+  (want, lent, destination) = each(
+    ("A", "A/.Trash-1000 /d/x", "A/.Trash-1000  (folder)/d/x"),
+    ("A", "A/.Trash (folder)/x", "A/.Trash (folder)/x"),
+    (".Trashes", "old/.Trashes./x", ".Trashes. (folder)/x"),
+  )
+
+  expect destinations_for(want, lent, ls_listing([])) == [destination]
+  expect destinations_for(want, lent, ls_listing([(destination, 5)])) == []
+}
+
+test "a folder like the trash is used if the borrower has it, unless the trash is beside it" {
+  like: (Text, Int) = ("A/.Trash./y", 7)
+  trash: (Text, Int) = ("A/.Trash/y", 7)
+  expect destinations_for("A", "A/.Trash./x", ls_listing([like])) == ["A/.Trash./x"]
+  expect destinations_for("A", "A/.Trash./x", ls_listing(each([like, trash], [trash, like])))
+    == ["A/.Trash. (folder)/x"]
 }
 
 test "a copy gives way to a system folder whose contents are missing" {

@@ -511,8 +511,8 @@ test "the command agrees with a plain model" (theirs: DrawnFiles, mine: DrawnFil
 }
 
 // Plans for all of one folder, follows the list, and checks that the next plan has nothing to
-// fetch.
-fn check_whole_job(want: Str, lent: [Held], own: [Held], planned: Str, made: [Held]) {
+// fetch, and counts `owned` files as mine.
+fn check_whole_job(want: Str, lent: [Held], own: [Held], planned: Str, made: [Held], owned: Int) {
   plan = "plan ana.txt --have me.txt --want '{want}' --free 1MB --cluster 1"
   copied = made.map(file => "copied: {file.0}\n").join("")
   with_drives(lent, own, "", () => {
@@ -525,7 +525,7 @@ fn check_whole_job(want: Str, lent: [Held], own: [Held], planned: Str, made: [He
 
     write_file("me.txt", listing_of("me"))
     expect run_command(plan).stdout
-      == "Borrow no drives.\n\n{want}: {lent.size} already yours, 0 to copy\n"
+      == "Borrow no drives.\n\n{want}: {owned} already yours, 0 to copy\n"
   })
 }
 
@@ -552,7 +552,7 @@ test "files are copied under names that FAT can hold, and aren't fetched again" 
     C++: básico: 0 already yours, 3 to copy
 
     """
-  check_whole_job("C++: básico", lent, [("notas.txt", "n")], planned, made)
+  check_whole_job("C++: básico", lent, [("notas.txt", "n")], planned, made, owned: 3)
 }
 
 test "an older list is followed as it's written, even beside the changed name" with scenarios {
@@ -584,7 +584,7 @@ test "on a Linux drive, my files and folders still count under their original na
     Python: 1 already yours, 2 to copy
 
     """
-  check_whole_job("Python", own + lacked, own, planned, made)
+  check_whole_job("Python", own + lacked, own, planned, made, owned: 3)
 }
 
 // What a member learns from the listing of my drive, as its owner and as a borrower.
@@ -650,5 +650,72 @@ test "a lender's folder .Trash. isn't copied into my trash" with scenarios {
 
     """
   own: Held = (each("P/.Trash/old", "notas.txt"), "n")
-  check_whole_job("P", [("P/.Trash./x", "i")], [own], planned, [("P/.Trash. (folder)/x", "i")])
+  check_whole_job(
+    "P",
+    [("P/.Trash./x", "i")],
+    [own],
+    planned,
+    [("P/.Trash. (folder)/x", "i")],
+    owned: 1,
+  )
+}
+
+const with_twins: List<Held> = [
+  ("P/.Trash./x", "i"),
+  ("P/a<b.py", "aaaaa"),
+  ("P/a>b.py", "bbbbb"),
+  ("P/Makefile", "cc"),
+  ("P/makefile", "dd"),
+  ("P/solo.txt", "gggg"),
+  ("P/T<1/n.txt", "eee"),
+  ("P/T>1/n.txt", "fff"),
+  ("Viejo/P/solo.txt", "hhhh"),
+]
+
+test "twins are all copied, and aren't fetched again" with scenarios {
+  made: List<Held> = [
+    ("P/.Trash. (folder)/x", "i"),
+    ("P/a_b (twin 1).py", "aaaaa"),
+    ("P/a_b (twin 2).py", "bbbbb"),
+    ("P/Makefile (twin 1)", "cc"),
+    ("P/makefile (twin 2)", "dd"),
+    ("P/solo.txt", "gggg"),
+    ("P/T_1/n (twin 1).txt", "eee"),
+    ("P/T_1/n (twin 2).txt", "fff"),
+  ]
+  planned = """
+    Borrow 1 drive:
+      ana: 8 files, 25 bytes
+    The copies take up 25 bytes of the 1,000,000 that are free.
+
+    P: 0 already yours, 8 to copy
+
+    """
+  check_whole_job("P", with_twins, [("notas.txt", "n")], planned, made, owned: 8)
+}
+
+test "my own twins count once each, and stand for a lone file too" with scenarios {
+  own: List<Held> = [
+    ("P/Makefile", "cc"),
+    ("P/SOLO.txt", "ssss"),
+    ("P/a_b (twin 1).py", "aaaaa"),
+    ("P/solo.txt", "gggg"),
+    ("P/.Trash. (folder)/x", "i"),
+    ("P/T<1/n.txt", "eee"),
+    ("P/T>1/n.txt", "fff"),
+  ]
+  made: List<Held> = [
+    ("P/a_b (twin 2).py", "bbbbb"),
+    ("P/Makefile (twin 1)", "cc"),
+    ("P/makefile (twin 2)", "dd"),
+  ]
+  planned = """
+    Borrow 1 drive:
+      ana: 3 files, 9 bytes
+    The copies take up 9 bytes of the 1,000,000 that are free.
+
+    P: 7 already yours, 3 to copy
+
+    """
+  check_whole_job("P", with_twins, own, planned, made, owned: 10)
 }

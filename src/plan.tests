@@ -97,25 +97,56 @@ fn changed(path: Str) -> Text {
   text
 }
 
+// A file, and what a plan treats as being after its name.
+data Known { place: Place, size: SmallSize, tag: Text = "" }
+
+fn Known.entry(self) -> Entry { ("/{changed(plain(@place.path))}{@tag}", @size) }
+
+fn lone(file: Held) -> Known { Known { place: file.place, size: file.size } }
+
+// Numbers the twins among the files of one drive.
+fn numbered(wants: [Want], files: [Held]) -> List<Known> {
+  files.map(file => {
+    alike = files.filter(other => wants.any(want => are_alike_in(want, lone(file), lone(other))))
+    paths = Set.of(alike.map(other => "{other.place.path}"))
+    number = paths.count(path => path <= file.place.path)
+    Known { ..lone(file), tag: if paths.size > 1 { " (twin {number})" } else { "" } }
+  })
+}
+
+// Whether both are below the very same folder of that name, and would be taken for copies.
+fn are_alike_in(want: Want, one: Known, other: Known) -> Bool {
+  if one.size != other.size { return false }
+
+  identity = identity_in(want, one) else return false
+  depth = one.place.path.count("/") - identity.0.count("/") + want.path.count("/") + 1
+  identity_in(want, other) == identity
+    and one.place.path.split_text("/").first_items(depth)
+      == other.place.path.split_text("/").first_items(depth)
+}
+
 // What the file is known as in that wanted folder, if it's in there.
-fn identity_in(want: Want, file: Held) -> Entry? {
+fn identity_in(want: Want, file: Known) -> Entry? {
   if file.place.is_deleted() { return none }
 
-  path = "/{changed(plain(file.place.path))}"
+  (path, size) = file.entry()
   start = try path.find_bytes("/{changed(plain(want.path))}/")
-  (path[start + 1..], file.size)
+  (path[start + 1..], size)
 }
 
 // What the file is known as in each wanted folder, starting with the outermost.
-fn identities(wants: [Want], file: Held) -> List<Entry> {
+fn identities(wants: [Want], file: Known) -> List<Entry> {
   Set.of(wants.filter_map(want => identity_in(want, file))).keys().sorted_by(entry => -entry.0.size)
 }
 
-fn Club.lent(self) -> List<Held> { @members.flat_map(member => copy member.files) }
+fn Club.lent(self) -> List<Known> { @members.flat_map(member => numbered(@wants, member.files)) }
+
+// The borrower's twins stand for a lone file too.
+fn Club.owned(self) -> List<Known> { numbered(@wants, @own) + @own.map(file => lone(file)) }
 
 // A file is missing unless the borrower has it, or it comes with an outer folder.
 fn Club.missing(self) -> Set<Entry> {
-  var missing = Set<Entry>(), spared = Set.of(@own.flat_map(file => identities(@wants, file)))
+  var missing = Set<Entry>(), spared = Set.of(@owned().flat_map(file => identities(@wants, file)))
   for file in @lent() {
     for depth, identity in identities(@wants, file) {
       if depth == 0 { missing.add(identity) } else { spared.add(identity) }
@@ -150,11 +181,12 @@ fn check_plan(club: Club, room: Room) {
 
 // Rules 1 and 4. Each file is in its lender's listing, is copied once, and goes where it belongs.
 fn copied_by(plan: Plan, club: Club) -> Set<Entry> {
+  lent = club.members.map(member => numbered(club.wants, member.files))
   var copied = Set<Entry>()
   for transfer in plan.transfers {
     source = transfer.source
     lender = club.members[source.drive]
-    file = lender.files.first_where(held => {
+    file = lent[source.drive].first_where(held => {
       spelled_by(lender.lister, "/{held.place.path}") == source.path and held.size == source.size
     }) else panic("the lender doesn't have it")
 
@@ -186,6 +218,8 @@ fn space_for(copies: [Entry], room: Room) -> Int {
 
 // Rule 5.
 fn check_nothing_is_forgotten(plan: Plan, club: Club, copied: Set<Entry>) {
+  lent = club.lent()
+  kept = club.owned().filter(file => not file.place.is_deleted())
   var all_left_out = Set<Entry>()
   for index, want in club.wants {
     outcome = plan.outcomes[index]
@@ -193,14 +227,12 @@ fn check_nothing_is_forgotten(plan: Plan, club: Club, copied: Set<Entry>) {
     all_left_out.extend(left_out)
 
     // Whatever a lender has in this folder ends up on the drive, or is reported for this folder.
-    kept = club.own.filter(file => not file.place.is_deleted())
-    known = entries_of(kept) + copied.keys() + left_out
-    for (path, size) in club.lent().filter_map(file => identity_in(want, file)) {
+    known = kept.map(file => file.entry()) + copied.keys() + left_out
+    for (path, size) in lent.filter_map(file => identity_in(want, file)) {
       expect known.any(file => "/{changed(plain(file.0))}".ends_with("/{path}") and file.1 == size)
     }
 
-    expect outcome.is_found()
-      == (club.lent() + club.own).any(file => identity_in(want, file) is not none)
+    expect outcome.is_found() == (copy lent + kept).any(file => identity_in(want, file) is not none)
   }
 
   expect not copied.has_any(all_left_out) and all_left_out.union(copied) == club.missing()
@@ -220,11 +252,12 @@ fn check_nothing_is_overwritten(plan: Plan, club: Club) {
 fn check_fewest_drives(plan: Plan, club: Club, copied: Set<Entry>) {
   expect Set.of(plan.transfers.map(transfer => transfer.source.drive))
     == Set.of(plan.lenders.drives)
+  lent = club.members.map(member => numbered(club.wants, member.files))
   for bits in 0..1 << club.members.size {
     var offered = Set<Entry>(), count = 0
-    for index, member in club.members {
+    for index, files in lent {
       if ((bits >> index) & 1) == 0 { continue }
-      offered.extend(member.files.flat_map(file => identities(club.wants, file)))
+      offered.extend(files.flat_map(file => identities(club.wants, file)))
       count += 1
     }
 
@@ -279,7 +312,8 @@ test "with room for everything, nothing is left to fetch" (club: Club) {
 test "what's in the borrower's trash changes no copy" (club: Club, deleted: List<Held>) {
   room = Room { free: 1_000, cluster: 1 }
   own = entries_of(club.own)
-  trash = entries_of(club.lent() + deleted).map(((path, size)) => (".Trash/{path}", size))
+  trash = entries_of(club.members.flat_map(member => copy member.files) + deleted)
+    .map(((path, size)) => (".Trash/{path}", size))
   expect plan_for(club, trash + own, room).transfers == plan_for(club, own, room).transfers
 }
 

@@ -279,3 +279,48 @@ test "no copy gets a name that would make it a scrap" {
   expect destinations_for("A", "A/{lent}", ls_listing([])) == ["A/{destination}"]
   expect destinations_for("A", "A/{lent}", ls_listing([("A/{destination}", 5)])) == []
 }
+
+// Each of these could be taken for another, as it is or once a plan has renamed it.
+table Lookalike     | path: Str {
+  less              | "d/a<b.py"
+  greater           | "d/a>b.py"
+  capitals          | "d/A_B.py"
+  last_dot          | "d/a_b.py."
+  first_space       | "d/ a_b.py"
+  other_folder      | "D/a_b.py"
+  tagged_folder     | "d (folder)/a_b.py"
+  tagged_size       | "d/a_b (5 bytes).py"
+  first_twin        | "d/a_b (twin 1).py"
+  second_twin       | "d/a_b (twin 2).py"
+  other_second_twin | "D/a_b (twin 2).py"
+  twin_of_a_twin    | "d/a_b (twin 1) (twin 2).py"
+}
+
+type LookalikeSize = Int where 4 <= it <= 5
+
+// A folder P that holds these. A path that's drawn again is left out.
+fn folder_of(drawn: [(Lookalike, LookalikeSize)]) -> List<(Text, Int)> {
+  Map
+    .of(drawn, ((file, size)) => ("P/{file.path}", Int(size)))
+    .map((path, size) => (copy path, size))
+}
+
+test "no file of a folder is lost for being like another, and none is fetched again" (
+  theirs: List<(Lookalike, LookalikeSize)>,
+  mine: List<(Lookalike, LookalikeSize)>,
+) {
+  wishes = wishes_of(each("P", "P d", "P P/d").words().map(word => "{word}"))
+  lent = folder_of(theirs)
+  lenders = [drive_with("ana", lent)]
+
+  // With nothing of my own, every file is asked for, once.
+  asked = collect(wishes, lenders, none).needs.map(need => need.version.sources[0].path)
+  expect asked.sorted() == lent.map(file => "./{file.0}").sorted()
+
+  // Whatever I had, each file on my drive counts once after I've followed the plan.
+  var own = folder_of(mine)
+  needs = collect(wishes, lenders, drive_with("me", own).listing).needs
+  own.append(needs.map(need => (need.destination, Int(need.version.size))))
+  next = collect(wishes, lenders, drive_with("me", own).listing)
+  expect next.needs.is_empty() and next.folders[0].owned_count == own.size
+}

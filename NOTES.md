@@ -1,9 +1,10 @@
 # Notes
 
 ## Open questions about the spec
-- **Are `a<b` and `a>b` one file, if their sizes are equal?** `a_b` stands for each, so a plan takes them
-  for copies and fetches one, even from a single drive, as it does with `a` and `A`. If their sizes
-  differ, both are fetched.
+- **Should a `lost+found` inside a wanted folder be copied?** It is, but README.md's Linux command leaves it
+  out of my next listing, so its files are fetched again, against rule 13.
+- **What should become of a name that a tag makes too long for the disk?** ` (twin 1)` or a size can take it
+  past 255 bytes. Its row then fails, and the next plan asks for it again.
 
 ## Rules that must always hold
 1. Files with the same name but different byte sizes are never treated as copies.
@@ -62,6 +63,12 @@ Copies
   folders that match are merged. A file in two wanted folders is fetched once, into the outer one.
   The path that a listing was made of counts too, so `--want Media` matches all of `/media/usb`.
   A Windows drive's letter doesn't, so `--want E_` only finds a folder `E_` or `E:`.
+- Twins are below the very same wanted folder, so `P/x` and `p/x` are copies for `--want P`. If one wanted
+  folder is inside another, a file is numbered once, among all its twins in the outer one.
+- If a twin's new name is that of another file of its size, those two are twins in their turn, as in
+  `a (twin 1) (twin 2)`. A path that's listed twice is one file.
+- Files that only have ` (twin N)` in their names, as my copies do, don't stand for a lone file.
+- My twins keep their numbered names from a lender's twins of another size, which get their size too.
 - Copies go in the wanted folder at the top of your drive, and keep clear of the files, links and folders
   in your listing. Without `--have`, your drive is taken to be empty.
 - Of two sizes, yours keeps the plain name, or else the larger does. A folder that has the name of one

@@ -33,9 +33,16 @@ fn tagged(name: Str, size: ByteCount) -> Text {
   claim if not name.has('/') { not result.has('/') }
   claim if fits_fat(name) { fits_fat(result) }
 
+  before_extension(name, size_tag(size))
+}
+
+// Unlike a size, this tag is never taken off again.
+pub fn twin_name(name: Str, number: Int) -> Text { before_extension(name, " (twin {number})") }
+
+fn before_extension(name: Str, tag: Str) -> Text {
   match name.cut_last('.') {
-    (stem, some(extension)) if not stem.is_empty() => "{stem}{size_tag(size)}.{extension}"
-    else => name + size_tag(size)
+    (stem, some(extension)) if not stem.is_empty() => "{stem}{tag}.{extension}"
+    else => name + tag
   }
 }
 

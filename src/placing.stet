@@ -3,19 +3,20 @@ part of wanted
 
 // Records what's on the borrower's drive, whether or not it's wanted. A wanted file also takes the
 // place that a copy of it would get, so that the borrower can merge the two folders.
-fn places_on(own: Listing?, wishes: [Wish]) -> Destinations {
+fn places_on(listing: Listing, twins: Twins, wishes: [Wish]) -> Destinations {
   claim every path: Text {
-    if own is some(listing) and listing.occupies(path) { result.files.has(path_key(path)) }
+    if listing.occupies(path) { result.files.has(path_key(path)) }
   }
 
-  claim every path in result.existing { own is some(listing) and has_folder(listing, path) }
+  claim every path in result.existing { has_folder(listing, path) }
 
-  listing = own else return Destinations([])
   var files = List<Text>(), folders = Set<Text>()
   for folder in listing.folders {
     for found in matches_of(folder, wishes) {
       folders.add(found.path)
-      for file in folder.files { files.push("{found.path}/{file.name}") }
+      for file in folder.files {
+        for alias in twins.aliases(folder, file) { files.push("{found.path}/{alias.name}") }
+      }
     }
   }
 

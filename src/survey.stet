@@ -6,6 +6,8 @@ type Survey {
   catalog: Catalog = Catalog(),
   contents: List<Set<Size>>,  // What's in each wanted folder.
   owned: Set<Size> = Set(),
+  // The lone files that are only owned since the borrower's twins stand for them.
+  stood_for: Set<Size> = Set(),
   // If both A and B are wanted, then fetching A/B/x also brings B/x. This maps B/x to A/B/x.
   brought_by: Map<Size, Size> = Map(),
 }
@@ -22,10 +24,10 @@ spec fn Survey.has(self, wish: Int, id: FileId) -> Bool {
 }
 
 // Whether every wanted file of these folders is recorded.
-spec fn Survey.covers(self, folders: [Folder], wishes: [Wish]) -> Bool {
+spec fn Survey.covers(self, folders: [Folder], twins: Twins, wishes: [Wish]) -> Bool {
   every wish: Size {
     every id: FileId {
-      if shows(folders, wishes, wish, id) { @has(wish, id) }
+      if shows(folders, twins, wishes, wish, id) { @has(wish, id) }
     }
   }
 }
@@ -48,11 +50,17 @@ spec fn Survey.is_from(self, lenders: [Drive]) -> Bool {
 fn Survey.add_lender(edit self, lenders: [Drive], drive: Size, wishes: [Wish]) {
   require drive < lenders.size
   claim if (old self).is_from(lenders) { @is_from(lenders) }
-  claim @extends(old self) and @covers(lenders[drive].listing.folders, wishes)
+  claim @extends(old self)
+  claim @covers(
+    lenders[drive].listing.folders,
+    Twins.of(lenders[drive].listing.folders, wishes),
+    wishes,
+  )
 
   folders = lenders[drive].listing.folders
+  twins = Twins.of(folders, wishes)
   for at, folder in folders {
-    invariant @extends(old self) and @covers(folders[..at], wishes)
+    invariant @extends(old self) and @covers(folders[..at], twins, wishes)
 
     matches = matches_of(folder, wishes)
     if matches.is_empty() { continue }
@@ -61,13 +69,13 @@ fn Survey.add_lender(edit self, lenders: [Drive], drive: Size, wishes: [Wish]) {
       invariant @extends(before)
       invariant every wish: Size {
         every id: FileId {
-          if is_among(matches, folder.files[..done], wish, id) { @has(wish, id) }
+          if is_among(matches, folder, folder.files[..done], twins, wish, id) { @has(wish, id) }
         }
       }
 
       if is_scrap(file.name) { continue }
       source = Source { drive, path: folder.path_of(file.name), size: file.size }
-      @add_lent_file(source, file, matches)
+      @add_lent_file(source, twins.known(folder, file), matches)
     }
   }
 }
@@ -108,40 +116,44 @@ fn Survey.add_source(edit self, found: Match, file: File, source: Source) -> Siz
   position
 }
 
-fn Survey.add_own(edit self, listing: Listing, wishes: [Wish]) {
+fn Survey.add_own(edit self, listing: Listing, twins: Twins, wishes: [Wish]) {
   proved require @owned.is_empty()
   claim every source: Source {
     if @catalog.has_source(source) { (old @catalog).has_source(source) }
   }
 
-  claim @extends(old self) and @only_owns(listing, wishes)
+  claim @extends(old self) and @only_owns(listing, twins, wishes)
 
   for folder in listing.folders {
-    invariant @only_owns(listing, wishes)
+    invariant @only_owns(listing, twins, wishes)
 
     for found in matches_of(folder, wishes) {
-      invariant @only_owns(listing, wishes)
+      invariant @only_owns(listing, twins, wishes)
 
       for file in folder.files {
-        invariant @only_owns(listing, wishes)
+        invariant @only_owns(listing, twins, wishes)
 
         if is_scrap(file.name) { continue }
-        @add_own_file(found, file)
-        prove shows(listing.folders, wishes, found.wish, (found.key_for(file), file.size))
+        aliases = twins.aliases(folder, file)
+        for at, alias in aliases {
+          invariant @only_owns(listing, twins, wishes)
+
+          @add_own_file(found, alias, is_counted: at == aliases.size - 1)
+          prove keeps(listing.folders, twins, wishes, (found.key_for(alias), alias.size))
+        }
       }
     }
   }
 }
 
 // Whether each version that counts as owned is in this listing.
-spec fn Survey.only_owns(self, listing: Listing, wishes: [Wish]) -> Bool {
+spec fn Survey.only_owns(self, listing: Listing, twins: Twins, wishes: [Wish]) -> Bool {
   every position in @owned {
-    @catalog.ids().get(position) is some(id)
-      and any wish: Size { shows(listing.folders, wishes, wish, id) }
+    @catalog.ids().get(position) is some(id) and keeps(listing.folders, twins, wishes, id)
   }
 }
 
-fn Survey.add_own_file(edit self, found: Match, file: File) {
+fn Survey.add_own_file(edit self, found: Match, file: File, is_counted: Bool) {
   claim every source: Source {
     if @catalog.has_source(source) { (old @catalog).has_source(source) }
   }
@@ -152,8 +164,13 @@ fn Survey.add_own_file(edit self, found: Match, file: File) {
   }
 
   position = @catalog.position_or_new(found.key_for(file), found.name_for(file), file.size)
-  @contents[found.wish].add(position)
-  @owned.add(position)
+  is_new = @owned.add(position)
+  if is_counted {
+    @contents[found.wish].add(position)
+    _ = @stood_for.swap_remove(position)
+  } else if is_new {
+    @stood_for.add(position)
+  }
 }
 
 // Returns the version that has to be fetched to get this one, or none if the borrower has it. Each
@@ -191,7 +208,7 @@ fn Survey.missing(self, positions: Set<Size>) -> (List<Size>, Size) {
 
   versions = @catalog.versions
   var missing = positions.filter_map(position => @to_fetch(position))
-  owned_count = positions.size - missing.size
+  owned_count = positions.count(position => not @stood_for.has(position)) - missing.size
 
   // Of two sizes, the larger keeps the plain name, since a failed download is the smaller.
   missing.sort_by(position => (versions[position].key[..], -versions[position].size))

@@ -1,7 +1,7 @@
 // Works out which files of the wanted folders the borrower lacks. A file is known by its size and
 // by its path from the wanted folder down, so it doesn't matter where each member keeps that
 // folder.
-part placing, survey
+part placing, survey, twins
 
 import ./catalog { Catalog, FileId, Source, Version, key_of }
 import ./destinations {
@@ -11,6 +11,7 @@ import ./destinations {
 import ./drafts { is_scrap }
 import ./drive { Drive }
 import ./listing { File, Folder, Listing }
+import ./sizes { ByteCount }
 
 // A wanted folder. It's one name, or several that have to follow each other in a path.
 pub type Wish { pub readonly label: Text, keys: List<Text> } where not keys.is_empty()
@@ -67,25 +68,51 @@ pub spec fn stands_for(one: FileId, other: FileId) -> Bool {
   one.1 == other.1 and one.0.ends_with(other.0)
 }
 
-// Whether these folders of a listing have the file in that wanted folder, as no trash or scrap.
-pub spec fn shows(folders: [Folder], wishes: [Wish], wish: Int, id: FileId) -> Bool {
+// Whether the listing has the file in that wanted folder, as no trash or scrap. A twin only counts
+// with its number.
+pub spec fn offers(listing: Listing, wishes: [Wish], wish: Int, id: FileId) -> Bool {
+  shows(listing.folders, Twins.of(listing.folders, wishes), wishes, wish, id)
+}
+
+spec fn shows(folders: [Folder], twins: Twins, wishes: [Wish], wish: Int, id: FileId) -> Bool {
   any folder in folders {
-    not folder.is_in_trash() and is_among(matches_of(folder, wishes), folder.files, wish, id)
+    not folder.is_in_trash()
+      and is_among(matches_of(folder, wishes), folder, folder.files, twins, wish, id)
   }
 }
 
-spec fn is_among(matches: [Match], files: [File], wish: Int, id: FileId) -> Bool {
+spec fn is_among(
+  matches: [Match],
+  folder: Folder,
+  files: [File],
+  twins: Twins,
+  wish: Int,
+  id: FileId,
+) -> Bool {
   any found in matches {
     found.wish == wish and any file in files {
-      not is_scrap(file.name) and id == (found.key_for(file), file.size)
+      not is_scrap(file.name) and id == (found.key_for(twins.known(folder, file)), file.size)
     }
   }
 }
 
-// Whether the borrower's listing has a file that stands for this one, in any wanted folder.
+// Whether the borrower's listing has a file that stands for this one.
 pub spec fn owns(own: Listing?, wishes: [Wish], id: FileId) -> Bool {
   own is some(listing) and any mine: FileId {
-    stands_for(mine, id) and any wish: Size { shows(listing.folders, wishes, wish, mine) }
+    stands_for(mine, id) and keeps(listing.folders, Twins.of(listing.folders, wishes), wishes, mine)
+  }
+}
+
+// Whether any wanted folder has the file, as no trash or scrap. A twin counts without its number
+// too.
+spec fn keeps(folders: [Folder], twins: Twins, wishes: [Wish], id: FileId) -> Bool {
+  any folder in folders {
+    not folder.is_in_trash() and any found in matches_of(folder, wishes) {
+      any file in folder.files {
+        not is_scrap(file.name)
+          and any alias in twins.aliases(folder, file) { id == (found.key_for(alias), file.size) }
+      }
+    }
   }
 }
 
@@ -103,7 +130,7 @@ pub fn collect(wishes: [Wish], lenders: [Drive], own: Listing?) -> Collection {
   claim if succeeds {
     every wish, folder in result.folders {
       every id: FileId {
-        if any lender in lenders { shows(lender.listing.folders, wishes, wish, id) } {
+        if any lender in lenders { offers(lender.listing, wishes, wish, id) } {
           folder.brings(id, result.needs) or owns(own, wishes, id)
         }
       }
@@ -149,18 +176,22 @@ pub fn collect(wishes: [Wish], lenders: [Drive], own: Listing?) -> Collection {
     invariant survey.is_from(lenders)
       and survey.contents.size == wishes.size
       and survey.owned.is_empty()
-    invariant every lender in lenders[..drive] { survey.covers(lender.listing.folders, wishes) }
+    invariant every lender in lenders[..drive] {
+      survey.covers(lender.listing.folders, Twins.of(lender.listing.folders, wishes), wishes)
+    }
 
     survey.add_lender(lenders, drive, wishes)
   }
 
-  if own is some(listing) { survey.add_own(listing, wishes) }
-  survey.finish(wishes, places_on(own, wishes))
+  listing = own else return survey.finish(wishes, Destinations([]))
+  twins = Twins.of(listing.folders, wishes)
+  survey.add_own(listing, twins, wishes)
+  survey.finish(wishes, places_on(listing, twins, wishes))
 }
 
 // A wanted folder that a listed one is in. `path` is the listed one's, from the wanted one down,
-// and `plain_path` is the same without any tags.
-data Match { wish: Size, path: Text, plain_path: Text, key: Text }
+// and `plain_path` is the same without any tags. `depth` is how far below the wanted one it is.
+data Match { wish: Size, depth: Size, path: Text, plain_path: Text, key: Text }
 
 // The key and the name that a file of this folder has in the catalog.
 fn Match.key_for(self, file: File) -> Text { "{@key}/{name_key(plain_name(file))}" }
@@ -187,7 +218,8 @@ fn matches_of(folder: Folder, wishes: [Wish]) -> List<Match> {
   starts.map(((start, wish)) => {
     names = all_names[start..]
     plain_path = names.map(name => destinations.untagged_folder(name)).join("/")
-    Match { wish, path: names.join("/"), plain_path, key: key_from(keys, start) }
+    depth = names.size - wishes[wish].keys.size
+    Match { wish, depth, path: names.join("/"), plain_path, key: key_from(keys, start) }
   })
 }
 

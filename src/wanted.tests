@@ -207,8 +207,8 @@ test "names that are changed to the same one don't share a place" {
     == ["A/d_ (4 bytes)", "A/d_/y", "A/x_", "A/x_ (2 bytes)", "A/x_ (1 bytes)"]
 }
 
-test "names that are changed to the same one are copies if their sizes are equal" {
-  lenders = [drive_with("ana", [("A/a<b", 5), ("A/a>b", 5)])]
+test "names that are changed to the same one are copies if they're in two wanted folders" {
+  lenders = [drive_with("ana", [("A/a<b", 5), ("{each("old/A", "a")}/a>b", 5)])]
   expect needs_of(collect(wishes_of(["A"]), lenders, none)) == [("A/a_b", 5, [0])]
 }
 
@@ -323,4 +323,75 @@ test "no file of a folder is lost for being like another, and none is fetched ag
   own.append(needs.map(need => (need.destination, Int(need.version.size))))
   next = collect(wishes, lenders, drive_with("me", own).listing)
   expect next.needs.is_empty() and next.folders[0].owned_count == own.size
+}
+
+// Where each copy comes from and goes to, if I have these files.
+fn copies_for(wants: [Text], lenders: [Drive], own: [(Text, Int)] = []) -> List<(Text, Text)> {
+  collect(wishes_of(wants), lenders, drive_with("me", own).listing).needs
+    .map(need => (need.version.sources[0].path, need.destination))
+}
+
+const pair: List<(Text, Int)> = [("P/a>b.py", 5), ("P/a<b.py", 5)]
+
+test "twins are numbered in the byte order of their whole paths" {
+  lent: List<(Text, Int)> = [("P/t/n", 5), ("P/T/n", 5), ("P/T./n", 5), ("P/T/N", 6)]
+  expect copies_for(["P"], [drive_with("ana", each(copy lent, lent.reversed()))]) == [
+    ("./P/T/N", "P/T/N"),
+    ("./P/T./n", "P/T/n (twin 1)"),
+    ("./P/T/n", "P/T/n (twin 2)"),
+    ("./P/t/n", "P/T/n (twin 3)"),
+  ]
+}
+
+test "twins are copies of the same twins elsewhere, and a lone file stands for neither" {
+  lenders = [
+    drive_with("ana", pair),
+    drive_with("beto", [("P/a<b.py", 5)]),
+    drive_with("carla", [("P/a_b (twin 2).py", 5)]),
+    drive_with("dani", [("old/P/A_B.py", 5), ("old/P/a|b.py", 5)]),
+  ]
+
+  expect needs_of(collect(wishes_of(["P"]), lenders, none))
+    == [("P/a_b (twin 1).py", 5, [0, 3]), ("P/a_b (twin 2).py", 5, [0, 2, 3]), ("P/a_b.py", 5, [1])]
+}
+
+test "a lone file is mine by my twins, but not by my copies of someone else's" {
+  lenders = [drive_with("beto", [("P/a<b.py", 5)])]
+  copies: List<(Text, Int)> = [("P/a_b (twin 1).py", 5), ("P/a_b (twin 2).py", 5)]
+  expect copies_for(["P"], lenders, pair) == []
+  expect copies_for(["P"], lenders, copies) == [("./P/a<b.py", "P/a_b.py")]
+}
+
+test "my lone file counts beside my twins, wherever it's listed" {
+  own = pair + [("old/P/a_b.py", 5)]
+  listing = drive_with("me", each(copy own, own.reversed())).listing
+  lenders = [drive_with("beto", [("P/a<b.py", 5)])]
+  expect collect(wishes_of(["P"]), lenders, listing).folders[0].owned_count == 3
+}
+
+test "my twins keep their names from twins of another size" {
+  own: List<(Text, Int)> = [("P/a<b.py", 7), ("P/a>b.py", 7)]
+  expect copies_for(["P"], [drive_with("ana", pair)], own).map(one => one.1)
+    == ["P/a_b (twin 1) (5 bytes).py", "P/a_b (twin 2) (5 bytes).py"]
+}
+
+test "a twin whose new name is another file's is that file's twin too" {
+  expect copies_for(["P"], [drive_with("ana", pair + [("P/a_b (twin 1).py", 5)])]) == [
+    ("./P/a<b.py", "P/a_b (twin 1) (twin 1).py"),
+    ("./P/a_b (twin 1).py", "P/a_b (twin 1) (twin 2).py"),
+    ("./P/a>b.py", "P/a_b (twin 2).py"),
+  ]
+}
+
+test "a file that's listed twice isn't its own twin" {
+  files = pair + [("P/c", 5)]
+  twice = Drive.read("ana", ls_listing(files) + helpers.ls_listing_of(each(".", "./"), files))
+  expect copies_for(["P"], [twice]) == copies_for(["P"], [drive_with("ana", files)])
+}
+
+test "files are twins below any wanted folder, even one inside another" {
+  lenders = [drive_with("ana", [("A/B/C/x", 5), ("A/B/c/x", 5)])]
+  expect copies_for(["A/B/C"], lenders).map(one => one.1) == ["A/B/C/x"]
+  expect copies_for(["A/B/C", "B"], lenders).map(one => one.1)
+    == ["A/B/C/x (twin 1)", "A/B/C/x (twin 2)"]
 }

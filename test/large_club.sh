@@ -52,3 +52,23 @@ awk 'BEGIN {
 sed 's/: /_ /g; s/?/_/g' linux.txt > mine.txt
 "$PROGRAM" plan linux.txt --have mine.txt --want 'Cursos: todos' --free 100GB > summary
 grep -q '100,000 already yours, 0 to copy' summary
+
+# 100,000 twins in one folder. Half are pairs, and half all have one name once it's changed for FAT.
+awk 'BEGIN {
+  print ".:\ntotal 0\n\n./P:\ntotal 0"
+  entry = "-rw-r--r-- 1 a a 1000 Mar 15 14:30 "
+  for (pair = 0; pair < 25000; pair++) print entry "a" pair "\n" entry "A" pair
+  for (twin = 0; twin < 50000; twin++) {
+    name = ""
+    for (place = 0; place < 7; place++) name = name substr(":*?<>|", 1 + int(twin / 6 ^ place) % 6, 1)
+    print entry name
+  }
+  print "END"
+}' > twins.txt
+
+"$PROGRAM" plan twins.txt --want P --free 100GB --out numbered > summary
+[ "$(grep -c ' (twin [0-9]*)$' numbered/twins.txt)" -eq 100000 ]
+
+cp twins.txt mine.txt
+"$PROGRAM" plan twins.txt --have mine.txt --want P --free 100GB > summary
+grep -q '100,000 already yours, 0 to copy' summary

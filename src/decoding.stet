@@ -77,6 +77,15 @@ fn is_mostly_utf8(bytes: [u8]) -> Bool {
   lead >= 0
 }
 
+// Whether any character beyond ASCII is well-formed UTF-8.
+pub fn has_utf8_character(bytes: [u8]) -> Bool {
+  for at, byte in bytes {
+    if byte >= 0x80 and bytes.decode_char(at) is not none { return true }
+  }
+
+  false
+}
+
 const spanish_characters: List<Char> = "áéíóúüñÁÉÍÓÚÜÑ¿¡ºª\u{a0}".char_list()
 
 // Counts the Spanish characters that a code page would give. They all weigh the same, so a byte

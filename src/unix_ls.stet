@@ -104,7 +104,7 @@ pub fn is_typical(line: Str) -> Bool { is_content(parse_line(line)) }
 pub fn has_utf8_name(bytes: [u8]) -> Bool {
   lines = bytes.lines()
   for at, line in lines {
-    if line.is_ascii() { continue }
+    if not decoding.has_utf8_character(line) { continue }
 
     text = line.utf8_lossy()
     for name in names_in(text, next: lines.get(at + 1) else []) {

@@ -106,23 +106,25 @@ fn lone(file: Held) -> Known { Known { place: file.place, size: file.size } }
 
 // Numbers the twins among the files of one drive.
 fn numbered(wants: [Want], files: [Held]) -> List<Known> {
-  files.map(file => {
-    alike = files.filter(other => wants.any(want => are_alike_in(want, lone(file), lone(other))))
-    paths = Set.of(alike.map(other => "{other.place.path}"))
+  all_wants = Set.of(wants).keys()
+  homes = files.map(file => Set.of(all_wants.filter_map(want => home_in(want, lone(file)))))
+  List.filled_by(files.size, at => {
+    file = files[at]
+    var paths = Set<Text>()
+    for other, home in homes {
+      if home.has_any(homes[at]) { paths.add(files[other].place.path) }
+    }
+
     number = paths.count(path => path <= file.place.path)
     Known { ..lone(file), tag: if paths.size > 1 { " (twin {number})" } else { "" } }
   })
 }
 
-// Whether both are below the very same folder of that name, and would be taken for copies.
-fn are_alike_in(want: Want, one: Known, other: Known) -> Bool {
-  if one.size != other.size { return false }
-
-  identity = identity_in(want, one) else return false
-  depth = one.place.path.count("/") - identity.0.count("/") + want.path.count("/") + 1
-  identity_in(want, other) == identity
-    and one.place.path.split_text("/").first_items(depth)
-      == other.place.path.split_text("/").first_items(depth)
+// The exact path of the folder of that name that the file is below, and what it's known as there.
+fn home_in(want: Want, file: Known) -> (Text, Entry)? {
+  identity = try identity_in(want, file)
+  depth = file.place.path.count("/") - identity.0.count("/") + want.path.count("/") + 1
+  (file.place.path.split_text("/")[..depth].join("/"), identity)
 }
 
 // What the file is known as in that wanted folder, if it's in there.

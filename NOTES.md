@@ -68,14 +68,14 @@ Copies
 - If a twin's new name is that of another file of its size, those two are twins in their turn, as in
   `a (twin 1) (twin 2)`. A path that's listed twice is one file.
 - Files that only have ` (twin N)` in their names, as my copies do, don't stand for a lone file.
-- My twins keep their numbered names from a lender's twins of another size, which get their size too.
+- My twins keep their numbered names from a lender's twins of another size, which get that size in theirs.
 - Copies go in the wanted folder at the top of your drive, and keep clear of the files, links and folders
   in your listing. Without `--have`, your drive is taken to be empty.
 - Of two sizes, yours keeps the plain name, or else the larger does. A folder that has the name of one
   of your files gets ` (folder)` after it, even if it's the wanted folder itself.
   Later plans recognize both kinds of renaming.
-- A new folder is renamed if its name compares equal to a trash folder's, whatever disk I have. If I
-  already have it as no trash, as a Linux drive may, it's used, unless the real trash is beside it.
+- A new folder gets ` (folder)` if its name compares equal to a trash folder's, whatever disk I have. If I
+  already have a `.Trash.` there, as a Linux drive may, it's used, unless the real `.Trash` is beside it.
 - An unfinished copy is named `.drives-`, 32 hex digits, `-`, 16 more and `.part`, in any case. A copy that
   would get such a name, as one with a dot after it could, gets its size in its name.
 

@@ -1,27 +1,22 @@
 # Notes
 
-## Open questions about the spec
-- **Should a `lost+found` inside a wanted folder be copied?** It is, but README.md's Linux command leaves it
-  out of my next listing, so its files are fetched again, against rule 13.
-- **What should become of a name that a tag makes too long for the disk?** ` (twin 1)` or a size can take it
-  past 255 bytes. Its row then fails, and the next plan asks for it again.
-
 ## Rules that must always hold
 1. Files with the same name but different byte sizes are never treated as copies.
 2. A plan never exceeds my free space, counting the room that names take.
-3. A listing that was cut short never counts as proof that a file is absent.
+3. A listing that was cut short, or that shows that it starts below the top of a drive, never counts as
+   proof that a file is absent.
 4. A lender is only asked for files that are in their listing, by the name and size that it gives.
 5. Every wanted file that I lack is on exactly one copy list, or I'm told that there's no room for it.
-6. Following a plan never puts one file on top of another.
+6. A plan never sends one file on top of another. Copying never replaces, changes or removes a file that
+   either of us had, and writes only below `--to`.
 7. I'm never sent to borrow a drive that the plan could do without.
 8. A file in the trash, or an unfinished copy, is never fetched, and never stands in for one that I want.
-9. A listing that shows that it starts below the top of a drive never counts as proof that a file is absent.
-10. Copying never replaces, changes or removes a file that either of us had, and writes only below `--to`.
-11. However a run ends, each copy that's under its name has exactly the lender's bytes, at the size that
-    the list gives.
-12. A plan never gives a new file or folder a name with any of `: * ? " < > |` in it.
-13. Once I've followed a plan, the next one doesn't fetch those files again.
-14. `copy` accepts every list that a plan writes.
+9. However a run ends, each copy that's under its name has exactly the lender's bytes, at the size that
+   the list gives.
+10. A plan never gives a new file or folder a name with any of `: * ? " < > |` in it.
+11. Once a file has been copied and my listing shows it, the next plan for the same wanted folders doesn't
+    fetch it again.
+12. `copy` accepts every list that a plan writes.
 
 ## Other rules
 Listings
@@ -52,7 +47,7 @@ Listings
 Copies
 - Names are compared without regard to case, to spaces at either end or to dots at the end, which
   Windows and FAT drives drop. Accents count, and dates don't.
-- In a plan, names are also the same if they are once rule 12's characters are changed to `_`. So if I
+- In a plan, names are also the same if they are once rule 10's characters are changed to `_`. So if I
   have `a:b` at another size, the copy is `a_b (5 bytes)`. `catalog` and `copy` keep such names apart.
 - A copy goes into a folder of mine with those characters only if my listing has it at that very path.
   It does so even if the lender has the changed name. If I have both, the lender's spelling decides.

@@ -267,7 +267,7 @@ fn check_fewest_drives(plan: Plan, club: Club, copied: Set<Entry>) {
   }
 }
 
-// Rule 12. Only a folder that the borrower has, at that very path, may be one that FAT can't hold.
+// Rule 10. Only a folder that the borrower has, at that very path, may be one that FAT can't hold.
 fn check_new_names(plan: Plan, club: Club) {
   copies = plan.transfers.map(transfer => transfer.destination)
   existing = folders_above(entries_of(club.own).map(file => file.0))
@@ -287,7 +287,7 @@ fn check_nothing_lands_in_the_trash(plan: Plan, club: Club) {
   }
 }
 
-// Rule 13. After the plan is followed, the next one only has the files that there was no room for.
+// Rule 11. After the plan is followed, the next one only has the files that there was no room for.
 fn check_nothing_is_fetched_again(plan: Plan, club: Club) {
   copies = plan.transfers.map(transfer => (transfer.destination, Int(transfer.source.size)))
   next = plan_for(club, entries_of(club.own) + copies, Room { free: 1_000, cluster: 1 })

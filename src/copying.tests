@@ -719,3 +719,57 @@ test "my own twins count once each, and stand for a lone file too" with scenario
     """
   check_whole_job("P", with_twins, own, planned, made, owned: 10)
 }
+
+test "twins of twins, twins of another size and a folder that gives way share one plan"
+    with scenarios {
+  lent: List<Held> = [
+    ("P/{scrap}", "g"),
+    ("P/N", "fff"),
+    ("P/a<b.py", "aaaaa"),
+    ("P/a>b.py", "bbbbb"),
+    ("P/a_b (twin 1).py", "ccccc"),
+    ("P/n", "eee"),
+    ("P/docs/x", "dd"),
+  ]
+  own: List<Held> = [("P/N", "5678"), ("P/docs", "mine"), ("P/n", "1234")]
+  made: List<Held> = [
+    ("P/a_b (twin 1) (twin 1).py", "aaaaa"),
+    ("P/a_b (twin 1) (twin 2).py", "ccccc"),
+    ("P/a_b (twin 2).py", "bbbbb"),
+    ("P/docs (folder)/x", "dd"),
+    ("P/N (twin 1) (3 bytes)", "fff"),
+    ("P/n (twin 2) (3 bytes)", "eee"),
+  ]
+  planned = """
+    Borrow 1 drive:
+      ana: 6 files, 23 bytes
+    The copies take up 23 bytes of the 1,000,000 that are free.
+
+    P: 3 already yours, 6 to copy
+
+    """
+  check_whole_job("P", lent, own, planned, made, owned: 9)
+}
+
+test "rows that meet an unfinished copy or my trash don't stop a later row" with scenarios {
+  lent: List<Held> = [("A/{scrap}", "a"), ("B/{scrap}", "b"), ("A/c", "c")]
+  own: List<Held> = [(".Trash/c", "c"), ("B/{scrap}", "b")]
+  list = list_of([
+    (1, "./A/{scrap}", "A/{scrap}"),
+    (1, "./B/{scrap}", "B/{scrap}"),
+    (1, "./A/c", ".Trash/c"),
+    (1, "./A/c", "A/c"),
+  ])
+  stdout = """
+    missing: ./A/{scrap}
+    in the way: B/{scrap}
+    in the way: .Trash/c
+    copied: A/c
+    1 copied, 0 already yours, 3 not copied
+
+    """
+  with_drives(lent, own, list, () => {
+    expect run_command(command) == partly(stdout)
+    expect files_on("me") == (own + [("A/c", "c")]).sorted()
+  })
+}

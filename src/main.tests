@@ -633,3 +633,128 @@ test "an unfinished copy isn't mine, and nobody is asked for one" with scenarios
       == CommandResult { stdout }
   })
 }
+
+test "check lists members by name, and gives each one's flaws in turn" with scenarios {
+  ana = helpers.listing_by(:powershell, [("leeme.txt", 12), ("Cursos/guía larga.pdf", 1_234)])
+  beto = """
+    .:
+    total 20M
+    -rw-r--r-- 1 beto beto 4,0K mar 15 14:30 a.pdf
+    -rw-r--r-- 1 beto beto  12M mar 15 14:30 b.mp4
+    -rw-r--r-- 1 beto beto 7,5M mar 15 14:30 c.mp4
+    -rw-r--r-- 1 beto beto   12 mar 15 14:30 d.txt
+
+    """
+  stdout = """
+    member  dialect              encoding  files  bytes  listing
+    ana     PowerShell, Spanish  UTF-8         2  1,246  complete
+    beto    ls                   UTF-8         1     12  incomplete
+    carla   unknown              UTF-8         0      0  incomplete
+    beto's listing is incomplete:
+      it has no last line END or FIN, so it may have been cut short
+      line 3 has a rounded size, so list it without -h
+      line 4 has a rounded size, so list it without -h
+      and 1 more
+    carla's listing is incomplete:
+      it doesn't look like a listing from dir /s, ls -lR or Get-ChildItem
+
+    """
+  with_club(() => {
+    write_file("ana.txt", ana.replace("Directory:", "Directorio:"))
+    write_file("beto.txt", beto)
+    write_file("carla.txt", "Hola, luego mando mi listado.\n")
+    expect run_command("check carla.txt ana.txt beto.txt") == CommandResult { exit_code: 1, stdout }
+  })
+}
+
+test "a search shows every copy of what it finds, and counts the sizes that it doesn't show"
+    with scenarios {
+  ana: List<(Text, Int)> = [("Python básico/a.mp4", 5), ("Python básico/guía.pdf", 2_000)]
+  beto: List<(Text, Int)> = [("Viejo/GUÍA.pdf", 2_000), ("python básico/guía.pdf", 1_999)]
+  stdout = """
+    guía.pdf, 1,999 bytes (this name has 3 sizes)
+      beto: ./python básico/guía.pdf
+      absent from ana
+      unknown for carla
+    guía.pdf, 2,000 bytes (this name has 3 sizes)
+      ana: E:\\Python básico\\guía.pdf
+      beto: ./Viejo/GUÍA.pdf
+      unknown for carla
+
+    """
+  stderr = """
+    carla's listing is incomplete:
+      it has no last line END or FIN, so it may have been cut short
+
+    """
+  with_club(() => {
+    write_file("ana.txt", helpers.listing_by(:dir, ana))
+    write_file("beto.txt", helpers.listing_by(:ls, beto))
+    write_file("carla.txt", helpers.listing_by(:ls, [("GIMP/guía.pdf", 30)], is_complete: false))
+    expect run_command("catalog ana.txt beto.txt carla.txt --search BASICO/guia")
+      == CommandResult { stdout, stderr }
+  })
+}
+
+test "a file in two wanted folders counts in both, and a drive that others cover isn't borrowed"
+    with scenarios {
+  python: List<(Text, Int)> = [("Cursos/Python/1", 1), ("Cursos/Python/2", 2)]
+  c: List<(Text, Int)> = [("Cursos/C/4", 8), ("Cursos/C/5", 16)]
+  stdout = """
+    Borrow 2 drives:
+      beto: 3 files, 7 bytes
+      carla: 3 files, 56 bytes
+    The copies take up 63 bytes of the 1,000,000 that are free.
+
+    Python: 0 already yours, 3 to copy
+    Cursos: 0 already yours, 6 to copy
+    Inkscape: no files listed
+      absent from ana, beto, carla
+
+    """
+  wants = "--want Python --want Cursos --want Inkscape"
+  with_club(() => {
+    write_file("ana.txt", helpers.listing_by(:ls, c + python))
+    write_file("beto.txt", helpers.listing_by(:dir, python + [("Cursos/Python/3", 4)]))
+    write_file("carla.txt", helpers.listing_by(:powershell, c + [("Cursos/C/6", 32)]))
+    expect run_command("plan ana.txt beto.txt carla.txt {wants} --free 1MB --cluster 1")
+      == CommandResult { exit_code: 1, stdout }
+  })
+}
+
+test "a later folder that fits whole gets the space before an earlier one that doesn't"
+    with scenarios {
+  files: List<(Text, Int)> = [("A/1", 6), ("A/2", 5), ("A/3", 1), ("B/1", 4), ("B/2", 4)]
+  stdout = """
+    Borrow 1 drive:
+      ana: 3 files, 9 bytes
+    The copies take up 9 bytes of the 11 that are free.
+
+    A: 0 already yours, 1 to copy, no room for 2 (11 bytes)
+      no room: A/1, 6 bytes
+      no room: A/2, 5 bytes
+    B: 0 already yours, 2 to copy
+
+    """
+  with_club(() => {
+    write_file("ana.txt", helpers.listing_by(:ls, files))
+    expect run_command("plan ana.txt --want A --want B --free 11 --cluster 1")
+      == CommandResult { exit_code: 1, stdout }
+  })
+}
+
+test "no plan is made if the borrower's dir listing lacks just its last line" with scenarios {
+  own = helpers.dir_header + helpers.listing_by(:dir, [("P/b.mp4", 7)])
+  stderr = """
+    me's listing is incomplete:
+      it was cut short
+    drives: your own listing can't show which files you lack, so make it again
+
+    """
+  with_club(() => {
+    write_file("ana.txt", helpers.listing_by(:ls, [("P/a.mp4", 5)]))
+    write_file("me.txt", own.trim_suffix("  0 dirs  1.024 bytes libres\n"))
+    expect run_command("plan ana.txt --have me.txt --want P --free 1MB")
+      == CommandResult { exit_code: 2, stderr }
+  })
+}

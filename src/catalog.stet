@@ -2,15 +2,20 @@
 import unicode
 import ./drafts { is_scrap }
 import ./drive { Drive }
-import ./listing { as_saved }
+import ./listing { Listing, as_saved }
 import ./sizes { ByteCount }
 
 // One line of a listing. `drive` is a position in the list of drives.
 pub data Source { drive: Size, path: Text, size: ByteCount }
 
-// Whether its drive's listing has a file of that path and size, outside the trash, that's no scrap.
+// Whether it's in its own drive's listing.
 pub spec fn Source.is_listed(self, drives: [Drive]) -> Bool {
-  drives.get(@drive) is some(drive) and any folder in drive.listing.folders {
+  drives.get(@drive) is some(drive) and @is_in(drive.listing)
+}
+
+// Whether the listing has a file of that path and size, outside the trash, that's no scrap.
+pub spec fn Source.is_in(self, listing: Listing) -> Bool {
+  any folder in listing.folders {
     not folder.is_in_trash() and any file in folder.files {
       @path == folder.path_of(file.name) and @size == file.size and not is_scrap(file.name)
     }

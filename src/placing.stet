@@ -3,19 +3,22 @@ part of wanted
 
 // Records what's on the borrower's drive, whether or not it's wanted. A wanted file also takes the
 // place that a copy of it would get, so that the borrower can merge the two folders.
-fn places_on(listing: Listing, twins: Twins, wishes: [Wish]) -> Destinations {
+fn places_on(mine: Holdings) -> Destinations {
   claim every path: Text {
-    if listing.occupies(path) { result.files.has(path_key(path)) }
+    if mine.listing.occupies(path) { result.files.has(path_key(path)) }
   }
 
-  claim every path in result.existing { has_folder(listing, path) }
+  claim every path in result.existing { has_folder(mine.listing, path) }
 
+  listing = mine.listing
   var files = List<Text>(), folders = Set<Text>()
   for folder in listing.folders {
-    for found in matches_of(folder, wishes) {
+    for found in matches_of(folder, mine.wishes) {
       folders.add(found.path)
       for file in folder.files {
-        for alias in twins.aliases(folder, file) { files.push("{found.path}/{alias.name}") }
+        known = mine.known(folder, file)
+        for name in known.former_names { files.push("{found.path}/{name}") }
+        files.push("{found.path}/{known.name}")
       }
     }
   }

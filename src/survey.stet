@@ -1,13 +1,16 @@
 // Gathers the wanted files from every listing, and takes away those that the borrower has.
 part of wanted
 
+// Why a file needn't be fetched.
+type Ownership =
+  | itself    // The borrower has it.
+  | by_twins  // The borrower has twins that had its name before they were numbered.
+
 // Every Size in here is a position in the catalog's versions.
 type Survey {
   catalog: Catalog = Catalog(),
   contents: List<Set<Size>>,  // What's in each wanted folder.
-  owned: Set<Size> = Set(),
-  // The lone files that are only owned since the borrower's twins stand for them.
-  stood_for: Set<Size> = Set(),
+  owned: Map<Size, Ownership> = Map(),
   // If both A and B are wanted, then fetching A/B/x also brings B/x. This maps B/x to A/B/x.
   brought_by: Map<Size, Size> = Map(),
 }
@@ -23,11 +26,20 @@ spec fn Survey.has(self, wish: Int, id: FileId) -> Bool {
     and any position in positions { @catalog.ids().get(position) == id }
 }
 
-// Whether every wanted file of these folders is recorded.
-spec fn Survey.covers(self, folders: [Folder], twins: Twins, wishes: [Wish]) -> Bool {
+// Whether every wanted file of that drive is recorded.
+spec fn Survey.covers(self, lender: Holdings) -> Bool {
   every wish: Size {
     every id: FileId {
-      if shows(folders, twins, wishes, wish, id) { @has(wish, id) }
+      if lender.offers(wish, id) { @has(wish, id) }
+    }
+  }
+}
+
+// Whether these files of the folder are recorded, for each wanted folder that it's in.
+spec fn Survey.covers_files(self, lender: Holdings, folder: Folder, files: [File]) -> Bool {
+  every file in files {
+    is_scrap(file.name) or every found in matches_of(folder, lender.wishes) {
+      @has(found.wish, found.id_for(lender.known(folder, file).name, file.size))
     }
   }
 }
@@ -47,130 +59,136 @@ spec fn Survey.is_from(self, lenders: [Drive]) -> Bool {
   }
 }
 
-fn Survey.add_lender(edit self, lenders: [Drive], drive: Size, wishes: [Wish]) {
-  require drive < lenders.size
-  claim if (old self).is_from(lenders) { @is_from(lenders) }
-  claim @extends(old self)
-  claim @covers(
-    lenders[drive].listing.folders,
-    Twins.of(lenders[drive].listing.folders, wishes),
-    wishes,
-  )
+// `drive` is the lender's position in the list of drives.
+fn Survey.add_lender(edit self, lender: Holdings, drive: Size) {
+  claim every source: Source {
+    if @catalog.has_source(source) {
+      (old @catalog).has_source(source) or (source.drive == drive and source.is_in(lender.listing))
+    }
+  }
 
-  folders = lenders[drive].listing.folders
-  twins = Twins.of(folders, wishes)
-  for at, folder in folders {
-    invariant @extends(old self) and @covers(folders[..at], twins, wishes)
+  claim @extends(old self) and @covers(lender)
 
-    matches = matches_of(folder, wishes)
+  for at, folder in lender.listing.folders {
+    invariant @extends(old self)
+    invariant every earlier in lender.listing.folders[..at] {
+      @covers_files(lender, earlier, earlier.files)
+    }
+
+    matches = matches_of(folder, lender.wishes)
     if matches.is_empty() { continue }
     spec before = self
     for done, file in folder.files {
-      invariant @extends(before)
-      invariant every wish: Size {
-        every id: FileId {
-          if is_among(matches, folder, folder.files[..done], twins, wish, id) { @has(wish, id) }
-        }
-      }
+      invariant @extends(before) and @covers_files(lender, folder, folder.files[..done])
 
       if is_scrap(file.name) { continue }
       source = Source { drive, path: folder.path_of(file.name), size: file.size }
-      @add_lent_file(source, twins.known(folder, file), matches)
+      @add_lent_file(source, lender.known(folder, file).name, matches)
     }
   }
 }
 
-fn Survey.add_lent_file(edit self, source: Source, file: File, matches: [Match]) {
+fn Survey.add_lent_file(edit self, source: Source, name: Str, matches: [Match]) {
   require not matches.is_empty()
   proved require every found in matches { matches[0].key.ends_with(found.key) }
-  proved require source.size == file.size
   claim every other: Source {
     if @catalog.has_source(other) { other == source or (old @catalog).has_source(other) }
   }
 
   claim @extends(old self)
-  claim every found in matches { @has(found.wish, (found.key_for(file), file.size)) }
+  claim every found in matches { @has(found.wish, found.id_for(name, source.size)) }
 
-  outer = @add_source(matches[0], file, source)
+  outer = @add_source(matches[0], name, source)
   for at in 1..matches.size {
     invariant @extends(old self)
-      and @catalog.ids().get(outer) == (matches[0].key_for(file), file.size)
-    invariant every found in matches[..at] { @has(found.wish, (found.key_for(file), file.size)) }
+      and @catalog.ids().get(outer) == matches[0].id_for(name, source.size)
+    invariant every found in matches[..at] { @has(found.wish, found.id_for(name, source.size)) }
 
-    inner = @add_source(matches[at], file, source)
+    inner = @add_source(matches[at], name, source)
     if inner != outer and not @brought_by.has(inner) { @brought_by[inner] = outer }
   }
 }
 
-fn Survey.add_source(edit self, found: Match, file: File, source: Source) -> Size {
+fn Survey.add_source(edit self, found: Match, name: Str, source: Source) -> Size {
   claim every other: Source {
     if @catalog.has_source(other) { other == source or (old @catalog).has_source(other) }
   }
 
   claim @extends(old self) and (old @catalog).ids().is_prefix_of(@catalog.ids())
-  claim @catalog.ids().get(result) == (found.key_for(file), source.size)
-  claim @has(found.wish, (found.key_for(file), source.size))
+  claim @catalog.ids().get(result) == found.id_for(name, source.size)
+  claim @has(found.wish, found.id_for(name, source.size))
 
-  position = @catalog.add(found.key_for(file), found.name_for(file), source)
+  size = source.size
+  position = @catalog.add(found.key_for(name, size), found.name_for(name, size), source)
   @contents[found.wish].add(position)
   position
 }
 
-fn Survey.add_own(edit self, listing: Listing, twins: Twins, wishes: [Wish]) {
+fn Survey.add_own(edit self, mine: Holdings) {
   proved require @owned.is_empty()
   claim every source: Source {
     if @catalog.has_source(source) { (old @catalog).has_source(source) }
   }
 
-  claim @extends(old self) and @only_owns(listing, twins, wishes)
+  claim @extends(old self) and @only_owns(mine)
 
-  for folder in listing.folders {
-    invariant @only_owns(listing, twins, wishes)
+  for folder in mine.listing.folders {
+    invariant @only_owns(mine)
 
-    for found in matches_of(folder, wishes) {
-      invariant @only_owns(listing, twins, wishes)
+    for found in matches_of(folder, mine.wishes) {
+      invariant @only_owns(mine)
 
       for file in folder.files {
-        invariant @only_owns(listing, twins, wishes)
+        invariant @only_owns(mine)
 
         if is_scrap(file.name) { continue }
-        aliases = twins.aliases(folder, file)
-        for at, alias in aliases {
-          invariant @only_owns(listing, twins, wishes)
-
-          @add_own_file(found, alias, is_counted: at == aliases.size - 1)
-          prove keeps(listing.folders, twins, wishes, (found.key_for(alias), alias.size))
-        }
+        @add_own_file(found, mine.known(folder, file))
       }
     }
   }
 }
 
-// Whether each version that counts as owned is in this listing.
-spec fn Survey.only_owns(self, listing: Listing, twins: Twins, wishes: [Wish]) -> Bool {
-  every position in @owned {
-    @catalog.ids().get(position) is some(id) and keeps(listing.folders, twins, wishes, id)
-  }
+// Whether each version that counts as owned is on this drive.
+spec fn Survey.only_owns(self, mine: Holdings) -> Bool {
+  every position, _ in @owned { @catalog.ids().get(position) is some(id) and mine.keeps(id) }
 }
 
-fn Survey.add_own_file(edit self, found: Match, file: File, is_counted: Bool) {
+// The file is in the wanted folder under one name. If it's a twin, it also stands for a lender's
+// lone file of any of its former names.
+fn Survey.add_own_file(edit self, found: Match, file: KnownFile) {
   claim every source: Source {
     if @catalog.has_source(source) { (old @catalog).has_source(source) }
   }
 
   claim @extends(old self) and (old @catalog).ids().is_prefix_of(@catalog.ids())
-  claim every position in @owned {
-    (old @owned).has(position) or @catalog.ids().get(position) == (found.key_for(file), file.size)
+  claim every position, _ in @owned {
+    (old @owned).has(position)
+      or (@catalog.ids().get(position) is some(id) and file.answers_to(id, found))
   }
 
-  position = @catalog.position_or_new(found.key_for(file), found.name_for(file), file.size)
-  is_new = @owned.add(position)
-  if is_counted {
-    @contents[found.wish].add(position)
-    _ = @stood_for.swap_remove(position)
-  } else if is_new {
-    @stood_for.add(position)
+  for name in file.former_names {
+    lone = @position_of(found, name, file.size)
+    _ = @owned.get_or_insert(lone, :by_twins)
   }
+
+  position = @position_of(found, file.name, file.size)
+  @owned[position] = :itself
+  @contents[found.wish].add(position)
+}
+
+// The file's version, which is added with no source if no lender has it.
+fn Survey.position_of(edit self, found: Match, name: Str, size: ByteCount) -> Size {
+  @catalog.position_or_new(found.key_for(name, size), found.name_for(name, size), size)
+}
+
+// How many files of that wanted folder are "already yours". A lone file that the borrower only has
+// by their twins isn't one more, since each of those is counted.
+fn Survey.owned_count(self, wish: Size) -> Size {
+  @contents[wish].count(position => match @owned.get(position) {
+    some(:itself) => true
+    some(:by_twins) => false
+    none => @to_fetch(position) is none  // They may have it by way of an outer wanted folder.
+  })
 }
 
 // Returns the version that has to be fetched to get this one, or none if the borrower has it. Each
@@ -180,7 +198,7 @@ fn Survey.to_fetch(self, position: Size) -> Size? {
     if result is some(outer) {
       @brings(outer, position)
     } else {
-      any mine in @owned { @brings(mine, position) }
+      any mine, _ in @owned { @brings(mine, position) }
     }
   }
 
@@ -196,24 +214,23 @@ spec fn Survey.brings(self, one: Size, other: Size) -> Bool {
 
 // Whether the borrower would have this version after fetching those.
 spec fn Survey.is_supplied(self, position: Size, fetched: [Size]) -> Bool {
-  (any mine in @owned { @brings(mine, position) })
+  (any mine, _ in @owned { @brings(mine, position) })
     or any outer in fetched { @brings(outer, position) }
 }
 
-// Returns what has to be fetched to get these versions, and how many of them the borrower has.
-fn Survey.missing(self, positions: Set<Size>) -> (List<Size>, Size) {
+// Returns what has to be fetched to get these versions.
+fn Survey.missing(self, positions: Set<Size>) -> List<Size> {
   claim every position in positions {
-    position >= @catalog.versions.size or @is_supplied(position, result.0)
+    position >= @catalog.versions.size or @is_supplied(position, result)
   }
 
   versions = @catalog.versions
   var missing = positions.filter_map(position => @to_fetch(position))
-  owned_count = positions.count(position => not @stood_for.has(position)) - missing.size
 
   // Of two sizes, the larger keeps the plain name, since a failed download is the smaller.
   missing.sort_by(position => (versions[position].key[..], -versions[position].size))
   missing.dedup()
-  (missing, owned_count)
+  missing
 }
 
 // Adds the versions to those that are `needed`, and returns their numbers there.
@@ -236,7 +253,7 @@ fn numbered(edit needed: Set<Size>, positions: [Size]) -> List<Size> {
 spec fn Survey.is_served(self, wish: Size, folder: WantedFolder, needed: [Size]) -> Bool {
   @contents.get(wish) is some(positions) and every position in positions {
     position >= @catalog.versions.size
-      or (any mine in @owned { @brings(mine, position) })
+      or (any mine, _ in @owned { @brings(mine, position) })
       or any number in folder.needs {
         needed.get(number) is some(outer) and @brings(outer, position)
       }
@@ -252,7 +269,7 @@ fn Survey.finish(self, wishes: [Wish], take places: Destinations) -> Collection 
   claim every wish, folder in result.folders {
     every id: FileId {
       if @has(wish, id) {
-        folder.brings(id, result.needs) or any mine in @owned {
+        folder.brings(id, result.needs) or any mine, _ in @owned {
           @catalog.ids().get(mine) is some(owned) and stands_for(owned, id)
         }
       }
@@ -264,10 +281,10 @@ fn Survey.finish(self, wishes: [Wish], take places: Destinations) -> Collection 
     invariant folders.size == index
     invariant every at, folder in folders { @is_served(at, folder, needed.keys()) }
 
-    (missing, owned_count) = @missing(@contents[index])
+    missing = @missing(@contents[index])
     folders.push(WantedFolder {
       label: wish.label,
-      owned_count,
+      owned_count: @owned_count(index),
       needs: numbered(edit needed, missing),
     })
   }

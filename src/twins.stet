@@ -1,22 +1,20 @@
 // Tells apart the files below one wanted folder of one drive that would be taken for copies.
 part of wanted
 
-// The names that each twin was given, by its path and size. A name such as `a (twin 1)` may be
-// another file's already, and then those two are twins in their turn, so there can be several.
-pub type Twins { names: Map<(Text, ByteCount), List<Text>> = Map() }
+// The twins of one drive, by their listed paths and their sizes.
+type Twins { by_path: Map<(Text, ByteCount), Twin> = Map() }
 
-// The file as a plan knows it.
-fn Twins.known(self, folder: Folder, file: File) -> File {
-  File { name: @names_of(folder, file).last() else file.name, size: file.size }
-}
+// A twin that was numbered more than once has several former names. The listed one is first.
+data Twin { name: Text, former_names: List<Text> }
 
-// The file under each of its names, from the listed one to the one that a plan knows it by.
-fn Twins.aliases(self, folder: Folder, file: File) -> List<File> {
-  [file] + @names_of(folder, file).map(name => File { name, size: file.size })
-}
+fn Twins.known(self, folder: Folder, file: File) -> KnownFile {
+  // Most drives have no twins, and then no path has to be spelled out.
+  if not @by_path.is_empty()
+      and @by_path.get((folder.path_of(file.name), file.size)) is some(twin) {
+    return KnownFile { name: twin.name, size: file.size, former_names: twin.former_names }
+  }
 
-fn Twins.names_of(self, folder: Folder, file: File) -> [Text] {
-  @names.get((folder.path_of(file.name), file.size)) else []
+  KnownFile { name: file.name, size: file.size, former_names: [] }
 }
 
 fn Twins.of(folders: [Folder], wishes: [Wish]) -> Twins {
@@ -30,7 +28,7 @@ fn Twins.of(folders: [Folder], wishes: [Wish]) -> Twins {
     }
 
     for _, same_size in entries.group_by(entry => entry.file.size) {
-      while same_size.size > 1 and twins.number_namesakes(same_size) {}
+      if same_size.size > 1 { twins.tell_apart(same_size) }
     }
   }
 
@@ -59,23 +57,45 @@ data Entry { folder: read Folder, file: read File }
 // It's the same however the listing spells it, since a folder may have been listed twice.
 fn Entry.path(self) -> Text { "{@folder.names.join("/")}/{@file.name}" }
 
-// Numbers the files whose names count as the same, and returns whether there were any.
-fn Twins.number_namesakes(edit self, entries: [Entry]) -> Bool {
-  var renamed = Map<(Text, ByteCount), Text>()
-  by_name = entries.group_by(entry => name_key(plain_name(@known(entry.folder, entry.file))))
+// Numbers files of one size until no two count as the same. A new name such as `a (twin 1)` may be
+// another file's already, and then those two are twins in their turn, so it can take several
+// rounds.
+fn Twins.tell_apart(edit self, entries: [Entry]) {
+  loop {
+    renamed = @numbered_namesakes(entries)
+    if renamed.is_empty() { return }
+    for place, twin in take renamed { @by_path[place] = twin }
+  }
+}
+
+// One round. Returns the files whose names count as the same so far, each with its number added.
+fn Twins.numbered_namesakes(self, entries: [Entry]) -> Map<(Text, ByteCount), Twin> {
+  by_name = entries.group_by(entry => {
+    name = @known(entry.folder, entry.file).name
+    name_key(destinations.untagged_file(name, entry.file.size))
+  })
+
+  var renamed = Map<(Text, ByteCount), Twin>()
   for _, namesakes in by_name {
     if namesakes.size == 1 { continue }
 
-    by_path = namesakes.sorted_by(entry => entry.path()).group_by(entry => entry.path()).values()
-    if by_path.size == 1 { continue }
-    for at, twin in by_path {
-      for entry in twin {
+    // A path that's listed twice is one file, and isn't its own twin.
+    files = namesakes.sorted_by(entry => entry.path()).group_by(entry => entry.path()).values()
+    if files.size == 1 { continue }
+    for at, lines in files {
+      for entry in lines {
         renamed[(entry.folder.path_of(entry.file.name), entry.file.size)] =
-          destinations.twin_name(@known(entry.folder, entry.file).name, at + 1)
+          @known(entry.folder, entry.file).numbered(at + 1)
       }
     }
   }
 
-  for key, name in renamed { @names.get_or_insert(key, []).push(name) }
-  not renamed.is_empty()
+  renamed
+}
+
+fn KnownFile.numbered(self, number: Int) -> Twin {
+  Twin {
+    name: destinations.twin_name(@name, number),
+    former_names: copy @former_names + ["{@name}"],
+  }
 }

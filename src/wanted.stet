@@ -1,7 +1,7 @@
 // Works out which files of the wanted folders the borrower lacks. A file is known by its size and
 // by its path from the wanted folder down, so it doesn't matter where each member keeps that
 // folder.
-part placing, survey, twins
+part holdings, placing, survey, twins
 
 import ./catalog { Catalog, FileId, Source, Version, key_of }
 import ./destinations {
@@ -68,51 +68,15 @@ pub spec fn stands_for(one: FileId, other: FileId) -> Bool {
   one.1 == other.1 and one.0.ends_with(other.0)
 }
 
-// Whether the listing has the file in that wanted folder, as no trash or scrap. A twin only counts
-// with its number.
+// Whether the listing has the file in that wanted folder, to lend.
 pub spec fn offers(listing: Listing, wishes: [Wish], wish: Int, id: FileId) -> Bool {
-  shows(listing.folders, Twins.of(listing.folders, wishes), wishes, wish, id)
-}
-
-spec fn shows(folders: [Folder], twins: Twins, wishes: [Wish], wish: Int, id: FileId) -> Bool {
-  any folder in folders {
-    not folder.is_in_trash()
-      and is_among(matches_of(folder, wishes), folder, folder.files, twins, wish, id)
-  }
-}
-
-spec fn is_among(
-  matches: [Match],
-  folder: Folder,
-  files: [File],
-  twins: Twins,
-  wish: Int,
-  id: FileId,
-) -> Bool {
-  any found in matches {
-    found.wish == wish and any file in files {
-      not is_scrap(file.name) and id == (found.key_for(twins.known(folder, file)), file.size)
-    }
-  }
+  Holdings.of(listing, wishes).offers(wish, id)
 }
 
 // Whether the borrower's listing has a file that stands for this one.
 pub spec fn owns(own: Listing?, wishes: [Wish], id: FileId) -> Bool {
   own is some(listing) and any mine: FileId {
-    stands_for(mine, id) and keeps(listing.folders, Twins.of(listing.folders, wishes), wishes, mine)
-  }
-}
-
-// Whether any wanted folder has the file, as no trash or scrap. A twin counts without its number
-// too.
-spec fn keeps(folders: [Folder], twins: Twins, wishes: [Wish], id: FileId) -> Bool {
-  any folder in folders {
-    not folder.is_in_trash() and any found in matches_of(folder, wishes) {
-      any file in folder.files {
-        not is_scrap(file.name)
-          and any alias in twins.aliases(folder, file) { id == (found.key_for(alias), file.size) }
-      }
-    }
+    stands_for(mine, id) and Holdings.of(listing, wishes).keeps(mine)
   }
 }
 
@@ -172,21 +136,21 @@ pub fn collect(wishes: [Wish], lenders: [Drive], own: Listing?) -> Collection {
 
   if own is some(listing) and not listing.is_complete() { fail OwnListingIncomplete {} }
   var survey = Survey { contents: List.filled(wishes.size, Set<Size>()) }
-  for drive in 0..lenders.size {
+  for drive, lender in lenders {
     invariant survey.is_from(lenders)
       and survey.contents.size == wishes.size
       and survey.owned.is_empty()
-    invariant every lender in lenders[..drive] {
-      survey.covers(lender.listing.folders, Twins.of(lender.listing.folders, wishes), wishes)
+    invariant every earlier in lenders[..drive] {
+      survey.covers(Holdings.of(earlier.listing, wishes))
     }
 
-    survey.add_lender(lenders, drive, wishes)
+    survey.add_lender(Holdings.of(lender.listing, wishes), drive)
   }
 
   listing = own else return survey.finish(wishes, Destinations([]))
-  twins = Twins.of(listing.folders, wishes)
-  survey.add_own(listing, twins, wishes)
-  survey.finish(wishes, places_on(listing, twins, wishes))
+  mine = Holdings.of(listing, wishes)
+  survey.add_own(mine)
+  survey.finish(wishes, places_on(mine))
 }
 
 // A wanted folder that a listed one is in. `path` is the listed one's, from the wanted one down,
@@ -194,11 +158,15 @@ pub fn collect(wishes: [Wish], lenders: [Drive], own: Listing?) -> Collection {
 data Match { wish: Size, depth: Size, path: Text, plain_path: Text, key: Text }
 
 // The key and the name that a file of this folder has in the catalog.
-fn Match.key_for(self, file: File) -> Text { "{@key}/{name_key(plain_name(file))}" }
+fn Match.key_for(self, name: Str, size: ByteCount) -> Text {
+  "{@key}/{name_key(destinations.untagged_file(name, size))}"
+}
 
-fn Match.name_for(self, file: File) -> Text { "{@plain_path}/{plain_name(file)}" }
+fn Match.name_for(self, name: Str, size: ByteCount) -> Text {
+  "{@plain_path}/{destinations.untagged_file(name, size)}"
+}
 
-fn plain_name(file: File) -> Text { destinations.untagged_file(file.name, file.size) }
+spec fn Match.id_for(self, name: Str, size: ByteCount) -> FileId { (@key_for(name, size), size) }
 
 // The outermost wanted folder comes first. What's in the trash is in none.
 fn matches_of(folder: Folder, wishes: [Wish]) -> List<Match> {

@@ -1,8 +1,8 @@
-// Who holds what. This is the only module that decides that two files are copies.
-import unicode
+// Who holds what. Files are copies if they have the same size, and the same key from naming.stet.
 import ./drafts { is_scrap }
 import ./drive { Drive }
-import ./listing { Listing, as_saved }
+import ./listing { Listing }
+import ./naming { disk_key }
 import ./sizes { ByteCount }
 
 // One line of a listing. `drive` is a position in the list of drives.
@@ -104,16 +104,13 @@ pub fn Catalog.of(drives: [Drive]) -> Catalog {
       for file in folder.files {
         if is_scrap(file.name) { continue }
         source = Source { drive: index, path: folder.path_of(file.name), size: file.size }
-        catalog.add(key_of(file.name), file.name, source)
+        catalog.add(disk_key(file.name), file.name, source)
       }
     }
   }
 
   catalog
 }
-
-// Windows ignores case, and a Mac spells an accented letter as two characters.
-pub fn key_of(name: Str) -> Text { unicode.name_key(as_saved(name)) }
 
 pub type Presence = held | absent | unknown
 

@@ -1,5 +1,6 @@
 // Reads back a copy list that a plan wrote.
-import ./listing { Separator, is_name }
+import ./naming { is_name }
+import ./paths { Separator, is_readable_name, names_along, separator_in }
 import ./reports
 import ./sizes { ByteCount }
 
@@ -87,7 +88,7 @@ fn parse_row(line: [u8]) -> Row? {
   if "{size}" != digits { return none }
 
   destination = to.split_text("/")
-  if not destination.all(name => is_name(name, :slash)) { return none }
+  if not destination.all(name => is_name(name)) { return none }
   Row {
     size,
     from,
@@ -98,11 +99,11 @@ fn parse_row(line: [u8]) -> Row? {
 }
 
 fn source_names(from: Str) -> List<Text>? {
-  separator = listing.separator_in(from)
+  separator = separator_in(from)
   parts = from.split_text(separator.text)
-  if parts.has("..") or not is_name(parts[parts.size - 1], separator) { return none }
+  if parts.has("..") or not is_readable_name(parts[parts.size - 1], separator) { return none }
 
-  var names = try listing.names_along(from, separator)
+  var names = try names_along(from, separator)
   if names.size > 1 and starts_at_letter(from, names[0], separator) { names.remove(0) }
   names
 }

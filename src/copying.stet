@@ -4,7 +4,8 @@ import io
 import ./copy_list { Row }
 import ./drafts { Drafts, is_scrap }
 import ./listing { is_trash }
-import ./tree { Place, Tree, joined }
+import ./paths { joined }
+import ./tree { Place, Tree }
 
 // What became of a row.
 pub type Verdict =

@@ -1,82 +1,11 @@
 // Where copies go on the borrower's drive. No two get the same place, even on a disk that ignores
 // case, and none gets the place of a file that's already there. New names are ones that FAT can
 // hold.
-import ./catalog { key_of }
 import ./drafts { is_scrap }
-import ./listing { as_saved, is_trash }
+import ./listing { is_trash }
+import ./naming { disk_key, fits_fat, folder_tag, for_fat, path_key, tagged }
+import ./paths { is_above, joined }
 import ./sizes { ByteCount }
-
-const refused_by_fat = ascii_set(`:*?"<>|`)
-
-spec fn is_refused(byte: u8) -> Bool { byte is ':' | '*' | '?' | '"' | '<' | '>' | '|' }
-
-pub spec fn fits_fat(text: [u8]) -> Bool {
-  every byte in text { not is_refused(byte) }
-}
-
-// Changes each character that a FAT drive can't hold to an underscore.
-pub fn for_fat(name: Str) -> Text {
-  claim result.size == name.size
-  claim every at, byte in name.bytes {
-    result[at] == if is_refused(byte) { '_' } else { byte }
-  }
-
-  if name.bytes.find_in(refused_by_fat) is none { return name }
-  name.bytes.map(byte => if refused_by_fat.has(byte) { '_' } else { byte }).into_text()
-    else panic("only ASCII was changed")
-}
-
-// A file that can't have its own name is saved as in `guide (1234 bytes).pdf`.
-fn size_tag(size: ByteCount) -> Text { " ({size} bytes)" }
-
-fn tagged(name: Str, size: ByteCount) -> Text {
-  claim if not name.has('/') { not result.has('/') }
-  claim if fits_fat(name) { fits_fat(result) }
-
-  before_extension(name, size_tag(size))
-}
-
-// Unlike a size, this tag is never taken off again.
-pub fn twin_name(name: Str, number: Int) -> Text { before_extension(name, " (twin {number})") }
-
-fn before_extension(name: Str, tag: Str) -> Text {
-  match name.cut_last('.') {
-    (stem, some(extension)) if not stem.is_empty() => "{stem}{tag}.{extension}"
-    else => name + tag
-  }
-}
-
-// A folder gets this after its name if one of the borrower's files has that name, or if it would
-// become trash.
-const folder_tag = " (folder)"
-
-// Returns the name that a file had before a plan tagged it, so that it isn't fetched again.
-pub fn untagged_file(name: Str, size: ByteCount) -> Text { untagged(name, size_tag(size)) }
-
-pub fn untagged_folder(name: Str) -> Text { untagged(name, folder_tag) }
-
-fn untagged(name: Str, tag: Str) -> Text {
-  plain = name.replace(tag, "")
-  if as_saved(plain).is_empty() { name } else { plain }
-}
-
-// Whether the path leads through this folder.
-pub spec fn is_above(folder: [u8], path: [u8]) -> Bool {
-  folder.size < path.size and path[folder.size] == '/' and path[..folder.size] == folder
-}
-
-// Returns the folder that a path is in, or none if it's at the top.
-pub fn parent_of(path: Str) -> Str? {
-  claim every folder: Text {
-    is_above(folder, path)
-      == (result is some(parent) and (folder == parent or is_above(folder, parent)))
-  }
-
-  path[..try path.find_last('/')]
-}
-
-// Two paths are one place if they have the same key.
-pub fn path_key(path: Str) -> Text { path.split('/').map(name => key_of(name)).join("/") }
 
 // Whether a file can be saved at this path without replacing that file, or taking it for a folder.
 pub spec fn is_clear_of(path: Str, file: Str) -> Bool {
@@ -125,17 +54,6 @@ pub spec fn is_reachable(path: Str, folders: Map<Text, Text>) -> Bool {
 // Whether the path is the top of the drive, or a reachable one of these folders.
 pub spec fn is_made(path: Str, folders: Map<Text, Text>) -> Bool {
   path.is_empty() or (folders.has(path_key(path)) and is_reachable(path, folders))
-}
-
-fn joined(folder: Str, name: Str) -> Text {
-  proved require not name.has('/')
-  claim every above: Text {
-    if is_above(above, result) {
-      not folder.is_empty() and (above == folder or is_above(above, folder))
-    }
-  }
-
-  if folder.is_empty() { name } else { "{folder}/{name}" }
 }
 
 // Starts with the paths of the files and of the folders that are already on the drive.
@@ -219,7 +137,7 @@ fn Destinations.try_folder(edit self, parent: Str, name: Str) -> Text? {
   }
 
   if @folder_at(changed_key) is some(known) { return known }
-  if @has_file(changed_key) or is_trash(key_of(name)) { return none }
+  if @has_file(changed_key) or is_trash(disk_key(name)) { return none }
   @folder_spellings.get_or_insert(changed_key, changed)
 }
 
@@ -259,24 +177,6 @@ pub fn Destinations.place(edit self, folder: Str, name: Str, size: ByteCount) ->
     free_name = tagged(free_name, size)
   }
 }
-
-test for_fat {
-  `a:b*c?d"e<f>g|h.txt`  => "a_b_c_d_e_f_g_h.txt"
-  "Tema 1: ¿qué es?.mp4" => "Tema 1_ ¿qué es_.mp4"
-  "??"                   => "__"
-  "aux.c"                => "aux.c"
-  "[C++]; l'été=？"      => "[C++]; l'été=？"
-}
-
-test "a tag can be taken off again" {
-  name = each("guía.pdf", "README", ".profile", "a.tar.gz", "a (7 bytes).txt", " (5 bytes)x.")
-  expect untagged_file(tagged(tagged(name, 6), 6), 6) == name
-  expect untagged_folder("{name} (folder)") == name
-}
-
-expect untagged_folder(".. (folder)") == ".. (folder)"
-expect untagged_folder("..  (folder)") == "..  (folder)"
-expect untagged_file(".. (5 bytes)", 5) == ".. (5 bytes)"
 
 test "a file gives way to files and folders that are already there" {
   var places = Destinations(["Python/guía.pdf", "Python/guía (5 bytes).pdf", "Python/docs/a"])

@@ -1,13 +1,9 @@
 // What one listing says about one drive, whichever dialect it was written in.
 import ./decoding
+import ./paths { Separator, is_readable_name, names_along, separator_in }
 import ./sizes { ByteCount }
 
 pub data File { name: Text, size: ByteCount }
-
-pub table Separator | text: Str {
-  slash             | "/"
-  backslash         | `\`
-}
 
 // The programs that make listings.
 pub table Lister | separator: Separator | lists_empty_folders: Bool {
@@ -168,11 +164,6 @@ pub fn path_to_follow(path: Str, base_depth: Size) -> Text {
   "./" + names[base_depth..].join("/")
 }
 
-// No name has a backslash in it, so one shows the dialect.
-pub fn separator_in(path: Str) -> Separator {
-  if path.has('\\') { :backslash } else { :slash }
-}
-
 // Some folder is listed, and each is within a listed one that is the top of the drive.
 pub spec fn has_top(folders: [Folder]) -> Bool { folders.size > 0 and are_rooted(folders) }
 
@@ -254,7 +245,7 @@ pub fn Draft.empty_folder(edit self) {
 }
 
 pub fn Draft.add_file(edit self, name: Str, size: ByteCount, line_number: Int) {
-  if not @is_folder_open or not is_name(name, @lister.separator) {
+  if not @is_folder_open or not is_readable_name(name, @lister.separator) {
     return @report(:unreadable(line_number))
   }
 
@@ -297,7 +288,7 @@ fn is_system_folder(name: Str) -> Bool { system_folders.has(name) or is_trash(na
 
 pub fn Draft.add_subfolder(edit self, name: Str, line_number: Int) {
   if name == "." or name == ".." { return }
-  if not @is_folder_open or not is_name(name, @lister.separator) {
+  if not @is_folder_open or not is_readable_name(name, @lister.separator) {
     return @report(:unreadable(line_number))
   }
 
@@ -342,45 +333,6 @@ fn unlisted_folders(folders: [Folder]) -> List<Flaw> {
   }
 
   flaws
-}
-
-// A path may start with `..`, but one further on could lead a copy out of its folder. Windows may
-// put `\\?\` before a long one.
-pub fn names_along(path: Str, separator: Separator) -> List<Text>? {
-  var names = List<Text>()
-  unprefixed = if separator == :backslash { path.trim_prefix(`\\?\`) } else { path }
-  for name in unprefixed.split_text(separator.text) {
-    if name == "" or name == "." or (name == ".." and names.is_empty()) { continue }
-    if not is_name(name, separator) { return none }
-    names.push(name)
-  }
-
-  names
-}
-
-const dropped_at_end = ascii_set(". ")
-
-// Windows and FAT drives drop the dots and spaces at the end of a name.
-pub fn as_saved(name: Str) -> Str { name.trim_end_chars(dropped_at_end) }
-
-// Names end up in copy lists and on terminals, so they can't hold tabs or other control characters.
-// A backslash is legal on Linux, but would start a new folder if the borrower uses Windows.
-// Windows allows no question mark, but prints one for each character that its code page lacks.
-pub fn is_name(name: Str, separator: Separator) -> Bool {
-  not as_saved(name).is_empty()
-    and not name.has('/')
-    and not name.has('\\')
-    and not name.has_controls()
-    and not name.contains(decoding.lost_character)
-    and not (separator == :backslash and name.has('?'))
-}
-
-test names_along {
-  `E:\Mis cursos\C`, :backslash => ["E:", "Mis cursos", "C"]
-  `\\?\E:\C`, :backslash        => ["E:", "C"]
-  "../usb//./a", :slash         => ["usb", "a"]
-  ".", :slash                   => []
-  "a/../b", :slash              => none
 }
 
 test "a name that could mislead a copy list is a flaw, and not a file" {

@@ -1,7 +1,7 @@
 // Says which lender each chosen file is copied from.
 import ./catalog { Source }
-import ./destinations { is_above }
 import ./lenders { Lenders }
+import ./paths { is_above }
 import ./sizes { ByteCount }
 import ./space { Room, folders_on_disk, on_disk }
 import ./wanted { Collection, Need, WantedFolder }

@@ -1,6 +1,6 @@
 // Chooses the files that fit in the free space.
 import settings
-import ./destinations { is_above, parent_of }
+import ./paths { is_above, parent_of }
 import ./sizes { ByteCount }
 import ./wanted { Collection, Need }
 

@@ -1,6 +1,7 @@
 // Finds paths on a drive that's plugged in, and compares names as the catalog does. It only reads.
 import io
-import ./catalog { key_of }
+import ./naming { disk_key }
+import ./paths { joined }
 
 // What's at a path. `other` is also anything but a folder that's on the way there.
 pub type Occupant = nothing | file(size: Int) | other
@@ -11,10 +12,6 @@ pub data Place { folders: List<Text>, name: Text, occupant: Occupant }
 pub fn Place.folder(self) -> Text { @folders.join("/") }
 
 pub fn Place.path(self) -> Text { joined(@folder(), @name) }
-
-pub fn joined(folder: Str, name: Str) -> Text {
-  if folder.is_empty() { name } else { "{folder}/{name}" }
-}
 
 // The names in one folder by their keys, each key's in byte order.
 type Names = Map<Text, List<Text>>
@@ -55,7 +52,7 @@ pub fn Tree.note_new(edit self, place: Place) {
   var folder = ""
   for name in copy place.folders + [place.name] {
     if edit @listed.get(folder) is some(names) {
-      names.get_or_insert(key_of(name), []).push_unique(name)
+      names.get_or_insert(disk_key(name), []).push_unique(name)
     }
 
     folder = joined(folder, name)
@@ -66,7 +63,7 @@ pub fn Tree.note_new(edit self, place: Place) {
 fn Tree.entry(edit self, folder: Str, name: Str) -> (Text, io.Stat)? {
   if not @listed.has(folder) { @listed[folder] = by_key(@top.list_names(folder)) }
 
-  matches = @listed[folder].get(key_of(name)) else []
+  matches = @listed[folder].get(disk_key(name)) else []
   exact: List<Text> = [name]
   for spelling in if matches.has(name) { exact + matches } else { copy matches + exact } {
     if @stat(folder, spelling) is some(stat) { return (spelling, stat) }
@@ -82,6 +79,6 @@ fn Tree.stat(self, folder: Str, name: Str) -> io.Stat? {
 
 fn by_key(sorted_names: [Text]) -> Names {
   var names = Names()
-  for name in sorted_names { names.get_or_insert(key_of(name), []).push(name) }
+  for name in sorted_names { names.get_or_insert(disk_key(name), []).push(name) }
   names
 }

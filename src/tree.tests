@@ -15,7 +15,7 @@ fn Tree.look(edit self, path: Str) -> (Text, Occupant) {
   (place.path(), place.occupant)
 }
 
-test "names are compared as a plan compares them" {
+test "names are compared as the catalog compares them" {
   var tree = tree_with([" python./gui\u{301}a.PDF"])
   expect tree.look("Python/GUÍA.pdf") == (" python./gui\u{301}a.PDF", :file(5))
   expect tree.look("Python/guia.pdf") == (" python./guia.pdf", :nothing)

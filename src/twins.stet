@@ -70,10 +70,8 @@ fn Twins.tell_apart(edit self, entries: [Entry]) {
 
 // One round. Returns the files whose names count as the same so far, each with its number added.
 fn Twins.numbered_namesakes(self, entries: [Entry]) -> Map<(Text, ByteCount), Twin> {
-  by_name = entries.group_by(entry => {
-    name = @known(entry.folder, entry.file).name
-    name_key(destinations.untagged_file(name, entry.file.size))
-  })
+  by_name =
+    entries.group_by(entry => plan_file_key(@known(entry.folder, entry.file).name, entry.file.size))
 
   var renamed = Map<(Text, ByteCount), Twin>()
   for _, namesakes in by_name {
@@ -94,8 +92,5 @@ fn Twins.numbered_namesakes(self, entries: [Entry]) -> Map<(Text, ByteCount), Tw
 }
 
 fn KnownFile.numbered(self, number: Int) -> Twin {
-  Twin {
-    name: destinations.twin_name(@name, number),
-    former_names: copy @former_names + ["{@name}"],
-  }
+  Twin { name: naming.twin_name(@name, number), former_names: copy @former_names + ["{@name}"] }
 }

@@ -3,14 +3,15 @@
 // folder.
 part holdings, placing, survey, twins
 
-import ./catalog { Catalog, FileId, Source, Version, key_of }
+import ./catalog { Catalog, FileId, Source, Version }
 import ./destinations {
-  Destinations, fits_fat, for_fat, is_above, is_clear_of, is_fit_folder, is_made, is_reachable,
-  new_names_fit, parent_of, path_key,
+  Destinations, is_clear_of, is_fit_folder, is_made, is_reachable, new_names_fit,
 }
 import ./drafts { is_scrap }
 import ./drive { Drive }
 import ./listing { File, Folder, Listing }
+import ./naming { fits_fat, path_key, plan_file_key, plan_folder_key }
+import ./paths { is_above, parent_of }
 import ./sizes { ByteCount }
 
 // A wanted folder. It's one name, or several that have to follow each other in a path.
@@ -24,14 +25,8 @@ pub fn Wish.parse(text: Str) -> Wish? {
   path = if text.bytes is [_, ':'] | [_, ':', '/' | '\\', ..] { text[2..] } else { text }
   names = path.split_in(separators).filter(name => name is not "" | ".")
   if names.is_empty() { return none }
-  Wish { label: names.join("/"), keys: names.map(name => folder_key(name)) }
+  Wish { label: names.join("/"), keys: names.map(name => plan_folder_key(name)) }
 }
-
-// A name that was changed for a FAT drive stands for the original.
-fn name_key(name: Str) -> Text { key_of(for_fat(name)) }
-
-// A wanted folder is still itself after it has given way to a file of the same name.
-fn folder_key(name: Str) -> Text { name_key(destinations.untagged_folder(name)) }
 
 // Returns where the wanted folder first starts in a path.
 fn Wish.start_in(self, keys: [Text]) -> Size? {
@@ -158,12 +153,10 @@ pub fn collect(wishes: [Wish], lenders: [Drive], own: Listing?) -> Collection {
 data Match { wish: Size, depth: Size, path: Text, plain_path: Text, key: Text }
 
 // The key and the name that a file of this folder has in the catalog.
-fn Match.key_for(self, name: Str, size: ByteCount) -> Text {
-  "{@key}/{name_key(destinations.untagged_file(name, size))}"
-}
+fn Match.key_for(self, name: Str, size: ByteCount) -> Text { "{@key}/{plan_file_key(name, size)}" }
 
 fn Match.name_for(self, name: Str, size: ByteCount) -> Text {
-  "{@plain_path}/{destinations.untagged_file(name, size)}"
+  "{@plain_path}/{naming.untagged_file(name, size)}"
 }
 
 spec fn Match.id_for(self, name: Str, size: ByteCount) -> FileId { (@key_for(name, size), size) }
@@ -176,7 +169,7 @@ fn matches_of(folder: Folder, wishes: [Wish]) -> List<Match> {
 
   // The drive's letter is left out, or `E:` would pass for a folder `E_`.
   all_names = folder.names_from_top()
-  keys = all_names.map(name => folder_key(name))
+  keys = all_names.map(name => plan_folder_key(name))
   var starts = List<(Size, Size)>()
   for position, wish in wishes {
     if wish.start_in(keys) is some(start) { starts.push((start, position)) }
@@ -185,7 +178,7 @@ fn matches_of(folder: Folder, wishes: [Wish]) -> List<Match> {
   starts.sort()
   starts.map(((start, wish)) => {
     names = all_names[start..]
-    plain_path = names.map(name => destinations.untagged_folder(name)).join("/")
+    plain_path = names.map(name => naming.untagged_folder(name)).join("/")
     depth = names.size - wishes[wish].keys.size
     Match { wish, depth, path: names.join("/"), plain_path, key: key_from(keys, start) }
   })

@@ -56,6 +56,17 @@ pub spec fn is_made(path: Str, folders: Map<Text, Text>) -> Bool {
   path.is_empty() or (folders.has(path_key(path)) and is_reachable(path, folders))
 }
 
+// Whether copies may go in this folder.
+pub spec fn Destinations.is_usable(self, folder: Str) -> Bool {
+  is_made(folder, @folder_spellings) and is_fit_folder(folder, @existing)
+}
+
+pub spec fn Destinations.only_adds_folders_to(self, earlier: Destinations) -> Bool {
+  identical(@files, earlier.files)
+    and identical(@existing, earlier.existing)
+    and every key, _ in earlier.folder_spellings { @folder_spellings.has(key) }
+}
+
 // Starts with the paths of the files and of the folders that are already on the drive.
 pub fn Destinations.new(taken: [Text], existing: Set<Text> = Set()) -> Destinations {
   claim every path in taken { result.files.has(path_key(path)) }
@@ -85,9 +96,7 @@ fn Destinations.has_file(self, key: Str) -> Bool { @files.has(key) or @namesakes
 // Returns how this path of folders is spelled on the drive, which is as it was first seen. Do this
 // for every file before placing any, so that it's a file that gives way and not a whole folder.
 pub fn Destinations.make_folders(edit self, path: Str) -> Text {
-  claim is_made(result, @folder_spellings) and identical(@files, old @files)
-  claim is_fit_folder(result, @existing) and identical(@existing, old @existing)
-  claim every key, _ in old @folder_spellings { @folder_spellings.has(key) }
+  claim @is_usable(result) and @only_adds_folders_to(old self)
 
   if @folder_spellings.get(path_key(path)) is some(known) { return known }
 
@@ -98,11 +107,8 @@ pub fn Destinations.make_folders(edit self, path: Str) -> Text {
 }
 
 fn Destinations.make_folder(edit self, parent: Str, name: Str) -> Text {
-  proved require is_made(parent, @folder_spellings) and not name.has('/')
-  proved require is_fit_folder(parent, @existing)
-  claim is_made(result, @folder_spellings) and identical(@files, old @files)
-  claim is_fit_folder(result, @existing) and identical(@existing, old @existing)
-  claim every key, _ in old @folder_spellings { @folder_spellings.has(key) }
+  proved require @is_usable(parent) and not name.has('/')
+  claim @is_usable(result) and @only_adds_folders_to(old self)
 
   var free_name = "{name}"
   loop {
@@ -111,34 +117,44 @@ fn Destinations.make_folder(edit self, parent: Str, name: Str) -> Text {
   }
 }
 
-// A folder that's there already keeps its spelling, and a new one's name is changed for FAT.
-// Returns none if a file has the name, or if a disk could take a new one for trash.
+// Returns the folder to use for this name, or none if it needs a tag. The name is tried as the
+// lender spells it before it's changed for FAT, so that the borrower's own `a:b` is used even if
+// they have an `a_b` too.
 fn Destinations.try_folder(edit self, parent: Str, name: Str) -> Text? {
-  proved require is_made(parent, @folder_spellings) and not name.has('/')
-  proved require is_fit_folder(parent, @existing)
-  claim if result is some(made) {
-    is_made(made, @folder_spellings) and is_fit_folder(made, @existing)
-  }
-
-  claim identical(@files, old @files) and identical(@existing, old @existing)
-  claim every key, _ in old @folder_spellings { @folder_spellings.has(key) }
+  proved require @is_usable(parent) and not name.has('/')
+  claim if result is some(made) { @is_usable(made) }
+  claim @only_adds_folders_to(old self)
 
   path = joined(parent, name)
   key = path_key(path)
+
+  // A file comes first. Even if the borrower has a folder beside it, `copy` could find the file.
   if @files.has(key) { return none }
+
+  // The first spelling is kept, so that two which a disk could confuse share one folder.
   if @folder_spellings.get(key) is some(known) { return known }
 
-  changed = joined(parent, for_fat(name))
-  changed_key = path_key(changed)
-  if @existing.has(path) {
-    @folder_spellings[key] = path
-    _ = @originals.get_or_insert(changed_key, path)
-    return path
-  }
+  if not @existing.has(path) { return @try_changed_folder(parent, name) }
 
-  if @folder_at(changed_key) is some(known) { return known }
-  if @has_file(changed_key) or is_trash(disk_key(name)) { return none }
-  @folder_spellings.get_or_insert(changed_key, changed)
+  // It's on the drive already, so the drive can hold its name.
+  @folder_spellings[key] = path
+  _ = @originals.get_or_insert(path_key(joined(parent, for_fat(name))), path)
+  path
+}
+
+// The same, for a name that the drive doesn't have as it's spelled.
+fn Destinations.try_changed_folder(edit self, parent: Str, name: Str) -> Text? {
+  proved require @is_usable(parent) and not name.has('/')
+  claim if result is some(made) { @is_usable(made) }
+  claim @only_adds_folders_to(old self)
+
+  path = joined(parent, for_fat(name))
+  key = path_key(path)
+
+  // Here a folder comes first, since only one that's still to be made has to give way.
+  if @folder_at(key) is some(known) { return known }
+  if @has_file(key) or is_trash(disk_key(name)) { return none }
+  @folder_spellings.get_or_insert(key, path)
 }
 
 // The folder that has this place, or else one whose name this one would stand for.
@@ -149,8 +165,7 @@ fn Destinations.folder_at(self, key: Str) -> Text? {
 // Returns a free place for a file, in a folder that `make_folders` returned. Under a scrap's name
 // it wouldn't count, and would be fetched again.
 pub fn Destinations.place(edit self, folder: Str, name: Str, size: ByteCount) -> Text {
-  proved require is_made(folder, @folder_spellings) and not name.has('/')
-  proved require is_fit_folder(folder, @existing)
+  proved require @is_usable(folder) and not name.has('/')
   claim new_names_fit(result, @existing) and identical(@existing, old @existing)
 
   // The place was free, and from now on it and all the earlier ones are taken.

@@ -76,8 +76,7 @@ fn with_destinations(take versions: List<Version>, take places: Destinations) ->
 
   var folders = List<Text>(), needs = List<Need>()
   for version in versions {
-    invariant every folder in folders { is_made(folder, places.folder_spellings) }
-    invariant every folder in folders { is_fit_folder(folder, places.existing) }
+    invariant every folder in folders { places.is_usable(folder) }
 
     folders.push(places.make_folders(version.name.cut_last('/').0))
   }
@@ -85,8 +84,7 @@ fn with_destinations(take versions: List<Version>, take places: Destinations) ->
   for index, version in take versions {
     invariant needs.map(need => need.version) == (old versions)[..index]
     invariant places.files.has_all((old places).files)
-    invariant every folder in folders { is_made(folder, places.folder_spellings) }
-    invariant every folder in folders { is_fit_folder(folder, places.existing) }
+    invariant every folder in folders { places.is_usable(folder) }
     invariant every need in needs { new_names_fit(need.destination, places.existing) }
     invariant every need in needs { path_key(need.destination) returns _ }
     invariant every need in needs {

@@ -4,9 +4,7 @@
 part holdings, placing, survey, twins
 
 import ./catalog { Catalog, FileId, Source, Version }
-import ./destinations {
-  Destinations, is_clear_of, is_fit_folder, is_made, is_reachable, new_names_fit,
-}
+import ./destinations { Destinations, is_clear_of, is_reachable, new_names_fit }
 import ./drafts { is_scrap }
 import ./drive { Drive }
 import ./listing { File, Folder, Listing }

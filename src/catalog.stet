@@ -1,5 +1,5 @@
 // Who holds what. Files are copies if they have the same size, and the same key from naming.stet.
-import ./drafts { is_scrap }
+import ./discarded { is_held }
 import ./drive { Drive }
 import ./listing { Listing }
 import ./naming { disk_key }
@@ -13,11 +13,11 @@ pub spec fn Source.is_listed(self, drives: [Drive]) -> Bool {
   drives.get(@drive) is some(drive) and @is_in(drive.listing)
 }
 
-// Whether the listing has a file of that path and size, outside the trash, that's no scrap.
+// Whether the listing holds a file of that path and size.
 pub spec fn Source.is_in(self, listing: Listing) -> Bool {
   any folder in listing.folders {
-    not folder.is_in_trash() and any file in folder.files {
-      @path == folder.path_of(file.name) and @size == file.size and not is_scrap(file.name)
+    any file in folder.files {
+      @path == folder.path_of(file.name) and @size == file.size and is_held(folder.names, file.name)
     }
   }
 }
@@ -91,7 +91,7 @@ pub fn Catalog.add(edit self, key: Str, name: Str, take source: Source) -> ignor
   position
 }
 
-// Catalogs every file but trash and scraps by its name, whatever folder it's in.
+// Catalogs every file that's held by its name, whatever folder it's in.
 pub fn Catalog.of(drives: [Drive]) -> Catalog {
   claim every source: Source {
     if result.has_source(source) { source.is_listed(drives) }
@@ -100,9 +100,7 @@ pub fn Catalog.of(drives: [Drive]) -> Catalog {
   var catalog = Catalog()
   for index, drive in drives {
     for folder in drive.listing.folders {
-      if folder.is_in_trash() { continue }
-      for file in folder.files {
-        if is_scrap(file.name) { continue }
+      for file in folder.held_files() {
         source = Source { drive: index, path: folder.path_of(file.name), size: file.size }
         catalog.add(disk_key(file.name), file.name, source)
       }

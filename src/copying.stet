@@ -2,8 +2,8 @@
 import file_details
 import io
 import ./copy_list { Row }
-import ./drafts { Drafts, is_scrap }
-import ./listing { is_trash }
+import ./discarded { is_discarded, is_held }
+import ./drafts { Drafts }
 import ./paths { joined }
 import ./tree { Place, Tree }
 
@@ -66,13 +66,13 @@ pub fn Copier.follow(edit self, row: Row) -> Verdict {
 }
 
 fn Copier.settle(edit self, row: Row) -> Verdict {
-  // A scrap, or a file of another size or in the trash, is neither taken for mine nor fetched.
+  // A file that nobody holds, or one of another size, is neither taken for mine nor fetched.
   claim if succeeds and result is :already_mine {
-    last Tree.find returned place and is_held(place, row.size)
+    last Tree.find returned place and holds_file(place, row.size)
   }
 
   claim before Copier.copy_file(_, source, target, size) {
-    size == row.size and is_held(source, size) and target.occupant is :nothing
+    size == row.size and holds_file(source, size) and target.occupant is :nothing
   }
 
   target = @mine.find(row.destination)
@@ -80,6 +80,7 @@ fn Copier.settle(edit self, row: Row) -> Verdict {
   if is_mine(row, target) { return :already_mine }
   if target.occupant is not :nothing { return :in_the_way }
 
+  // The list and the drive may spell the path differently, and either can show that it's discarded.
   last = row.source.size - 1
   if is_discarded(row.source[..last], row.source[last]) { return :missing }
   source = @lender.find(row.source)
@@ -91,20 +92,12 @@ fn Copier.settle(edit self, row: Row) -> Verdict {
   :copied
 }
 
-spec fn is_held(place: Place, size: Int) -> Bool {
-  place.occupant is :file(found)
-    and found == size
-    and not is_scrap(place.name)
-    and every name in place.folders { not is_trash(name) }
+spec fn holds_file(place: Place, size: Int) -> Bool {
+  place.occupant is :file(found) and found == size and is_held(place.folders, place.name)
 }
 
-// A scrap, or a file in the trash, never stands in for a wanted one.
 fn is_mine(row: Row, target: Place) -> Bool {
   target.occupant == :file(row.size) and not is_discarded(target.folders, target.name)
-}
-
-fn is_discarded(folders: [Text], name: Str) -> Bool {
-  is_scrap(name) or folders.any(folder => is_trash(folder))
 }
 
 fn warn(risk: Str, failure: io.Error) { io.print_error("drives: {risk}: {failure.unquoted()}") }

@@ -1,8 +1,8 @@
 // Where copies go on the borrower's drive. No two get the same place, even on a disk that ignores
 // case, and none gets the place of a file that's already there. New names are ones that FAT can
 // hold.
+import ./discarded { is_trash }
 import ./drafts { is_scrap }
-import ./listing { is_trash }
 import ./naming { disk_key, fits_fat, folder_tag, for_fat, path_key, tagged }
 import ./paths { is_above, joined }
 import ./sizes { ByteCount }

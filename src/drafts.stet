@@ -22,7 +22,7 @@ pub fn Drafts.has(self, name: Str) -> Bool {
   name.strip_prefix(@prefix)?.strip_suffix(suffix) is some(digits) and is_hex(digits, random_bytes)
 }
 
-// Whether it's named as a draft of any list. Like a file in the trash, nobody holds such a file.
+// Whether it's named as a draft of any list.
 pub fn is_scrap(name: Str) -> Bool {
   if not name.starts_with(".") { return false }
 

@@ -20,25 +20,24 @@ fn Holdings.known(self, folder: Folder, file: File) -> KnownFile {
   @twins.known(folder, file)
 }
 
-// Whether that wanted folder has the file, as no trash or scrap. A twin only counts with its
-// number.
+// Whether that wanted folder holds the file. A twin only counts with its number.
 spec fn Holdings.offers(self, wish: Int, id: FileId) -> Bool {
   any folder in @listing.folders {
-    not folder.is_in_trash() and any found in matches_of(folder, @wishes) {
+    any found in matches_of(folder, @wishes) {
       found.wish == wish and any file in folder.files {
-        not is_scrap(file.name) and id == found.id_for(@known(folder, file).name, file.size)
+        is_held(folder.names, file.name)
+          and id == found.id_for(@known(folder, file).name, file.size)
       }
     }
   }
 }
 
-// Whether any wanted folder has the file, as no trash or scrap. A twin counts under its former
-// names too.
+// Whether any wanted folder holds the file. A twin counts under its former names too.
 spec fn Holdings.keeps(self, id: FileId) -> Bool {
   any folder in @listing.folders {
-    not folder.is_in_trash() and any found in matches_of(folder, @wishes) {
+    any found in matches_of(folder, @wishes) {
       any file in folder.files {
-        not is_scrap(file.name) and @known(folder, file).answers_to(id, found)
+        is_held(folder.names, file.name) and @known(folder, file).answers_to(id, found)
       }
     }
   }

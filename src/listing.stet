@@ -1,5 +1,6 @@
 // What one listing says about one drive, whichever dialect it was written in.
 import ./decoding
+import ./discarded { is_discarded, is_held, is_trash }
 import ./paths { Separator, is_readable_name, names_along, separator_in }
 import ./sizes { ByteCount }
 
@@ -49,16 +50,19 @@ pub fn Folder.is_within(self, outer: Folder) -> Bool {
   @names.first_items(outer.names.size) == outer.names
 }
 
-// Nobody holds the files of such a folder, though they're listed.
-pub fn Folder.is_in_trash(self) -> Bool { @names.any(name => is_trash(name)) }
-
-pub fn is_trash(name: Str) -> Bool {
-  lower = name.lower_ascii()
-  if lower.strip_prefix(".trash-") is some(user) {
-    return not user.is_empty() and user.bytes.all(c => c.is_digit())
+// Its files, less any that nobody holds though they're listed.
+pub fn Folder.held_files(self) -> List<read File> {
+  claim every file in result { @files.has(file) and is_held(@names, file.name) }
+  claim every file in @files {
+    if is_held(@names, file.name) { result.has(file) }
   }
 
-  lower is ".trash" | ".trashes" | "$recycle.bin"
+  var held = List<read File>()
+  for file in @files {
+    if not is_discarded(@names, file.name) { held.push(file) }
+  }
+
+  held
 }
 
 pub fn Folder.path_of(self, name: Str) -> Text {

@@ -1,5 +1,6 @@
 // Compares plans for small generated clubs with what the rules ask, worked out the slow way.
 import random
+import ./discarded { is_trash }
 import ./drive { Drive }
 import ./helpers { listing_by, spelled_by }
 import ./listing { Lister }
@@ -44,8 +45,8 @@ table Place              | path: Str {
 // Whether it has a name that FAT can't hold, or one that stands for such a name.
 fn Place.is_odd(self) -> Bool { changed(@path).has('_') }
 
-// Whether it's in the trash, or counts as if it were.
-fn Place.is_deleted(self) -> Bool {
+// Whether it's in the trash, or is an unfinished copy.
+fn Place.is_discarded(self) -> Bool {
   self is :deleted | :deleted_deep | :deleted_in_a_wish | :scrap
 }
 
@@ -129,7 +130,7 @@ fn home_in(want: Want, file: Known) -> (Text, Entry)? {
 
 // What the file is known as in that wanted folder, if it's in there.
 fn identity_in(want: Want, file: Known) -> Entry? {
-  if file.place.is_deleted() { return none }
+  if file.place.is_discarded() { return none }
 
   (path, size) = file.entry()
   start = try path.find_bytes("/{changed(plain(want.path))}/")
@@ -221,7 +222,7 @@ fn space_for(copies: [Entry], room: Room) -> Int {
 // Rule 5.
 fn check_nothing_is_forgotten(plan: Plan, club: Club, copied: Set<Entry>) {
   lent = club.lent()
-  kept = club.owned().filter(file => not file.place.is_deleted())
+  kept = club.owned().filter(file => not file.place.is_discarded())
   var all_left_out = Set<Entry>()
   for index, want in club.wants {
     outcome = plan.outcomes[index]
@@ -279,11 +280,11 @@ fn check_new_names(plan: Plan, club: Club) {
 
 // No copy goes into a folder that's trash on any disk, unless mine already has it as no trash.
 fn check_nothing_lands_in_the_trash(plan: Plan, club: Club) {
-  kept = club.own.filter(file => not file.place.is_deleted())
+  kept = club.own.filter(file => not file.place.is_discarded())
   existing = folders_above(entries_of(kept).map(file => file.0))
   copies = plan.transfers.map(transfer => transfer.destination)
   for folder in folders_above(copies).difference(existing) {
-    expect not listing.is_trash(plain(folder.cut_last('/').1 else folder))
+    expect not is_trash(plain(folder.cut_last('/').1 else folder))
   }
 }
 

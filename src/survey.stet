@@ -35,12 +35,10 @@ spec fn Survey.covers(self, lender: Holdings) -> Bool {
   }
 }
 
-// Whether these files of the folder are recorded, for each wanted folder that it's in.
-spec fn Survey.covers_files(self, lender: Holdings, folder: Folder, files: [File]) -> Bool {
-  every file in files {
-    is_scrap(file.name) or every found in matches_of(folder, lender.wishes) {
-      @has(found.wish, found.id_for(lender.known(folder, file).name, file.size))
-    }
+// Whether the file is recorded for each wanted folder that it's in.
+spec fn Survey.covers_file(self, lender: Holdings, folder: Folder, file: File) -> Bool {
+  every found in matches_of(folder, lender.wishes) {
+    @has(found.wish, found.id_for(lender.known(folder, file).name, file.size))
   }
 }
 
@@ -72,16 +70,19 @@ fn Survey.add_lender(edit self, lender: Holdings, drive: Size) {
   for at, folder in lender.listing.folders {
     invariant @extends(old self)
     invariant every earlier in lender.listing.folders[..at] {
-      @covers_files(lender, earlier, earlier.files)
+      every file in earlier.files {
+        if is_held(earlier.names, file.name) { @covers_file(lender, earlier, file) }
+      }
     }
 
     matches = matches_of(folder, lender.wishes)
     if matches.is_empty() { continue }
     spec before = self
-    for done, file in folder.files {
-      invariant @extends(before) and @covers_files(lender, folder, folder.files[..done])
+    files = folder.held_files()
+    for done, file in files {
+      invariant @extends(before)
+      invariant every earlier in files[..done] { @covers_file(lender, folder, earlier) }
 
-      if is_scrap(file.name) { continue }
       source = Source { drive, path: folder.path_of(file.name), size: file.size }
       @add_lent_file(source, lender.known(folder, file).name, matches)
     }
@@ -138,10 +139,9 @@ fn Survey.add_own(edit self, mine: Holdings) {
     for found in matches_of(folder, mine.wishes) {
       invariant @only_owns(mine)
 
-      for file in folder.files {
+      for file in folder.held_files() {
         invariant @only_owns(mine)
 
-        if is_scrap(file.name) { continue }
         @add_own_file(found, mine.known(folder, file))
       }
     }

@@ -5,7 +5,7 @@ part holdings, placing, survey, twins
 
 import ./catalog { Catalog, FileId, Source, Version }
 import ./destinations { Destinations, is_clear_of, is_reachable, new_names_fit }
-import ./drafts { is_scrap }
+import ./discarded { is_held, is_in_trash }
 import ./drive { Drive }
 import ./listing { File, Folder, Listing }
 import ./naming { fits_fat, path_key, plan_file_key, plan_folder_key }
@@ -97,7 +97,7 @@ pub fn collect(wishes: [Wish], lenders: [Drive], own: Listing?) -> Collection {
   // No file is needed twice.
   claim if succeeds { result.needs.all_distinct(need => need.version.id()) }
 
-  // Every source is in its lender's listing, at that path and size, and is no trash or scrap.
+  // Every source is held in its lender's listing, at that path and size.
   claim if succeeds {
     every need in result.needs {
       every source in need.version.sources { source.is_listed(lenders) }
@@ -159,11 +159,12 @@ fn Match.name_for(self, name: Str, size: ByteCount) -> Text {
 
 spec fn Match.id_for(self, name: Str, size: ByteCount) -> FileId { (@key_for(name, size), size) }
 
-// The outermost wanted folder comes first. What's in the trash is in none.
+// The outermost wanted folder comes first. A folder in the trash is in none, so that what the
+// borrower has deleted takes no place from a copy.
 fn matches_of(folder: Folder, wishes: [Wish]) -> List<Match> {
   claim every found in result { result[0].key.ends_with(found.key) }
 
-  if folder.is_in_trash() { return [] }
+  if is_in_trash(folder.names) { return [] }
 
   // The drive's letter is left out, or `E:` would pass for a folder `E_`.
   all_names = folder.names_from_top()

@@ -3,7 +3,7 @@ import file_details
 import io
 import ./copy_list { Row }
 import ./discarded { is_discarded, is_held }
-import ./drafts { Drafts }
+import ./unfinished { UnfinishedNames }
 import ./paths { joined }
 import ./tree { Place, Tree }
 
@@ -20,13 +20,17 @@ pub type Verdict =
 pub type Copier {
   lender: Tree,
   mine: Tree,
-  drafts: Drafts,
+  unfinished_names: UnfinishedNames,
   recovered: Set<Text> = Set(),
   lasting: Set<Text> = Set(),
 }
 
-pub fn Copier.new(take lender: io.Folder, take mine: io.Folder, take drafts: Drafts) -> Copier {
-  Copier { lender: Tree(lender), mine: Tree(mine), drafts }
+pub fn Copier.new(
+  take lender: io.Folder,
+  take mine: io.Folder,
+  take unfinished_names: UnfinishedNames,
+) -> Copier {
+  Copier { lender: Tree(lender), mine: Tree(mine), unfinished_names }
 }
 
 pub fn Copier.follow(edit self, row: Row) -> Verdict {
@@ -42,20 +46,20 @@ pub fn Copier.follow(edit self, row: Row) -> Verdict {
     io.Folder.remove,
   ]
   claim before io.File.add(file, _) {
-    any io.Folder.create_new returned draft { file.name == draft.name }
+    any io.Folder.create_new returned unfinished { file.name == unfinished.name }
   }
 
-  // Only a draft is renamed, and only once it's on the disk.
+  // Only an unfinished copy is renamed, and only once it's on the disk.
   claim before io.Folder.rename_new(_, from, _, _, _) {
-    any io.Folder.create_new(path: created) returned draft {
-      created == from and any io.File.sync(file) returned _ { file.name == draft.name }
+    any io.Folder.create_new(path: created) returned unfinished {
+      created == from and any io.File.sync(file) returned _ { file.name == unfinished.name }
     }
   }
 
-  // Only the draft that was just created is removed, or a file with the name of one of this list's.
+  // Only the file that was just created is removed, or a file with the name of one of this list's.
   claim before io.Folder.remove(_, removed, _) {
     (last io.Folder.create_new(path: removed) returned _)
-      or (last Drafts.has(_, name) returned true
+      or (last UnfinishedNames.has(_, name) returned true
         and (removed == name or removed.ends_with("/{name}")))
   }
 
@@ -102,8 +106,8 @@ fn is_mine(row: Row, target: Place) -> Bool {
 
 fn warn(risk: Str, failure: io.Error) { io.print_error("drives: {risk}: {failure.unquoted()}") }
 
-// An earlier run may have stopped in this place's folder. It could have left a draft, whatever
-// becomes of that row this time, or a copy whose name isn't on the disk yet.
+// An earlier run may have stopped in this place's folder. It could have left an unfinished copy,
+// whatever becomes of that row this time, or a copy whose name isn't on the disk yet.
 fn Copier.recover(edit self, place: Place) {
   folder = place.folder()
   if not @recovered.add(folder) { return }
@@ -112,7 +116,7 @@ fn Copier.recover(edit self, place: Place) {
   if names.is_empty() { return }
 
   for name in names {
-    if @drafts.has(name) { @mine.top.remove(joined(folder, name), durable: false) }
+    if @unfinished_names.has(name) { @mine.top.remove(joined(folder, name), durable: false) }
   }
 
   @mine.top.sync(folder)
@@ -134,7 +138,7 @@ fn Copier.sync_way_to(edit self, place: Place) {
   }
 }
 
-// The bytes go in a draft, which takes the copy's name once it's whole and on the disk.
+// The bytes go in a hidden file, which takes the copy's name once it's whole and on the disk.
 fn Copier.copy_file(edit self, source: Place, target: Place, size: Int) {
   claim before io.Folder.rename_new(_, _, to, _, _) {
     to == target.path() and fill(size: size) returned _
@@ -148,33 +152,36 @@ fn Copier.copy_file(edit self, source: Place, target: Place, size: Int) {
   if not folder.is_empty() { @mine.top.make_folders(folder, durable: false) }
   @sync_way_to(target)
 
-  draft_path = joined(folder, @drafts.new_name())
-  draft = @mine.top.create_new(draft_path, replacing: none)
+  unfinished_path = joined(folder, @unfinished_names.new_name())
+  unfinished = @mine.top.create_new(unfinished_path, replacing: none)
   {
-    fill(draft, original, size)
-    @mine.top.rename_new(draft_path, target.path(), durable: false)
+    fill(unfinished, original, size)
+    @mine.top.rename_new(unfinished_path, target.path(), durable: false)
   } catch e {
-    @mine.top.remove(draft_path) catch stuck { warn("couldn't remove an unfinished copy", stuck) }
+    @mine.top.remove(unfinished_path) catch stuck {
+      warn("couldn't remove an unfinished copy", stuck)
+    }
+
     fail e
   }
 
   @mine.top.sync(folder)
 }
 
-fn fill(draft: io.File, original: io.File, size: Int) {
+fn fill(unfinished: io.File, original: io.File, size: Int) {
   claim if succeeds {
-    any io.File.size(file) returned written { file.name == draft.name and written == size }
+    any io.File.size(file) returned written { file.name == unfinished.name and written == size }
   }
 
   before = file_details.metadata_of(original)
-  original.read_with(chunk => draft.add(chunk))
+  original.read_with(chunk => unfinished.add(chunk))
   after = file_details.metadata_of(original)
 
   // `changed` also shows a file that was replaced, or whose date was put back after an edit.
   if (before.size, before.modified, before.changed) != (after.size, after.modified, after.changed)
-      or draft.size() != size {
+      or unfinished.size() != size {
     fail original.error(:changed)
   }
 
-  draft.sync()
+  unfinished.sync()
 }

@@ -7,7 +7,7 @@ import server/scenarios {
   CommandResult, check_concurrent, main_host, power_loss, remove_file, run_command, wait,
   write_file,
 }
-import ./helpers { listing_by, ls_listing_of, scrap }
+import ./helpers { listing_by, ls_listing_of, unfinished_name }
 import ./listing { Lister }
 import ./main as drives
 import ./reports
@@ -193,17 +193,18 @@ test "the trash isn't fetched from under any spelling, and doesn't stand in" wit
   })
 }
 
-test "a scrap that an older list names isn't fetched, and doesn't stand in" with scenarios {
-  lent: List<Held> = [("A/{scrap}", "a"), ("B/{scrap}", "b")]
+test "an unfinished copy that an older list names isn't fetched, and doesn't stand in"
+    with scenarios {
+  lent: List<Held> = [("A/{unfinished_name}", "a"), ("B/{unfinished_name}", "b")]
   list = list_of([
-    (1, "./A/{scrap}", "A/{scrap}"),
-    (1, "./A/{scrap}.", "A/a"),
-    (1, "./B/{scrap}", "B/{scrap}"),
+    (1, "./A/{unfinished_name}", "A/{unfinished_name}"),
+    (1, "./A/{unfinished_name}.", "A/a"),
+    (1, "./B/{unfinished_name}", "B/{unfinished_name}"),
   ])
   stdout = """
-    missing: ./A/{scrap}
-    missing: ./A/{scrap}.
-    in the way: B/{scrap}
+    missing: ./A/{unfinished_name}
+    missing: ./A/{unfinished_name}.
+    in the way: B/{unfinished_name}
     0 copied, 0 already yours, 3 not copied
 
     """
@@ -382,7 +383,7 @@ test "whatever stops a run, the copies are whole, and the next run finishes" wit
   })
 }
 
-test "scraps are removed even if their row can no longer be copied" with scenarios {
+test "unfinished copies are removed even if their row can no longer be copied" with scenarios {
   lent: List<Held> = [("A/a", "lent")]
   with_drives(lent, [], list_for(lent), () => {
     _ = simulate(only: [:crash], () => run_command(command))
@@ -723,7 +724,7 @@ test "my own twins count once each, and stand for a lone file too" with scenario
 test "twins of twins, twins of another size and a folder that gives way share one plan"
     with scenarios {
   lent: List<Held> = [
-    ("P/{scrap}", "g"),
+    ("P/{unfinished_name}", "g"),
     ("P/N", "fff"),
     ("P/a<b.py", "aaaaa"),
     ("P/a>b.py", "bbbbb"),
@@ -752,17 +753,17 @@ test "twins of twins, twins of another size and a folder that gives way share on
 }
 
 test "rows that meet an unfinished copy or my trash don't stop a later row" with scenarios {
-  lent: List<Held> = [("A/{scrap}", "a"), ("B/{scrap}", "b"), ("A/c", "c")]
-  own: List<Held> = [(".Trash/c", "c"), ("B/{scrap}", "b")]
+  lent: List<Held> = [("A/{unfinished_name}", "a"), ("B/{unfinished_name}", "b"), ("A/c", "c")]
+  own: List<Held> = [(".Trash/c", "c"), ("B/{unfinished_name}", "b")]
   list = list_of([
-    (1, "./A/{scrap}", "A/{scrap}"),
-    (1, "./B/{scrap}", "B/{scrap}"),
+    (1, "./A/{unfinished_name}", "A/{unfinished_name}"),
+    (1, "./B/{unfinished_name}", "B/{unfinished_name}"),
     (1, "./A/c", ".Trash/c"),
     (1, "./A/c", "A/c"),
   ])
   stdout = """
-    missing: ./A/{scrap}
-    in the way: B/{scrap}
+    missing: ./A/{unfinished_name}
+    in the way: B/{unfinished_name}
     in the way: .Trash/c
     copied: A/c
     1 copied, 0 already yours, 3 not copied

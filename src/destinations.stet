@@ -2,7 +2,7 @@
 // case, and none gets the place of a file that's already there. New names are ones that FAT can
 // hold.
 import ./discarded { is_trash }
-import ./drafts { is_scrap }
+import ./unfinished { is_unfinished_copy }
 import ./naming { disk_key, fits_fat, folder_tag, for_fat, path_key, tagged }
 import ./paths { is_above, joined }
 import ./sizes { ByteCount }
@@ -162,8 +162,8 @@ fn Destinations.folder_at(self, key: Str) -> Text? {
   @folder_spellings.get(key) else @originals.get(key)
 }
 
-// Returns a free place for a file, in a folder that `make_folders` returned. Under a scrap's name
-// it wouldn't count, and would be fetched again.
+// Returns a free place for a file, in a folder that `make_folders` returned. Under the name of an
+// unfinished copy it wouldn't count, and would be fetched again.
 pub fn Destinations.place(edit self, folder: Str, name: Str, size: ByteCount) -> Text {
   proved require @is_usable(folder) and not name.has('/')
   claim new_names_fit(result, @existing) and identical(@existing, old @existing)
@@ -184,7 +184,7 @@ pub fn Destinations.place(edit self, folder: Str, name: Str, size: ByteCount) ->
     key = path_key(path)
     if @folder_at(key) is none
         and not @has_file(key)
-        and not is_scrap(key.cut_last('/').1 else key) {
+        and not is_unfinished_copy(key.cut_last('/').1 else key) {
       @files.put(key)
       return path
     }

@@ -1,16 +1,16 @@
 // Nobody holds a file that's in the trash, or that's an unfinished copy. It takes up a place on its
 // drive, but it's never cataloged or fetched, and never stands in for a wanted file.
-import ./drafts { is_scrap }
+import ./unfinished { is_unfinished_copy }
 
 // The rule, for claims. `folders` are the names on the way to the file.
 pub spec fn is_held(folders: [Text], name: Str) -> Bool {
-  not is_scrap(name) and every folder in folders { not is_trash(folder) }
+  not is_unfinished_copy(name) and every folder in folders { not is_trash(folder) }
 }
 
 pub fn is_discarded(folders: [Text], name: Str) -> Bool {
   claim result == not is_held(folders, name)
 
-  is_scrap(name) or is_in_trash(folders)
+  is_unfinished_copy(name) or is_in_trash(folders)
 }
 
 pub fn is_in_trash(folders: [Text]) -> Bool { folders.any(folder => is_trash(folder)) }

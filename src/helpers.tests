@@ -135,5 +135,4 @@ pub fn bytes_in(encoding: Encoding, text: Str) -> List<u8> {
 pub const dir_header =
   " El volumen de la unidad E es ANA\n El número de serie del volumen es: 5C1A-90F2\n\n"
 
-// The name of an unfinished copy.
-pub const scrap = ".drives-b97f1d88370305ac8dd550a89ee4646a-887783d5eccbc8d5.part"
+pub const unfinished_name = ".drives-b97f1d88370305ac8dd550a89ee4646a-887783d5eccbc8d5.part"

@@ -8,7 +8,7 @@ import system
 import unicode
 import ./copy_list
 import ./copying { Copier }
-import ./drafts { Drafts }
+import ./unfinished { UnfinishedNames }
 import ./drive { Drive }
 import ./plan { Plan }
 import ./reports
@@ -168,11 +168,11 @@ fn follow_list(list: Path, from: Path, to: Path) -> u8 {
   text = io.read(list)
   rows = copy_list.read(text) catch damage { fail Refusal { message: damage.message() } }
 
-  // Runs take turns, or they could make both `Python` and `python`, or remove each other's drafts.
-  // No file is harmed by that, so a disk that can't be locked is still copied to.
+  // Runs take turns, or they could make both `Python` and `python`, or remove each other's
+  // unfinished copies. That harms no file, so a disk that can't be locked is still copied to.
   _turn = some(mine.lock()) catch _ { none }
 
-  var copier = Copier(lender, mine, Drafts.of(text)), copied = 0, owned = 0
+  var copier = Copier(lender, mine, UnfinishedNames.of(text)), copied = 0, owned = 0
   for row in rows {
     verdict = copier.follow(row)
     if reports.row_line(row, verdict) is some(line) { io.write_stdout(line) }

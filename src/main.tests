@@ -609,7 +609,7 @@ test "a dir listing is complete, though names in it start with spaces" with scen
 }
 
 test "an unfinished copy isn't mine, and nobody is asked for one" with scenarios {
-  my_scrap = ".drives-df0f3c3059b794c02c85116248961423-9593e274bb45afeb.part"
+  my_unfinished = ".drives-df0f3c3059b794c02c85116248961423-9593e274bb45afeb.part"
   ana: List<(Text, Int)> = [
     ("P/  b.mp4", 7),
     ("P/c.mp4", 9),
@@ -626,8 +626,11 @@ test "an unfinished copy isn't mine, and nobody is asked for one" with scenarios
     """
   with_club(() => {
     write_file("ana.txt", helpers.listing_by(:ls, ana))
-    write_file("beto.txt", helpers.listing_by(:ls, [("P/{helpers.scrap}", 400), ("P/c.mp4", 9)]))
-    write_file("carla.txt", helpers.listing_by(:ls, [("P/{my_scrap}", 500)]))
+    write_file("beto.txt", helpers.listing_by(:ls, [
+      ("P/{helpers.unfinished_name}", 400),
+      ("P/c.mp4", 9),
+    ]))
+    write_file("carla.txt", helpers.listing_by(:ls, [("P/{my_unfinished}", 500)]))
     write_file("me.txt", spaced_dir)
     expect run_command("plan ana.txt beto.txt carla.txt --have me.txt -w P -f 1MB --cluster 1")
       == CommandResult { stdout }

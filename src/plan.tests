@@ -30,7 +30,7 @@ table Place              | path: Str {
   deleted_in_a_wish      | "A/.Trashes/B/x"
   like_my_trash          | "A/.Trashes./x"
   like_any_trash         | "A/d/ $RECYCLE.BIN/x"
-  scrap                  | "A/.drives-b97f1d88370305ac8dd550a89ee4646a-887783d5eccbc8d5.part"
+  unfinished             | "A/.drives-b97f1d88370305ac8dd550a89ee4646a-887783d5eccbc8d5.part"
   odd_file               | "A/o:1"
   changed_file           | "A/o_1"
   odd_folder             | "A/o:1/x*"
@@ -47,7 +47,7 @@ fn Place.is_odd(self) -> Bool { changed(@path).has('_') }
 
 // Whether it's in the trash, or is an unfinished copy.
 fn Place.is_discarded(self) -> Bool {
-  self is :deleted | :deleted_deep | :deleted_in_a_wish | :scrap
+  self is :deleted | :deleted_deep | :deleted_in_a_wish | :unfinished
 }
 
 table Want  | path: Str {

@@ -1,4 +1,4 @@
-import ./helpers { drive_with, listing_by, ls_listing, scrap }
+import ./helpers { drive_with, listing_by, ls_listing, unfinished_name }
 import ./listing { Lister }
 
 fn wishes_of(texts: [Text]) -> List<Wish> {
@@ -273,9 +273,10 @@ test "a folder's spelling isn't kept on a path that the borrower doesn't have" {
     == ["A/d_ (folder)/e_/y"]
 }
 
-test "no copy gets a name that would make it a scrap" {
-  tagged = scrap.replace(".part", " (5 bytes).part")
-  (lent, destination) = each((copy tagged, tagged), ("{scrap}.", "{scrap} (5 bytes)."))
+test "no copy gets a name that would make it an unfinished copy" {
+  tagged = unfinished_name.replace(".part", " (5 bytes).part")
+  (lent, destination) =
+    each((copy tagged, tagged), ("{unfinished_name}.", "{unfinished_name} (5 bytes)."))
   expect destinations_for("A", "A/{lent}", ls_listing([])) == ["A/{destination}"]
   expect destinations_for("A", "A/{lent}", ls_listing([("A/{destination}", 5)])) == []
 }

@@ -1,6 +1,7 @@
 // A member's drive, as known from the bytes of its listing.
 import ./decoding { ByteEncoding, Encoding }
-import ./listing { Listing, final_line, is_end_mark }
+import ./layout { final_line, is_end_mark }
+import ./listing { Listing }
 import ./powershell
 import ./unix_ls
 import ./windows_dir

@@ -1,7 +1,9 @@
 // Reads the output of `Get-ChildItem -Recurse`. It prints nothing for an empty folder, so a folder
 // whose contents never follow is no sign of a flaw here.
 import ./dates
-import ./listing { Draft, Listing }
+import ./layout { after_padding, final_line, is_end_mark }
+import ./listing { Listing }
+import ./listing_builder { Builder }
 import ./sizes { ByteCount }
 
 type Line =
@@ -15,43 +17,41 @@ type Line =
 
 pub fn read(lines: [Str]) -> Listing {
   // A listing is only complete if its end mark comes last.
-  claim if result.is_complete() {
-    listing.final_line(lines) is some(last) and listing.is_end_mark(last)
-  }
+  claim if result.is_complete() { final_line(lines) is some(last) and is_end_mark(last) }
 
-  var draft = Draft(:powershell), has_begun = false
+  var builder = Builder(:powershell), has_begun = false
   for index, text in lines {
-    invariant if draft.has_ended {
-      listing.final_line(lines[..index]) is some(last) and listing.is_end_mark(last)
+    invariant if builder.has_ended {
+      final_line(lines[..index]) is some(last) and is_end_mark(last)
     }
 
     line_number = index + 1
-    if not text.is_blank() { draft.resume() }
+    if not text.is_blank() { builder.resume() }
     match parse_line(text) {
       :heading(path) => {
         has_begun = true
-        draft.open_folder(path, line_number)
+        builder.open_folder(path, line_number)
       }
-      :file(name, size) => draft.add_file(name, size, line_number)
-      :subfolder(name) => draft.add_subfolder(name, line_number)
-      :link(name) => draft.add_link(name, " -> ", line_number)
-      :end_mark => draft.end()
+      :file(name, size) => builder.add_file(name, size, line_number)
+      :subfolder(name) => builder.add_subfolder(name, line_number)
+      :link(name) => builder.add_link(name, " -> ", line_number)
+      :end_mark => builder.end()
       :filler => {}
       // A prompt or a greeting may come before the listing.
-      :other => if has_begun { draft.report_stray(line_number) }
+      :other => if has_begun { builder.report_stray(line_number) }
     }
   }
 
-  draft.finish(:no_end_mark)
+  builder.finish(:no_end_mark)
 }
 
 const mode_letters = ascii_set("darhsl-")
 
 fn parse_line(line: Str) -> Line {
-  claim if result is :end_mark { listing.is_end_mark(line) }
+  claim if result is :end_mark { is_end_mark(line) }
 
   text = line.trim()
-  if listing.is_end_mark(line) { return :end_mark }
+  if is_end_mark(line) { return :end_mark }
   if text.bytes.all(c => c is '-' | ' ') { return :filler }
   if line.starts_with("Mode ") and text.ends_with("Length Name") { return :filler }
 
@@ -70,9 +70,7 @@ fn parse_entry(line: Str) -> Line? {
   columns = try dates.after_windows_date(after_mode)
 
   // Version 7 starts a link's mode with l. Version 5 ends it with l, as it does a OneDrive file's.
-  if mode[0] == 'd' {
-    return :subfolder(listing.after_padding(columns, length_width))
-  }
+  if mode[0] == 'd' { return :subfolder(after_padding(columns, length_width)) }
 
   if mode[0] == 'l' { return :link(columns.trim_start().trim_prefix("0 ")) }
   (length, some(name)) = columns.trim_start().cut(' ') else return none

@@ -1,7 +1,9 @@
 // Reads the output of `ls -lR`, from GNU, BusyBox or BSD.
 import ./dates
 import ./decoding { lost_character }
-import ./listing { Draft, Listing }
+import ./layout { final_line, is_end_mark }
+import ./listing { Listing }
+import ./listing_builder { Builder }
 import ./sizes { ByteCount }
 
 type Line =
@@ -21,12 +23,10 @@ const arrow = " -> "
 
 pub fn read(lines: [Str]) -> Listing {
   // A listing is only complete if its end mark comes last.
-  claim if result.is_complete() {
-    listing.final_line(lines) is some(last) and listing.is_end_mark(last)
-  }
+  claim if result.is_complete() { final_line(lines) is some(last) and is_end_mark(last) }
 
   may_be_spaced = may_group_by_spaces(lines)
-  var draft = Draft(:ls), has_begun = false
+  var builder = Builder(:ls), has_begun = false
 
   // `ls` may print the heading of a folder that it then can't read, so a heading alone opens
   // nothing.
@@ -35,65 +35,65 @@ pub fn read(lines: [Str]) -> Listing {
   // On a terminal, `ls` quotes some names, and puts a space before the others in their folder.
   var is_folder_quoted = false
   for index, text in lines {
-    invariant if draft.has_ended {
-      listing.final_line(lines[..index]) is some(last) and listing.is_end_mark(last)
+    invariant if builder.has_ended {
+      final_line(lines[..index]) is some(last) and is_end_mark(last)
     }
 
     line_number = index + 1
-    if not text.is_blank() { draft.resume() }
+    if not text.is_blank() { builder.resume() }
     line = parse_line(text, may_be_spaced)
     if is_content(line) {
       if heading.take() is some(path) {
-        open_headed_folder(edit draft, path, line_number - 1)
+        open_headed_folder(edit builder, path, line_number - 1)
         is_folder_quoted = is_quoted(path)
 
         // Until now, the first heading could have been a greeting.
-        if is_folder_quoted and not has_begun { draft.report(:quoted_name(line_number - 1)) }
+        if is_folder_quoted and not has_begun { builder.report(:quoted_name(line_number - 1)) }
       } else if line is :total and not has_begun {
-        open_unnamed_top(edit draft, lines[index..], line_number)
+        open_unnamed_top(edit builder, lines[index..], line_number)
       }
 
       has_begun = true
     }
 
     if has_begun and line is :heading(path) and is_quoted(path) {
-      draft.report(:quoted_name(line_number))
+      builder.report(:quoted_name(line_number))
     }
 
     match line {
       // The end of a wrapped heading looks like a whole one.
       :heading(_) if has_begun and parse_line(lines[index - 1]) is :other | :heading(_) => {
-        draft.report(:unreadable(line_number))
-        draft.close_folder()
+        builder.report(:unreadable(line_number))
+        builder.close_folder()
         heading = none
       }
       :heading(path) => {
-        if draft.is_folder_open { draft.report(:unreadable(line_number)) }
+        if builder.is_folder_open { builder.report(:unreadable(line_number)) }
         heading = path
       }
       :quoted_entry(_) => {
-        draft.report(:quoted_name(line_number))
-        draft.empty_folder()
+        builder.report(:quoted_name(line_number))
+        builder.empty_folder()
         is_folder_quoted = true
       }
       :file(_, _) | :subfolder(_) | :special(_) if is_folder_quoted => {}
-      :file(name, size) => draft.add_file(name, size, line_number)
-      :rounded_file => draft.report(:rounded_size(line_number))
-      :subfolder(name) => draft.add_subfolder(name, line_number)
-      :special(name) => draft.add_link(name, arrow, line_number)
+      :file(name, size) => builder.add_file(name, size, line_number)
+      :rounded_file => builder.report(:rounded_size(line_number))
+      :subfolder(name) => builder.add_subfolder(name, line_number)
+      :special(name) => builder.add_link(name, arrow, line_number)
       :total => {}
-      :end_mark => draft.end()
+      :end_mark => builder.end()
       :blank => {
-        draft.close_folder()
+        builder.close_folder()
         is_folder_quoted = false
         heading = none
       }
       // A prompt or a greeting may come before the listing.
-      :other => if has_begun { draft.report_stray(line_number) }
+      :other => if has_begun { builder.report_stray(line_number) }
     }
   }
 
-  draft.finish(:no_end_mark)
+  builder.finish(:no_end_mark)
 }
 
 // Whether only `ls` would print this line.
@@ -146,39 +146,39 @@ fn is_link_quoted(text: Str) -> Bool {
 }
 
 // A quoted folder is opened too, so that it isn't also called missing. Escapes aren't worked out.
-fn open_headed_folder(edit draft: Draft, path: Str, line_number: Int) {
-  if is_quoted(path) and path.has('\\') { return draft.close_folder() }
-  draft.open_folder(unquoted(path), line_number)
+fn open_headed_folder(edit builder: Builder, path: Str, line_number: Int) {
+  if is_quoted(path) and path.has('\\') { return builder.close_folder() }
+  builder.open_folder(unquoted(path), line_number)
 }
 
 // BSD's `ls` gives the top folder no heading, and nor does a listing that lost its start. Only the
 // next heading can tell them apart, by naming one of this folder's subfolders. If it names some
 // other folder, nobody knows where these files are, so they're left out.
-fn open_unnamed_top(edit draft: Draft, lines: [Str], line_number: Int) {
+fn open_unnamed_top(edit builder: Builder, lines: [Str], line_number: Int) {
   var subfolders = List<Str>()
   for text in lines {
     line = parse_line(text)
     if line is :subfolder(name) | :quoted_entry(name) { subfolders.push(unquoted(name)) }
     if line is :heading(path) and unquoted(path).cut_last('/') is (parent, some(name)) {
       if subfolders.has(unquoted(name)) {
-        draft.open_folder(parent, line_number)
+        builder.open_folder(parent, line_number)
       } else {
-        draft.doubt_start()
+        builder.doubt_start()
       }
 
       return
     }
   }
 
-  draft.doubt_start()
-  draft.open_folder(".", line_number)
+  builder.doubt_start()
+  builder.open_folder(".", line_number)
 }
 
 fn parse_line(line: Str, may_be_spaced: Bool = false) -> Line {
-  claim if result is :end_mark { listing.is_end_mark(line) }
+  claim if result is :end_mark { is_end_mark(line) }
 
   if line.is_blank() { return :blank }
-  if listing.is_end_mark(line) { return :end_mark }
+  if is_end_mark(line) { return :end_mark }
   if starts_with_mode(line) { return parse_entry(line, may_be_spaced) else :other }
   if line.strip_suffix(":") is some(path) { return :heading(path) }
 

@@ -2,7 +2,9 @@
 // lines show wherever they were.
 import ./dates
 import ./decoding { ByteEncoding }
-import ./listing { Draft, Listing }
+import ./layout { after_padding, final_line }
+import ./listing { Listing }
+import ./listing_builder { Builder }
 import ./sizes { ByteCount }
 
 data Total { files: Int = 0, bytes: i128 = 0 }
@@ -26,56 +28,54 @@ type Line =
 
 pub fn read(lines: [Str]) -> Listing {
   // A listing is only complete if the line that gives the free space comes last.
-  claim if result.is_complete() {
-    listing.final_line(lines) is some(last) and is_last_line(last)
-  }
+  claim if result.is_complete() { final_line(lines) is some(last) and is_last_line(last) }
 
   has_short_names = may_have_short_names(lines)
-  var draft = Draft(:dir), in_folder = Total {}, in_all = Total {}
+  var builder = Builder(:dir), in_folder = Total {}, in_all = Total {}
   var has_begun = false, is_summing_up = false, has_grand_total = false
   for index, line in lines {
-    invariant if draft.has_ended {
-      listing.final_line(lines[..index]) is some(last) and is_last_line(last)
+    invariant if builder.has_ended {
+      final_line(lines[..index]) is some(last) and is_last_line(last)
     }
 
     line_number = index + 1
-    if not line.is_blank() { draft.resume() }
+    if not line.is_blank() { builder.resume() }
     match parse_line(line, has_short_names) {
       :heading(path) => {
-        if draft.is_folder_open { draft.report(:unreadable(line_number)) }
-        draft.open_folder(path, line_number)
+        if builder.is_folder_open { builder.report(:unreadable(line_number)) }
+        builder.open_folder(path, line_number)
         in_folder = Total {}
         has_begun = true
         is_summing_up = false
         has_grand_total = false
       }
       :file(name, size) => {
-        draft.add_file(name, size, line_number)
+        builder.add_file(name, size, line_number)
         in_folder.add(size)
         in_all.add(size)
       }
-      :subfolder(name) => draft.add_subfolder(name, line_number)
-      :folder_link(name) => draft.add_link(name, " [", line_number)
+      :subfolder(name) => builder.add_subfolder(name, line_number)
+      :folder_link(name) => builder.add_link(name, " [", line_number)
       :file_link(name) => {  // The totals count it as an empty file.
-        draft.add_link(name, " [", line_number)
+        builder.add_link(name, " [", line_number)
         in_folder.add(0)
         in_all.add(0)
       }
       :total(total) => {
         counted = if is_summing_up { replace(edit in_all, Total {}) } else { in_folder }
-        if total != counted { draft.report(:wrong_total(line_number)) }
-        draft.close_folder()
+        if total != counted { builder.report(:wrong_total(line_number)) }
+        builder.close_folder()
         has_grand_total = is_summing_up
       }
       :grand_total_heading => is_summing_up = true
-      :free_space => if has_grand_total { draft.end() }
+      :free_space => if has_grand_total { builder.end() }
       :filler => {}
       // A prompt or a greeting may come before the listing.
-      :other => if has_begun { draft.report_stray(line_number) }
+      :other => if has_begun { builder.report_stray(line_number) }
     }
   }
 
-  draft.finish(:cut_short)
+  builder.finish(:cut_short)
 }
 
 // Returns the encoding that a Spanish listing shows by its line about the serial number. That's the
@@ -183,7 +183,7 @@ fn parse_entry(columns: Str, has_short_names: Bool = false) -> Line? {
 }
 
 fn name_after(mark: Str, text: Str) -> Str? {
-  listing.after_padding(try text.strip_prefix(mark), mark_width - mark.size)
+  after_padding(try text.strip_prefix(mark), mark_width - mark.size)
 }
 
 // How many characters after the time a size ends.

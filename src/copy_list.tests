@@ -1,13 +1,11 @@
-import ./drive { Drive }
 import ./helpers { listing_by, ls_listing_of }
 import ./listing { Lister }
-import ./plan { Plan }
 import ./space { Room }
 import ./wanted { Wish }
 
-const heading = "# Copy from ana's drive: 2 files, 1,005 bytes\n# bytes\tfrom\tto\n"
+const sample_heading = "# Copy from ana's drive: 2 files, 1,005 bytes\n# bytes\tfrom\tto\n"
 const first_row = "1000\t./Python/guía.pdf\tPython/guía.pdf\n"
-const sample = heading + first_row + "5\tE:\\Python\\a.mp4\tPython/a (5 bytes).mp4\n"
+const sample = sample_heading + first_row + "5\tE:\\Python\\a.mp4\tPython/a (5 bytes).mp4\n"
 
 test source_names {
   "./Cursos/a.mp4"        => ["Cursos", "a.mp4"]
@@ -37,7 +35,7 @@ test "what a plan writes is read back, in any dialect and through Windows" {
   wish = Wish.parse("Python") else panic("it's a name")
   room = Room { free: 2_000_000, cluster: 1 }
   plan = Plan.of(wanted.collect([wish], drives, none), room)
-  text = reports.copy_lists(plan, drives)[0].text
+  text = lists_of(plan, drives)[0].text
 
   rows = read(each("", "\u{feff}") + text.replace("\n", each("\n", "\r\n")))
   expect rows.map(row => (row.size, row.from, row.to))
@@ -53,7 +51,7 @@ fn rows_for(listed: Str) -> List<Row> {
   drives = [Drive.read("ana", listed)]
   wish = Wish.parse("P") else panic("it's a name")
   plan = Plan.of(wanted.collect([wish], drives, none), Room { free: 1_000_000, cluster: 1 })
-  reports.copy_lists(plan, drives).flat_map(list => read(list.text))
+  lists_of(plan, drives).flat_map(list => read(list.text))
 }
 
 table Step | text: Str {
@@ -128,7 +126,7 @@ test "the rows have to add up to the heading's files and bytes" {
     largest + largest,
   )
 
-  expect read(heading + rows) fails :cut_short
+  expect read(sample_heading + rows) fails :cut_short
 }
 
 test "a row that no plan would write is refused by its number" {
@@ -158,10 +156,10 @@ test "a row that no plan would write is refused by its number" {
     "5\t./a\rb\tA/a",
   )
 
-  expect read("{heading}{first_row}{row}\n") fails :unreadable(4)
+  expect read("{sample_heading}{first_row}{row}\n") fails :unreadable(4)
 }
 
-expect read(concat([heading, "5\t./a", [0xf1], "o\tA/a\n", first_row])) fails :unreadable(3)
+expect read(concat([sample_heading, "5\t./a", [0xf1], "o\tA/a\n", first_row])) fails :unreadable(3)
 expect read(sample.replace("\tto\n", "\n")) fails :unreadable(2)
 
 test "a heading that no plan would write is refused" {

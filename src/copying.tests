@@ -7,10 +7,10 @@ import server/scenarios {
   CommandResult, check_concurrent, main_host, power_loss, remove_file, run_command, wait,
   write_file,
 }
+import ./counts { counted }
 import ./helpers { listing_by, ls_listing_of, unfinished_name }
 import ./listing { Lister }
 import ./main as drives
-import ./reports
 
 const command = "copy list.txt --from ana --to me"
 
@@ -21,8 +21,8 @@ type Held = (Text, Text)
 type Line = (Int, Text, Text)
 
 fn list_of(lines: [Line]) -> Text {
-  total = reports.counted(lines.sum(line => line.0), "byte")
-  "# Copy from ana's drive: {reports.counted(lines.size, "file")}, {total}\n# bytes\tfrom\tto\n"
+  total = counted(lines.sum(line => line.0), "byte")
+  "# Copy from ana's drive: {counted(lines.size, "file")}, {total}\n# bytes\tfrom\tto\n"
     + lines.map(((size, from, to)) => "{size}\t{from}\t{to}\n").join("")
 }
 

@@ -1,6 +1,6 @@
 // What one listing says about one drive, whichever dialect it was written in.
 import ./discarded { is_discarded, is_held }
-import ./paths { Separator, names_along, separator_in }
+import ./paths { Separator }
 import ./sizes { ByteCount }
 
 pub data File { name: Text, size: ByteCount }
@@ -68,11 +68,6 @@ pub fn Folder.path_of(self, name: Str) -> Text {
   "{@path.trim_suffix(@separator.text)}{@separator.text}{name}"
 }
 
-// What its names are counted from: whether that's `/`, and how many times `..` leads up first.
-fn Folder.origin(self) -> (Bool, Int) {
-  (@path_of("").starts_with("/"), @path.split_text(@separator.text).count(name => name == ".."))
-}
-
 // A reason to think that the drive may hold files that its listing doesn't show.
 pub type Flaw =
   | unknown_dialect
@@ -137,28 +132,6 @@ fn Folder.paths_after(self, start: Str) -> List<Text> {
   }
 
   @files.map(file => start + file.name) + @links.map(link => start + link)
-}
-
-// How many names lead to the deepest folder that holds the whole listing.
-pub fn Listing.base_depth(self) -> Size {
-  first = @folders.first() else return 0
-  var shared: [Text] = first.names
-  for folder in @folders {
-    if folder.origin() != first.origin() { return 0 }
-    while not folder.names.starts_with(shared) { shared = shared[..shared.size - 1] }
-  }
-
-  shared.size
-}
-
-// How a copy list gives the path of a listed file. One from `/` or `..` only leads to the file on
-// the lender's own computer, so it starts at the folder that holds the whole listing instead.
-pub fn path_to_follow(path: Str, base_depth: Size) -> Text {
-  separator = separator_in(path)
-  if not path.starts_with("/") and not path.split_text(separator.text).has("..") { return path }
-
-  names = names_along(path, separator) else panic("a listed path can be read")
-  "./" + names[base_depth..].join("/")
 }
 
 // Some folder is listed, and each is within a listed one that is the top of the drive.

@@ -6,7 +6,7 @@ import io
 import printf
 import system
 import unicode
-import ./copy_list
+import ./copy_list { CopyList }
 import ./copying { Copier }
 import ./unfinished { UnfinishedNames }
 import ./drive { Drive }
@@ -119,7 +119,7 @@ fn make_plan(listings: [cli.File], options: PlanOptions) -> u8 {
 
   plan = Plan.of(collection, room)
   if options.out is some(folder) {
-    save_copy_lists(reports.copy_lists(plan, drives), folder.path())
+    save_copy_lists(copy_list.lists_of(plan, drives), folder.path())
   }
 
   print(reports.plan_summary(plan, room.free, drives))
@@ -142,7 +142,7 @@ fn room_of(options: PlanOptions) -> Room {
 
 // The folder has to be new or empty, and appears whole or not at all. Lists from two plans could
 // exceed the free space together, and a list could replace the listing that has the same name.
-fn save_copy_lists(lists: [reports.CopyList], folder: Path) {
+fn save_copy_lists(lists: [CopyList], folder: Path) {
   options = system.TreeOptions {
     max_total_bytes: Size.largest(),
     mode: 0o666,

@@ -3,11 +3,11 @@ import io
 import text_search
 import unicode
 import ./catalog { Catalog, Presence, Source, Version }
-import ./copy_list { Row }
+import ./copy_list { Row, amount }
 import ./copying { Verdict }
+import ./counts { counted, grouped }
 import ./drive { Drive }
-import ./listing { path_to_follow }
-import ./plan { Outcome, Plan, Transfer }
+import ./plan { Outcome, Plan }
 
 // A damaged listing can have a flaw on every line, and the first few show what's wrong.
 const flaws_shown = 3
@@ -141,53 +141,6 @@ fn folder_outcome(outcome: Outcome, drives: [Drive]) -> Text {
   text + and_more(left_out.size - left_out_shown)
 }
 
-pub data CopyList { member: Text, text: Text }
-
-pub fn copy_lists(plan: Plan, drives: [Drive]) -> List<CopyList> {
-  // Each lender's list has a heading, a row for each file of their share, and nothing else.
-  claim result.size == plan.shares().size
-  claim every at, share in plan.shares() {
-    drives.get(share.drive) is some(drive)
-      and result[at].member == drive.member
-      and result[at].text.bytes
-        == heading(drive.member, share.transfers).bytes
-          + rows(share.transfers, drive.listing.base_depth())
-  }
-
-  plan.shares().map(share => copy_list(drives[share.drive], share.transfers))
-}
-
-// The columns are separated by tabs, so that a person or a script can follow them.
-pub spec fn rows(transfers: [Transfer], base_depth: Size) -> [u8] {
-  transfers.flat_map(each => {
-    "{each.source.size}\t{path_to_follow(each.source.path, base_depth)}\t{each.destination}\n".bytes
-  })
-}
-
-fn copy_list(drive: Drive, transfers: [Transfer]) -> CopyList {
-  claim result.member == drive.member
-  claim result.text.bytes
-    == heading(drive.member, transfers).bytes + rows(transfers, drive.listing.base_depth())
-
-  base_depth = drive.listing.base_depth()
-  var text = heading(drive.member, transfers)
-  for transfer in transfers {
-    from = path_to_follow(transfer.source.path, base_depth)
-    text.add("{transfer.source.size}\t{from}\t{transfer.destination}\n")
-  }
-
-  CopyList { member: drive.member, text }
-}
-
-fn heading(member: Str, transfers: [Transfer]) -> Text {
-  "# Copy from {member}'s drive: {amount(transfers)}\n# bytes\tfrom\tto\n"
-}
-
-fn amount(transfers: [Transfer]) -> Text {
-  total = transfers.sum(transfer => i128(transfer.source.size))
-  "{counted(transfers.size, "file")}, {bytes(total)}"
-}
-
 // A file that's already there gets no line, so that a second run shows only what's left.
 pub fn row_line(row: Row, verdict: Verdict) -> Text? {
   match verdict {
@@ -209,9 +162,3 @@ fn and_more(count: Int) -> Text {
 }
 
 fn bytes(count: i128) -> Text { counted(count, "byte") }
-
-pub fn counted(count: i128, noun: Str) -> Text {
-  if count == 1 { "1 {noun}" } else { "{grouped(count)} {noun}s" }
-}
-
-fn grouped(number: i128) -> Text { number.text().with_commas() }

@@ -9,7 +9,7 @@ import ./sizes { ByteCount }
 type Line =
   | heading(path: Str)
   | total
-  | file(name: Str, size: ByteCount)
+  | file(entry: Entry, size: ByteCount)
   | rounded_file
   | subfolder(name: Str)
   | special(name: Str)       // A link, a device, a pipe or a socket, which holds nothing to copy.
@@ -41,7 +41,7 @@ pub fn read(lines: [Str]) -> Listing {
 
     line_number = index + 1
     if not text.is_blank() { builder.resume() }
-    line = parse_line(text, may_be_spaced)
+    line = if may_be_spaced { with_spaced_size(parse_line(text)) } else { parse_line(text) }
     if is_content(line) {
       if heading.take() is some(path) {
         open_headed_folder(edit builder, path, line_number - 1)
@@ -77,7 +77,7 @@ pub fn read(lines: [Str]) -> Listing {
         is_folder_quoted = true
       }
       :file(_, _) | :subfolder(_) | :special(_) if is_folder_quoted => {}
-      :file(name, size) => builder.add_file(name, size, line_number)
+      :file(entry, size) => builder.add_file(entry.name, size, line_number)
       :rounded_file => builder.report(:rounded_size(line_number))
       :subfolder(name) => builder.add_subfolder(name, line_number)
       :special(name) => builder.add_link(name, arrow, line_number)
@@ -174,12 +174,13 @@ fn open_unnamed_top(edit builder: Builder, lines: [Str], line_number: Int) {
   builder.open_folder(".", line_number)
 }
 
-fn parse_line(line: Str, may_be_spaced: Bool = false) -> Line {
+// Reads a line by itself, which is enough to tell its kind. A file's size is taken to be one word.
+fn parse_line(line: Str) -> Line {
   claim if result is :end_mark { is_end_mark(line) }
 
   if line.is_blank() { return :blank }
   if is_end_mark(line) { return :end_mark }
-  if starts_with_mode(line) { return parse_entry(line, may_be_spaced) else :other }
+  if starts_with_mode(line) { return parse_entry(line) else :other }
   if line.strip_suffix(":") is some(path) { return :heading(path) }
 
   blocks = line.strip_prefix("total ") else return :other
@@ -195,7 +196,7 @@ fn starts_with_mode(line: Str) -> Bool {
   10 <= word.size <= 11 and kinds.has(word[0]) and word.bytes[1..10].all(c => permissions.has(c))
 }
 
-fn parse_entry(line: Str, may_be_spaced: Bool) -> Line? {
+fn parse_entry(line: Str) -> Line? {
   entry = try split_entry(line)
   has_quotes = if line[0] == 'l' { is_link_quoted(entry.name) } else { is_quoted(entry.name) }
   if has_quotes { return :quoted_entry(entry.name) }
@@ -203,7 +204,7 @@ fn parse_entry(line: Str, may_be_spaced: Bool) -> Line? {
   if line[0] != '-' { return :special(entry.name) }
 
   size = sizes.parse_exact(entry.size) else return :rounded_file
-  :file(entry.name, if may_be_spaced { try spaced_size(entry) } else { size })
+  :file(entry, size)
 }
 
 // `owners` are the words between the number of links and `size`, which is the word before the date.
@@ -230,6 +231,14 @@ fn may_group_by_spaces(lines: [Str]) -> Bool {
   not lines.any(
     line => starts_with_mode(line) and split_entry(line) is some(entry) and entry.size.size > 3
   )
+}
+
+// Corrects a line of a listing whose digits may be grouped by spaces.
+fn with_spaced_size(take line: Line) -> Line {
+  match take line {
+    :file(entry, _) => if spaced_size(entry) is some(size) { :file(entry, size) } else { :other }
+    unchanged => unchanged
+  }
 }
 
 // Reads a size such as `1 234 567`, whose first groups were taken for owners. It gives up if the

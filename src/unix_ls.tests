@@ -25,7 +25,8 @@ test "a GNU listing, with a greeting, a link and misleading names" {
 test "the size is found whatever the owner and date look like" {
   owner = each("ana users", "1000 1000", "mar mar", "ana", "", "ana domain users", "10 15")
   date = each("Mar 15 14:30", "15 mar  2024", "dic. 5 2019", "2024-03-15 14:30")
-  expect parse_line("-rw-r--r--+ 1 {owner} 15 {date} 20 may 2020 x") is :file("20 may 2020 x", 15)
+  expect parse_line("-rw-r--r--+ 1 {owner} 15 {date} 20 may 2020 x") is :file(entry, 15)
+    and entry.name == "20 may 2020 x"
 }
 
 test "a BSD listing's top folder is named by the heading after it" {
@@ -178,7 +179,7 @@ test "each quoted line is a flaw, and costs the files of just its own folder" (
 }
 
 fn is_read_as_quoted(mode: Str, size: Str, name: Str) -> Bool {
-  parse_line("{mode}rw-r--r-- 1 a {size} Mar 15 14:30 {name}", true) is :quoted_entry(_)
+  with_spaced_size(parse_line("{mode}rw-r--r-- 1 a {size} Mar 15 14:30 {name}")) is :quoted_entry(_)
 }
 
 test is_read_as_quoted {

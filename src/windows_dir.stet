@@ -33,14 +33,15 @@ pub fn read(lines: [Str]) -> Listing {
   has_short_names = may_have_short_names(lines)
   var builder = Builder(:dir), in_folder = Total {}, in_all = Total {}
   var has_begun = false, is_summing_up = false, has_grand_total = false
-  for index, line in lines {
+  for index, text in lines {
     invariant if builder.has_ended {
       final_line(lines[..index]) is some(last) and is_last_line(last)
     }
 
     line_number = index + 1
-    if not line.is_blank() { builder.resume() }
-    match parse_line(line, has_short_names) {
+    if not text.is_blank() { builder.resume() }
+    line = if has_short_names { with_short_name(parse_line(text)) } else { parse_line(text) }
+    match line {
       :heading(path) => {
         if builder.is_folder_open { builder.report(:unreadable(line_number)) }
         builder.open_folder(path, line_number)
@@ -108,13 +109,12 @@ const filler_starts: List<Text> = [
   "El número de serie",
 ]
 
-fn parse_line(line: Str, has_short_names: Bool = false) -> Line {
+// Reads a line by itself, so any spaces before a name are taken to be part of it.
+fn parse_line(line: Str) -> Line {
   claim if result is :free_space { is_last_line(line) and not line.is_blank() }
 
   if line.is_blank() { return :filler }
-  if dates.after_windows_date(line) is some(rest) {
-    return parse_entry(rest, has_short_names) else :other
-  }
+  if dates.after_windows_date(line) is some(rest) { return parse_entry(rest) else :other }
 
   text = line.trim_start()
   heading = text.strip_prefix("Directory of ") else text.strip_prefix("Directorio de ")
@@ -163,22 +163,29 @@ fn starts_with_short_name(text: Str) -> Bool {
   not column.trim_end().has(' ') and text[column.size..].starts_with(" ")
 }
 
+// Corrects a line of a listing that may have that column. Spaces before a name may then be a blank
+// short name, so a file's can't be trusted. A folder's name is given again by its heading.
+fn with_short_name(line: Line) -> Line {
+  match line {
+    :subfolder(name) => :subfolder(name.trim_start())
+    :file(name, _) if name.starts_with(" ") => :other
+    else => line
+  }
+}
+
 // How many characters after the start of a mark such as `<DIR>` the next column starts.
 const mark_width = 15
 
 // Reads what follows an entry's date.
-fn parse_entry(columns: Str, has_short_names: Bool = false) -> Line? {
+fn parse_entry(columns: Str) -> Line? {
   text = columns.trim_start()
-  if name_after("<DIR> ", text) is some(name) {
-    return :subfolder(if has_short_names { name.trim_start() } else { name })
-  }
+  if name_after("<DIR> ", text) is some(name) { return :subfolder(name) }
 
   if name_after("<SYMLINK> ", text) is some(name) { return :file_link(name) }
   folder_link = name_after("<SYMLINKD> ", text) else name_after("<JUNCTION> ", text)
   if folder_link is some(name) { return :folder_link(name) }
 
   (size, name) = try (split_at_column(columns) else split_at_space(text))
-  if has_short_names and name.starts_with(" ") { return none }
   :file(name, size)
 }
 

@@ -71,7 +71,9 @@ test "an entry out of its columns is only read if its size is certain" {
   expect parse_entry(" 1.234 my notes.txt") is some(:file("my notes.txt", 1_234))
   expect parse_entry(" 12 01 intro.mp4") is some(:file("01 intro.mp4", 12))
   expect parse_entry(" 1 234 notes.txt") is none
-  expect parse_entry("             1,234              notes.txt", has_short_names: true) is none
+  expect with_short_name(
+    parse_line("03/15/2024  02:30 PM             1,234              notes.txt")
+  ) is :other
 }
 
 test "the blank short names of dir /x aren't taken for spaces in the names" {

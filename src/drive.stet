@@ -1,45 +1,28 @@
 // A member's drive, as known from the bytes of its listing.
-import ./decoding { ByteEncoding, Encoding }
+import ./decoding { Encoding }
+import ./dialect { Dialect, detect }
+import ./encoding_choice
 import ./layout { final_line, is_end_mark }
 import ./listing { Listing }
 import ./powershell
 import ./unix_ls
 import ./windows_dir
 
-pub table Dialect    | label: Str {
-  dir_english        | "dir, English"
-  dir_spanish        | "dir, Spanish"
-  powershell_english | "PowerShell, English"
-  powershell_spanish | "PowerShell, Spanish"
-  ls                 | "ls"
-  unknown            | "unknown"
-}
-
 pub data Drive { member: Text, dialect: Dialect, encoding: Encoding, listing: Listing }
 
+// Only the dialect tells which lines can show the encoding, and it can't be found without decoding.
+// So the listing is read by a guess, which leaves enough intact for that, and is read again if its
+// own lines then show that the guess was wrong.
 pub fn Drive.read(member: Str, bytes: [u8]) -> Drive {
-  (guess, text) = decoding.decode(bytes)
-  drive = Drive.of_text(member, guess, text)
-  shown = shown_encoding(drive, bytes) else return drive
-  if shown == guess {
-    drive
-  } else {
-    Drive.of_text(member, shown, decoding.decode_as(shown, bytes))
-  }
+  guess = encoding_choice.guess(bytes)
+  drive = Drive.read_as(guess, member, bytes)
+  encoding = encoding_choice.settle(guess, drive.dialect, bytes)
+  if encoding == guess { drive } else { Drive.read_as(encoding, member, bytes) }
 }
 
-fn Drive.of_text(member: Str, encoding: Encoding, text: Str) -> Drive {
-  (dialect, listing) = read_text(text)
+fn Drive.read_as(encoding: Encoding, member: Str, bytes: [u8]) -> Drive {
+  (dialect, listing) = read_text(decoding.decode(encoding, bytes))
   Drive { member, dialect, encoding, listing }
-}
-
-// A sign in the listing itself outranks the guess that the drive was read by.
-fn shown_encoding(guessed: Drive, bytes: [u8]) -> ByteEncoding? {
-  match guessed.dialect {
-    :dir_english | :dir_spanish => windows_dir.shown_encoding(bytes)
-    :ls if guessed.encoding is :cp850 | :windows_1252 and unix_ls.has_utf8_name(bytes) => :utf8
-    else => none
-  }
 }
 
 fn read_text(text: Str) -> (Dialect, Listing) {
@@ -71,19 +54,4 @@ fn read_text(text: Str) -> (Dialect, Listing) {
 fn is_cut_mid_line(text: Str) -> Bool {
   last_line = text.cut_last('\n').1 else text
   not last_line.is_empty() and not windows_dir.is_last_line(last_line)
-}
-
-// The first line that belongs to only one dialect decides.
-fn detect(lines: [Str]) -> Dialect {
-  for line in lines {
-    text = line.trim_start()
-    if unix_ls.is_typical(line) { return :ls }
-    if text.ends_with(":") { continue }  // It may be the heading of a folder in `ls`.
-    if text.starts_with("Directory of ") { return :dir_english }
-    if text.starts_with("Directorio de ") { return :dir_spanish }
-    if text.starts_with("Directory: ") { return :powershell_english }
-    if text.starts_with("Directorio: ") { return :powershell_spanish }
-  }
-
-  :unknown
 }

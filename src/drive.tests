@@ -6,6 +6,8 @@ const beto: [u8] = embed "../examples/club/beto.txt"
 const carla: [u8] = embed "../examples/club/carla.txt"
 const dani: [u8] = embed "../examples/club/dani.txt"
 
+fn text_of(bytes: [u8]) -> Text { decoding.decode(encoding_choice.guess(bytes), bytes) }
+
 fn summary(bytes: [u8]) -> (Dialect, Encoding, Int, List<listing.Flaw>) {
   drive = Drive.read("member", bytes)
   (drive.dialect, drive.encoding, files_of(drive.listing).size, drive.listing.flaws)
@@ -36,7 +38,7 @@ test "a listing that's cut at any byte is incomplete, and invents no file" {
 expect Drive.read("ana", ana[..ana.size - 2]).listing.is_complete()
 
 test "a whole listing doesn't vouch for a second one that was cut" {
-  whole = decoding.decode(each(ana, beto, carla)).1
+  whole = text_of(each(ana, beto, carla))
   lines = whole.lines()
   var second = ""
   for line in lines[..lines.size - 1] {
@@ -51,7 +53,7 @@ test "a whole listing doesn't vouch for a second one that was cut" {
 expect summary(".:\ntotal 0\nEND\n.:\n") == (:ls, :utf8, 0, [:no_end_mark])
 
 test "a listing that lost its first lines is only complete if it lost no file" {
-  text = decoding.decode(each(ana, beto, carla)).1
+  text = text_of(each(ana, beto, carla))
   whole = read_text(text).1
   lines = text.lines()
   for lost in 1..lines.size {
@@ -61,7 +63,7 @@ test "a listing that lost its first lines is only complete if it lost no file" {
 }
 
 test "a listing that was cut isn't made whole by another drive's" {
-  text = decoding.decode(carla).1
+  text = text_of(carla)
   first_folder = text.lines()[..9].join("\n") + "\n"
   expect not read_text(first_folder + text.replace("G:", each("G:", "H:"))).1.is_complete()
 }
@@ -108,7 +110,7 @@ test "a path is listed as it is on the drive, or else the listing is incomplete"
 }
 
 test "a listing from cmd /u is UTF-16 with no mark at its start" {
-  bytes = decoding.decode(ana).1.char_list().flat_map(c => u16(Int(c)).le_bytes().map(byte => byte))
+  bytes = text_of(ana).char_list().flat_map(c => u16(Int(c)).le_bytes().map(byte => byte))
   expect summary(bytes) == (:dir_spanish, :utf16, 5, [])
 }
 
@@ -222,7 +224,7 @@ test "one name in UTF-8 has all of an ls listing read so, and each bad name repo
     expect drive.encoding == :utf8
     expect files_of(drive.listing) == files and drive.listing.flaws == flaws
   } else {
-    expect drive.encoding == decoding.decode(bytes).0
+    expect drive.encoding == encoding_choice.guess(bytes)
   }
 }
 

@@ -23,25 +23,9 @@ fn is_content(line: Line) -> Bool {
 // Whether only `ls` would print this line.
 pub fn is_typical(line: Str) -> Bool { is_content(parse_line(line)) }
 
-// Whether any name is well-formed UTF-8 beyond ASCII. A greeting, an owner and a link's target
-// aren't names.
-pub fn has_utf8_name(bytes: [u8]) -> Bool {
-  lines = bytes.lines()
-  for at, line in lines {
-    if not decoding.has_utf8_character(line) { continue }
-
-    text = line.utf8_lossy()
-    for name in names_in(text, next: lines.get(at + 1) else []) {
-      is_well_formed = line.utf8() is not none or not name.contains(lost_character)
-      if is_well_formed and not name.is_ascii() { return true }
-    }
-  }
-
-  false
-}
-
-// Only the line after a heading tells it from a greeting.
-fn names_in(line: Str, next: [u8]) -> List<Str> {
+// The names of the files and folders that a line gives. An owner or a link's target isn't one, and
+// only the line after a heading tells it from a greeting.
+pub fn names_in(line: Str, next: [u8]) -> List<Str> {
   if starts_with_mode(line) {
     entry = split_entry(line) else return []
     return [if line[0] == 'l' { entry.name.cut_text(arrow).0 } else { entry.name }]

@@ -2,7 +2,6 @@
 part ls_lines, ls_quotes
 
 import ./dates
-import ./decoding { lost_character }
 import ./layout { final_line, is_end_mark }
 import ./listing { Listing }
 import ./listing_builder { Builder }

@@ -1,7 +1,6 @@
 // Reads the output of `dir /s`. It gives a total for each folder and for the whole listing, so lost
 // lines show wherever they were.
 import ./dates
-import ./decoding { ByteEncoding }
 import ./layout { after_padding, final_line }
 import ./listing { Listing }
 import ./listing_builder { Builder }
@@ -77,29 +76,6 @@ pub fn read(lines: [Str]) -> Listing {
   }
 
   builder.finish(:cut_short)
-}
-
-// Returns the encoding that a Spanish listing shows by its line about the serial number. That's the
-// one just before a heading, since a greeting may have the same words.
-pub fn shown_encoding(bytes: [u8]) -> ByteEncoding? {
-  var previous: [u8] = []
-  for line in bytes.split('\n') {
-    text = line.trim()
-    if text.starts_with("Directorio de ") and encoding_of_serial(previous) is some(encoding) {
-      return encoding
-    }
-
-    if not text.is_empty() { previous = text }
-  }
-
-  none
-}
-
-fn encoding_of_serial(line: [u8]) -> ByteEncoding? {
-  encodings: [ByteEncoding] = [:utf8, :cp850, :windows_1252]
-  encodings.first_where(encoding => {
-    decoding.decode_as(encoding, line).starts_with("El número de serie del volumen")
-  })
 }
 
 const filler_starts: List<Text> = [

@@ -1,3 +1,19 @@
+fn guessed_text(bytes: [u8]) -> (Encoding, Text) { (guess(bytes), decode(guess(bytes), bytes)) }
+
+test guessed_text {
+  ""                                  => (:utf8, "")
+  "año"                               => (:utf8, "año")
+  [0xef, 0xbb, 0xbf, 'a']             => (:utf8, "a")
+  [0xff, 0xfe, 'a', 0, 0xf1, 0]       => (:utf16, "añ")
+  [0xfe, 0xff, 0, 'a', 0x20, 0xac]    => (:utf16, "a€")
+  ['a', 0, 0xf1, 0]                   => (:utf16, "añ")
+  ['a', 0, 0xf1]                      => (:utf16, "a\u{fffd}")
+  ['a', 0xa4, 'o', 0xa0, 0xe0, 0xff]  => (:cp850, "añoáÓ\u{a0}")
+  ['a', 0xf1, 'o', 0xe9, 0x80, '.']   => (:windows_1252, "añoé€.")
+  [0xc3, 0xb1, '\n', 0xf1, 'o', '\n'] => (:utf8, "ñ\n\u{fffd}o\n")
+  ['a', 0xc3]                         => (:utf8, "a\u{fffd}")
+}
+
 // Some words give no sign, since their bytes are Spanish in CP850 too: éxito is Úxito there.
 table Word      | text: Str                            | shows_windows_1252: Bool {
   capitals      | "MÚSICA"                             | true
@@ -25,8 +41,8 @@ test "Spanish text is read back from either code page, however often a word is r
   repeats: List<(Word, u8)>,
 ) {
   text = repeats.map(((word, count)) => "{word.text}\n".repeat(1 + count % 20)).join("")
-  expect decode(encoded(text, from_cp850)).1 == text
+  expect guessed_text(encoded(text, from_cp850)).1 == text
   if repeats.any(((word, _)) => word.shows_windows_1252) {
-    expect decode(encoded(text, from_windows_1252)).1 == text
+    expect guessed_text(encoded(text, from_windows_1252)).1 == text
   }
 }

@@ -1,5 +1,5 @@
 // Who holds what. Files are copies if they have the same size, and the same key from naming.stet.
-import ./discarded { is_held }
+import ./discarded { held_files, is_held }
 import ./drive { Drive }
 import ./listing { Listing }
 import ./naming { disk_key }
@@ -100,7 +100,7 @@ pub fn Catalog.of(drives: [Drive]) -> Catalog {
   var catalog = Catalog()
   for index, drive in drives {
     for folder in drive.listing.folders {
-      for file in folder.held_files() {
+      for file in held_files(folder) {
         source = Source { drive: index, path: folder.path_of(file.name), size: file.size }
         catalog.add(disk_key(file.name), file.name, source)
       }

@@ -1,5 +1,4 @@
 // What one listing says about one drive, whichever dialect it was written in.
-import ./discarded { is_discarded, is_held }
 import ./paths { Separator }
 import ./sizes { ByteCount }
 
@@ -47,21 +46,6 @@ pub fn Folder.is_within(self, outer: Folder) -> Bool {
   claim result == outer.names.is_prefix_of(@names)
 
   @names.first_items(outer.names.size) == outer.names
-}
-
-// Its files, less any that nobody holds though they're listed.
-pub fn Folder.held_files(self) -> List<read File> {
-  claim every file in result { @files.has(file) and is_held(@names, file.name) }
-  claim every file in @files {
-    if is_held(@names, file.name) { result.has(file) }
-  }
-
-  var held = List<read File>()
-  for file in @files {
-    if not is_discarded(@names, file.name) { held.push(file) }
-  }
-
-  held
 }
 
 pub fn Folder.path_of(self, name: Str) -> Text {

@@ -78,7 +78,7 @@ fn Survey.add_lender(edit self, lender: Holdings, drive: Size) {
     matches = matches_of(folder, lender.wishes)
     if matches.is_empty() { continue }
     spec before = self
-    files = folder.held_files()
+    files = held_files(folder)
     for done, file in files {
       invariant @extends(before)
       invariant every earlier in files[..done] { @covers_file(lender, folder, earlier) }
@@ -139,7 +139,7 @@ fn Survey.add_own(edit self, mine: Holdings) {
     for found in matches_of(folder, mine.wishes) {
       invariant @only_owns(mine)
 
-      for file in folder.held_files() {
+      for file in held_files(folder) {
         invariant @only_owns(mine)
 
         @add_own_file(found, mine.known(folder, file))

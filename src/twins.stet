@@ -22,7 +22,7 @@ fn Twins.of(folders: [Folder], wishes: [Wish]) -> Twins {
   for positions in merged_folders(folders, wishes) {
     var entries = List<Entry>()
     for at in positions {
-      for file in folders[at].held_files() { entries.push(Entry { folder: folders[at], file }) }
+      for file in held_files(folders[at]) { entries.push(Entry { folder: folders[at], file }) }
     }
 
     for _, same_size in entries.group_by(entry => entry.file.size) {

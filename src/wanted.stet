@@ -5,7 +5,7 @@ part holdings, placing, survey, twins
 
 import ./catalog { Catalog, FileId, Source, Version }
 import ./destinations { Destinations, is_clear_of, is_reachable, new_names_fit }
-import ./discarded { is_held, is_in_trash }
+import ./discarded { held_files, is_held, is_in_trash }
 import ./drive { Drive }
 import ./listing { File, Folder, Listing }
 import ./naming { fits_fat, path_key, plan_file_key, plan_folder_key }

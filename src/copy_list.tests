@@ -1,7 +1,7 @@
-import ./helpers { listing_by, ls_listing_of }
+import ./helpers { listing_by, ls_listing_of, wishes_of }
 import ./listing { Lister }
 import ./space { Room }
-import ./wanted { Wish }
+import ./wanted
 
 const sample_heading = "# Copy from ana's drive: 2 files, 1,005 bytes\n# bytes\tfrom\tto\n"
 const first_row = "1000\t./Python/guía.pdf\tPython/guía.pdf\n"
@@ -32,9 +32,8 @@ test "what a plan writes is read back, in any dialect and through Windows" {
   files: List<(Text, Int)> = [("Cursos/Python/ guía.pdf", 1_234_567), ("Cursos/Python/t 1/#", 0)]
   member = each("ana", "ana's drive: 1 file, 1 byte")
   drives = [Drive.read(member, listing_by(each(Lister.all), files))]
-  wish = Wish.parse("Python") else panic("it's a name")
   room = Room { free: 2_000_000, cluster: 1 }
-  plan = Plan.of(wanted.collect([wish], drives, none), room)
+  plan = Plan.of(wanted.collect(wishes_of(["Python"]), drives, none), room)
   text = lists_of(plan, drives)[0].text
 
   rows = read(each("", "\u{feff}") + text.replace("\n", each("\n", "\r\n")))
@@ -49,8 +48,8 @@ test "what a plan writes is read back, in any dialect and through Windows" {
 // The rows of the list that a plan for all of P writes, as `copy` reads them.
 fn rows_for(listed: Str) -> List<Row> {
   drives = [Drive.read("ana", listed)]
-  wish = Wish.parse("P") else panic("it's a name")
-  plan = Plan.of(wanted.collect([wish], drives, none), Room { free: 1_000_000, cluster: 1 })
+  room = Room { free: 1_000_000, cluster: 1 }
+  plan = Plan.of(wanted.collect(wishes_of(["P"]), drives, none), room)
   lists_of(plan, drives).flat_map(list => read(list.text))
 }
 

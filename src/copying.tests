@@ -7,6 +7,7 @@ import server/scenarios {
   CommandResult, check_concurrent, main_host, power_loss, remove_file, run_command, wait,
   write_file,
 }
+import ./command_helpers { one_drive_plan, refused }
 import ./counts { counted }
 import ./helpers { listing_by, ls_listing_of, unfinished_name }
 import ./listing { Lister }
@@ -243,10 +244,6 @@ test "no link is followed below either top, though a top may be one" with scenar
   })
 }
 
-fn refused(message: Str) -> CommandResult {
-  CommandResult { exit_code: 2, stderr: "drives: {message}\n" }
-}
-
 test "nothing is copied from a damaged list, or without two folders" with scenarios {
   lent: List<Held> = [("Python/a.mp4", "aaaaa"), ("Python/b.mp4", "bbbb")]
   list = list_for(lent)
@@ -466,7 +463,7 @@ fn spelled_on(files: [Held], path: Str) -> Text {
   spelled.trim_suffix("/")
 }
 
-// The ticket's five steps, and rule 8. Returns the row's line, which may be empty.
+// Follows a row as README.md's table says, and keeps rule 8. Returns its line, which may be empty.
 fn follow_slowly(line: Line, lent: [Held], edit own: List<Held>) -> Text {
   (size, from, to) = line
   target = spelled_on(own, to)
@@ -545,14 +542,7 @@ test "files are copied under names that FAT can hold, and aren't fetched again" 
     ("C++_ básico/Tema 2_ listas/a_b_c_d_e_f_g_h.txt", "bbb"),
     ("C++_ básico/Tema 2_ listas/aux.c", "cccc"),
   ]
-  planned = """
-    Borrow 1 drive:
-      ana: 3 files, 12 bytes
-    The copies take up 12 bytes of the 1,000,000 that are free.
-
-    C++: básico: 0 already yours, 3 to copy
-
-    """
+  planned = one_drive_plan("ana: 3 files, 12 bytes", "C++: básico: 0 already yours, 3 to copy")
   check_whole_job("C++: básico", lent, [("notas.txt", "n")], planned, made, owned: 3)
 }
 
@@ -577,14 +567,7 @@ test "on a Linux drive, my files and folders still count under their original na
     ("Python/Tema 2: listas/b_ dos.txt", "bbb"),
     ("Python/Tema 3_ mapas/c.txt", "cccc"),
   ]
-  planned = """
-    Borrow 1 drive:
-      ana: 2 files, 7 bytes
-    The copies take up 7 bytes of the 1,000,000 that are free.
-
-    Python: 1 already yours, 2 to copy
-
-    """
+  planned = one_drive_plan("ana: 2 files, 7 bytes", "Python: 1 already yours, 2 to copy")
   check_whole_job("Python", own + lacked, own, planned, made, owned: 3)
 }
 
@@ -642,14 +625,7 @@ test "lists from listings of ../ana and /media/beto are followed from the drives
 }
 
 test "a lender's folder .Trash. isn't copied into my trash" with scenarios {
-  planned = """
-    Borrow 1 drive:
-      ana: 1 file, 1 byte
-    The copies take up 1 byte of the 1,000,000 that are free.
-
-    P: 0 already yours, 1 to copy
-
-    """
+  planned = one_drive_plan("ana: 1 file, 1 byte", "P: 0 already yours, 1 to copy")
   own: Held = (each("P/.Trash/old", "notas.txt"), "n")
   check_whole_job(
     "P",
@@ -684,14 +660,7 @@ test "twins are all copied, and aren't fetched again" with scenarios {
     ("P/T_1/n (twin 1).txt", "eee"),
     ("P/T_1/n (twin 2).txt", "fff"),
   ]
-  planned = """
-    Borrow 1 drive:
-      ana: 8 files, 25 bytes
-    The copies take up 25 bytes of the 1,000,000 that are free.
-
-    P: 0 already yours, 8 to copy
-
-    """
+  planned = one_drive_plan("ana: 8 files, 25 bytes", "P: 0 already yours, 8 to copy")
   check_whole_job("P", with_twins, [("notas.txt", "n")], planned, made, owned: 8)
 }
 
@@ -710,14 +679,7 @@ test "my own twins count once each, and stand for a lone file too" with scenario
     ("P/Makefile (twin 1)", "cc"),
     ("P/makefile (twin 2)", "dd"),
   ]
-  planned = """
-    Borrow 1 drive:
-      ana: 3 files, 9 bytes
-    The copies take up 9 bytes of the 1,000,000 that are free.
-
-    P: 7 already yours, 3 to copy
-
-    """
+  planned = one_drive_plan("ana: 3 files, 9 bytes", "P: 7 already yours, 3 to copy")
   check_whole_job("P", with_twins, own, planned, made, owned: 10)
 }
 
@@ -741,14 +703,7 @@ test "twins of twins, twins of another size and a folder that gives way share on
     ("P/N (twin 1) (3 bytes)", "fff"),
     ("P/n (twin 2) (3 bytes)", "eee"),
   ]
-  planned = """
-    Borrow 1 drive:
-      ana: 6 files, 23 bytes
-    The copies take up 23 bytes of the 1,000,000 that are free.
-
-    P: 3 already yours, 6 to copy
-
-    """
+  planned = one_drive_plan("ana: 6 files, 23 bytes", "P: 3 already yours, 6 to copy")
   check_whole_job("P", lent, own, planned, made, owned: 9)
 }
 

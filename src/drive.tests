@@ -110,7 +110,7 @@ test "a path is listed as it is on the drive, or else the listing is incomplete"
 }
 
 test "a listing from cmd /u is UTF-16 with no mark at its start" {
-  bytes = text_of(ana).char_list().flat_map(c => u16(Int(c)).le_bytes().map(byte => byte))
+  bytes = bytes_in(:utf16, text_of(ana))
   expect summary(bytes) == (:dir_spanish, :utf16, 5, [])
 }
 

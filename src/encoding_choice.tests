@@ -1,3 +1,5 @@
+import ./helpers { bytes_in }
+
 fn guessed_text(bytes: [u8]) -> (Encoding, Text) { (guess(bytes), decode(guess(bytes), bytes)) }
 
 test guessed_text {
@@ -32,17 +34,12 @@ table Word      | text: Str                            | shows_windows_1252: Boo
   size          | "1\u{a0}234\u{a0}567"                | true
 }
 
-fn encoded(text: Str, character: fn(u8) -> Char) -> List<u8> {
-  characters = List.filled_by(256, byte => character(u8(byte)))
-  text.char_list().map(c => u8(characters.find(c) else panic("the code page has it")))
-}
-
 test "Spanish text is read back from either code page, however often a word is repeated" (
   repeats: List<(Word, u8)>,
 ) {
   text = repeats.map(((word, count)) => "{word.text}\n".repeat(1 + count % 20)).join("")
-  expect guessed_text(encoded(text, from_cp850)).1 == text
+  expect guessed_text(bytes_in(:cp850, text)).1 == text
   if repeats.any(((word, _)) => word.shows_windows_1252) {
-    expect guessed_text(encoded(text, from_windows_1252)).1 == text
+    expect guessed_text(bytes_in(:windows_1252, text)).1 == text
   }
 }

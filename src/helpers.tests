@@ -1,6 +1,7 @@
-import ./decoding { Encoding }
+import ./decoding { Encoding, from_cp850, from_windows_1252 }
 import ./drive { Drive }
 import ./listing { Lister, Listing }
+import ./wanted { Wish }
 
 // Returns each file's path and size, for the readers' tests to compare.
 pub fn files_of(listing: Listing) -> List<(Text, Int)> {
@@ -9,23 +10,31 @@ pub fn files_of(listing: Listing) -> List<(Text, Int)> {
   )
 }
 
-// Makes a drive from an `ls` listing of these paths and sizes.
-pub fn drive_with(member: Str, files: [(Text, Int)], is_complete: Bool = true) -> Drive {
-  Drive.read(member, ls_listing(files, is_complete))
+pub fn wishes_of(texts: [Text]) -> List<Wish> {
+  texts.map(text => Wish.parse(text) else panic("it names no folder"))
 }
 
-pub fn ls_listing(files: [(Text, Int)], is_complete: Bool = true) -> Text {
+// Makes a drive from a sparse listing of these paths and sizes.
+pub fn drive_with(member: Str, files: [(Text, Int)], is_complete: Bool = true) -> Drive {
+  Drive.read(member, sparse_listing(files, is_complete))
+}
+
+// The least that passes for an `ls` listing of these files. Unlike `listing_by`, it keeps the files
+// below the top in the order given, repeats a folder's heading for each, and leaves out the
+// entries for subfolders, and the folders that are only on the way to others.
+pub fn sparse_listing(files: [(Text, Int)], is_complete: Bool = true) -> Text {
   var top = ".:\ntotal 0\n", below = ""
   for (path, size) in files {
-    columns = "-rw-r--r-- 1 a a {size} Mar 15 14:30"
     match path.cut_last('/') {
-      (folder, some(name)) => below.add("\n./{folder}:\n{columns} {name}\n")
-      (name, none) => top.add("{columns} {name}\n")
+      (folder, some(name)) => below.add("\n./{folder}:\n" + ls_line(name, size))
+      (name, none) => top.add(ls_line(name, size))
     }
   }
 
   top + below + if is_complete { "END\n" } else { "" }
 }
+
+fn ls_line(name: Str, size: Int) -> Text { "-rw-r--r-- 1 a a {size} Mar 15 14:30 {name}\n" }
 
 // What's directly in one folder. Its path is empty at the top, and otherwise starts with a slash.
 data Contents { path: Text, subfolders: List<Text> = [], files: List<(Text, Int)> = [] }
@@ -77,7 +86,7 @@ pub fn spelled_by(lister: Lister, path: Str) -> Text {
 fn ls_block(folder: Contents) -> Text {
   var text = "{spelled_by(:ls, folder.path)}:\ntotal 0\n"
   for name in folder.subfolders { text.add("drwxr-xr-x 2 a a 4096 Mar 15 14:30 {name}\n") }
-  for (name, size) in folder.files { text.add("-rw-r--r-- 1 a a {size} Mar 15 14:30 {name}\n") }
+  for (name, size) in folder.files { text.add(ls_line(name, size)) }
   text
 }
 
@@ -108,27 +117,19 @@ fn powershell_block(folder: Contents) -> Text {
   text
 }
 
-const in_cp850: Map<Char, u8> = Map.of_pairs([
-  ('á', 0xa0),
-  ('é', 0x82),
-  ('í', 0xa1),
-  ('ó', 0xa2),
-  ('ú', 0xa3),
-  ('ñ', 0xa4),
-  ('Ú', 0xe9),
-  ('¡', 0xad),
-  ('·', 0xfa),
-  ('³', 0xfc),
-])
-
-// The bytes of a text whose only characters beyond ASCII are those above.
+// The code pages are the program's own, backward. decoding.tests checks them against known bytes.
 pub fn bytes_in(encoding: Encoding, text: Str) -> List<u8> {
   match encoding {
     :utf8 => copy text.bytes
-    :cp850 => text.char_list().map(c => in_cp850.get(c) else u8(Int(c)))
-    :windows_1252 => text.char_list().map(c => u8(Int(c)))
+    :cp850 => in_code_page(text, from_cp850)
+    :windows_1252 => in_code_page(text, from_windows_1252)
     :utf16 => text.char_list().flat_map(c => u16(Int(c)).le_bytes().map(byte => byte))
   }
+}
+
+fn in_code_page(text: Str, character: fn(u8) -> Char) -> List<u8> {
+  characters = List.filled_by(256, byte => character(u8(byte)))
+  text.char_list().map(c => u8(characters.find(c) else panic("the code page has it")))
 }
 
 // The lines that a Spanish `dir` prints before its first heading.

@@ -2,6 +2,7 @@
 import server/scenarios {
   CommandResult, check_all_or_nothing, check_concurrent, read_file, run_command, write_file,
 }
+import ./command_helpers { one_drive_plan, refused }
 import ./helpers
 import ./listing { Lister }
 
@@ -20,10 +21,6 @@ fn with_club(scene: fn()) {
     write_file("mine.txt", mine)
     scene()
   })
-}
-
-fn refused(message: Str) -> CommandResult {
-  CommandResult { exit_code: 2, stderr: "drives: {message}\n" }
 }
 
 test "check names each dialect, and says what's wrong with a listing" with scenarios {
@@ -284,26 +281,24 @@ fn with_three_small_files(scene: fn()) {
 }
 
 fn two_of_three(used: Str, free: Str) -> Text {
-  """
-    Borrow 1 drive:
-      ana: 2 files, 200 bytes
-    The copies take up {used} bytes of the {free} that are free.
-
-    Python: 0 already yours, 2 to copy, no room for 1 (100 bytes)
-      no room: Python/c.txt, 100 bytes
-
+  one_drive_plan(
+    "ana: 2 files, 200 bytes",
     """
+      Python: 0 already yours, 2 to copy, no room for 1 (100 bytes)
+        no room: Python/c.txt, 100 bytes
+      """,
+    used: "{used} bytes",
+    free,
+  )
 }
 
 test "a plan leaves room for the names of its copies and their folders" with scenarios {
-  stdout = """
-    Borrow 1 drive:
-      ana: 3 files, 300 bytes
-    The copies take up 20,480 bytes of the 20,480 that are free.
-
-    Python: 0 already yours, 3 to copy
-
-    """
+  stdout = one_drive_plan(
+    "ana: 3 files, 300 bytes",
+    "Python: 0 already yours, 3 to copy",
+    used: "20,480 bytes",
+    free: "20,480",
+  )
   with_three_small_files(() => {
     expect run_command("plan ana.txt -w Python -f 20480 --cluster 4K") == CommandResult { stdout }
     expect run_command("plan ana.txt -w Python -f 20479 --cluster 4K")
@@ -344,14 +339,7 @@ test "--cluster is suggested only if it wasn't given, and a file has no room" wi
 }
 
 test "a folder that the borrower deleted is fetched again, under its plain name" with scenarios {
-  stdout = """
-    Borrow 1 drive:
-      ana: 1 file, 5,000 bytes
-    The copies take up 5,000 bytes of the 1,000,000 that are free.
-
-    Python: 0 already yours, 1 to copy
-
-    """
+  stdout = one_drive_plan("ana: 1 file, 5,000 bytes", "Python: 0 already yours, 1 to copy")
   deleted = ".Trash-1000/files/Python"
   lent: List<(Text, Int)> = [("{deleted}/old.mp4", 7_000), ("Python/a.mp4", 5_000)]
   own: List<(Text, Int)> = [("{deleted}/a.mp4", each(5_000, 6_000))]
@@ -468,22 +456,8 @@ test "either of two lenders can lend a file, if one has its changed name" with s
   original: (Text, Int) = ("Redes: inicio/¿qué es?.mp4", 5)
   changed: (Text, Int) = ("Redes_ inicio/¿qué es_.mp4", 5)
   command = "plan ana.txt beto.txt --free 1MB --cluster 1 --want"
-  from_beto = """
-    Borrow 1 drive:
-      beto: 2 files, 12 bytes
-    The copies take up 12 bytes of the 1,000,000 that are free.
-
-    Redes: inicio: 0 already yours, 2 to copy
-
-    """
-  from_ana = """
-    Borrow 1 drive:
-      ana: 2 files, 8 bytes
-    The copies take up 8 bytes of the 1,000,000 that are free.
-
-    Redes_ inicio: 0 already yours, 2 to copy
-
-    """
+  from_beto = one_drive_plan("beto: 2 files, 12 bytes", "Redes: inicio: 0 already yours, 2 to copy")
+  from_ana = one_drive_plan("ana: 2 files, 8 bytes", "Redes_ inicio: 0 already yours, 2 to copy")
   with_club(() => {
     write_file("ana.txt", helpers.listing_by(:ls, [original]))
     write_file("beto.txt", helpers.listing_by(:dir, [("Redes_ inicio/b.pdf", 7), changed]))
@@ -525,15 +499,14 @@ test "a changed name is mine already, and is what a file with no room is called"
     ("C++_ básico/Tema 2_ listas/a_b_c_d_e_f_g_h.txt", 3),
     ("C++_ básico/Tema 2_ listas/aux.c", 4),
   ]
-  stdout = """
-    Borrow 1 drive:
-      ana: 1 file, 6 bytes
-    The copies take up 6 bytes of the 10 that are free.
-
-    C++: básico: 3 already yours, 1 to copy, no room for 1 (50 bytes)
-      no room: C++_ básico/Tema 4_ ¿fin_.mp4, 50 bytes
-
+  stdout = one_drive_plan(
+    "ana: 1 file, 6 bytes",
     """
+      C++: básico: 3 already yours, 1 to copy, no room for 1 (50 bytes)
+        no room: C++_ básico/Tema 4_ ¿fin_.mp4, 50 bytes
+      """,
+    free: "10",
+  )
   with_club(() => {
     write_file("ana.txt", helpers.listing_by(:ls, lent))
     write_file("me.txt", helpers.listing_by(each(Lister.all), own))
@@ -616,14 +589,7 @@ test "an unfinished copy isn't mine, and nobody is asked for one" with scenarios
     ("P/d.mp4", 2),
     ("P/ 01 Intro/a.mp4", 5),
   ]
-  stdout = """
-    Borrow 1 drive:
-      ana: 2 files, 11 bytes
-    The copies take up 11 bytes of the 1,000,000 that are free.
-
-    P: 2 already yours, 2 to copy
-
-    """
+  stdout = one_drive_plan("ana: 2 files, 11 bytes", "P: 2 already yours, 2 to copy")
   with_club(() => {
     write_file("ana.txt", helpers.listing_by(:ls, ana))
     write_file("beto.txt", helpers.listing_by(:ls, [
@@ -728,17 +694,16 @@ test "a file in two wanted folders counts in both, and a drive that others cover
 test "a later folder that fits whole gets the space before an earlier one that doesn't"
     with scenarios {
   files: List<(Text, Int)> = [("A/1", 6), ("A/2", 5), ("A/3", 1), ("B/1", 4), ("B/2", 4)]
-  stdout = """
-    Borrow 1 drive:
-      ana: 3 files, 9 bytes
-    The copies take up 9 bytes of the 11 that are free.
-
-    A: 0 already yours, 1 to copy, no room for 2 (11 bytes)
-      no room: A/1, 6 bytes
-      no room: A/2, 5 bytes
-    B: 0 already yours, 2 to copy
-
+  stdout = one_drive_plan(
+    "ana: 3 files, 9 bytes",
     """
+      A: 0 already yours, 1 to copy, no room for 2 (11 bytes)
+        no room: A/1, 6 bytes
+        no room: A/2, 5 bytes
+      B: 0 already yours, 2 to copy
+      """,
+    free: "11",
+  )
   with_club(() => {
     write_file("ana.txt", helpers.listing_by(:ls, files))
     expect run_command("plan ana.txt --want A --want B --free 11 --cluster 1")

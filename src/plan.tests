@@ -2,7 +2,7 @@
 import random
 import ./discarded { is_trash }
 import ./drive { Drive }
-import ./helpers { listing_by, spelled_by }
+import ./helpers { listing_by, spelled_by, wishes_of }
 import ./listing { Lister }
 import ./reports
 
@@ -79,7 +79,7 @@ fn plan_for(club: Club, own: [Entry], room: Room) -> Plan {
     Drive.read("m", listing_by(member.lister, entries_of(member.files), member.is_complete))
   })
 
-  wishes = club.wants.filter_map(want => wanted.Wish.parse(want.path))
+  wishes = wishes_of(club.wants.map(want => "{want.path}"))
   mine = Drive.read("me", listing_by(club.own_lister, own))
   Plan.of(wanted.collect(wishes, drives, mine.listing), room)
 }

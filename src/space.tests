@@ -1,8 +1,8 @@
-import ./helpers { drive_with }
+import ./helpers { drive_with, wishes_of }
 
 // Returns the destinations that are chosen from folders A and B, and the space that they use.
 fn chosen(files: [(Text, Int)], free: ByteCount, cluster: ClusterSize) -> (List<Text>, Int) {
-  wishes = ["A", "B"].filter_map(name => wanted.Wish.parse(name))
+  wishes = wishes_of(["A", "B"])
   load =
     choose(wanted.collect(wishes, [drive_with("ana", files)], none), Room { free, cluster }).load
   (load.needs.map(need => need.destination), load.used)

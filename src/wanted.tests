@@ -1,9 +1,5 @@
-import ./helpers { drive_with, listing_by, ls_listing, unfinished_name }
+import ./helpers { drive_with, listing_by, sparse_listing, unfinished_name, wishes_of }
 import ./listing { Lister }
-
-fn wishes_of(texts: [Text]) -> List<Wish> {
-  texts.map(text => Wish.parse(text) else panic("no name"))
-}
 
 fn needs_of(collection: Collection) -> List<(Text, Int, List<Size>)> {
   collection.needs.map(need => (need.destination, need.version.size, need.version.holders()))
@@ -90,8 +86,9 @@ test "each name of a wanted path gives way, and is recognized afterward" {
   )
 
   lent = "Cursos/Python/b.mp4"
-  expect destinations_for("Cursos/Python", lent, ls_listing([(file, 7)])) == [destination]
-  expect destinations_for("Cursos/Python", lent, ls_listing([(file, 7), (destination, 5)])) == []
+  expect destinations_for("Cursos/Python", lent, sparse_listing([(file, 7)])) == [destination]
+  expect destinations_for("Cursos/Python", lent, sparse_listing([(file, 7), (destination, 5)]))
+    == []
 }
 
 // A copy that was sent to a link would replace the file that the link leads to.
@@ -117,7 +114,7 @@ test "a copy gives way to the borrower's links and empty folders" {
 
 test "spaces at the ends of a name don't count, wherever it is in the path" {
   lent = each("A/d/ x", "A/d /x", "A /d/x")
-  expect destinations_for("A", lent, ls_listing([("A/d/x", 5)])) == []
+  expect destinations_for("A", lent, sparse_listing([("A/d/x", 5)])) == []
 }
 
 test "the borrower's listing has to be of the whole drive" {
@@ -128,18 +125,18 @@ test "the borrower's listing has to be of the whole drive" {
 }
 
 test "a folder can be wanted by the name that an earlier plan gave it" {
-  expect destinations_for("C (folder)", "C (folder)/x", ls_listing([])) == ["C/x"]
+  expect destinations_for("C (folder)", "C (folder)/x", sparse_listing([])) == ["C/x"]
 }
 
 // Windows and FAT drives drop these from a name, so `d.` is saved as `d`.
 test "dots at the end of a name don't lead a copy on top of another file" {
-  expect destinations_for("A", "A/d./x", ls_listing([("A/d/x", 7)])) == ["A/d/x (5 bytes)"]
-  expect destinations_for("A", "A/d./x", ls_listing([("A/d/x", 5)])) == []
-  expect destinations_for("A", "A/.. /x", ls_listing([("x", 7)])) == []
+  expect destinations_for("A", "A/d./x", sparse_listing([("A/d/x", 7)])) == ["A/d/x (5 bytes)"]
+  expect destinations_for("A", "A/d./x", sparse_listing([("A/d/x", 5)])) == []
+  expect destinations_for("A", "A/.. /x", sparse_listing([("x", 7)])) == []
 }
 
 test "a copy doesn't replace even a file in the trash" {
-  own = ls_listing([("A/.Trash/x", 5)])
+  own = sparse_listing([("A/.Trash/x", 5)])
   expect destinations_for("A", "A/.Trash./x", own) == ["A/.Trash. (folder)/x"]
   expect destinations_for("A", "A/.Trash", own) == ["A/.Trash (5 bytes)"]
 }
@@ -151,15 +148,15 @@ test "a folder that would become trash is renamed, and is recognized afterward" 
     (".Trashes", "old/.Trashes./x", ".Trashes. (folder)/x"),
   )
 
-  expect destinations_for(want, lent, ls_listing([])) == [destination]
-  expect destinations_for(want, lent, ls_listing([(destination, 5)])) == []
+  expect destinations_for(want, lent, sparse_listing([])) == [destination]
+  expect destinations_for(want, lent, sparse_listing([(destination, 5)])) == []
 }
 
 test "a folder like the trash is used if the borrower has it, unless the trash is beside it" {
   like: (Text, Int) = ("A/.Trash./y", 7)
   trash: (Text, Int) = ("A/.Trash/y", 7)
-  expect destinations_for("A", "A/.Trash./x", ls_listing([like])) == ["A/.Trash./x"]
-  expect destinations_for("A", "A/.Trash./x", ls_listing(each([like, trash], [trash, like])))
+  expect destinations_for("A", "A/.Trash./x", sparse_listing([like])) == ["A/.Trash./x"]
+  expect destinations_for("A", "A/.Trash./x", sparse_listing(each([like, trash], [trash, like])))
     == ["A/.Trash. (folder)/x"]
 }
 
@@ -184,8 +181,8 @@ test "a changed name stands for the original, on a lender's drive and in a wish"
 test "the borrower's file is theirs under either name, but only at its size" {
   lent = each("A:/d|/x?", "A_/d_/x_")
   own = each("A:/d|/x?", "A_/d_/x_", "old/A_/d|/x_ (5 bytes)", "A_ (folder)/d_/x_")
-  expect destinations_for("A_", lent, ls_listing([(own, 5)])) == []
-  expect destinations_for("A_", lent, ls_listing([(own, 7)])).size == 1
+  expect destinations_for("A_", lent, sparse_listing([(own, 5)])) == []
+  expect destinations_for("A_", lent, sparse_listing([(own, 7)])).size == 1
 }
 
 test "a drive's letter isn't taken for a folder with a changed name" {
@@ -196,8 +193,9 @@ test "a drive's letter isn't taken for a folder with a changed name" {
 }
 
 test "a copy's file and folders get names that FAT can hold" {
-  expect destinations_for("C: 1", "old?/C: 1/<a>/b*|\".c", ls_listing([])) == ["C_ 1/_a_/b___.c"]
-  expect destinations_for("CON", "CON/aux.c", ls_listing([])) == ["CON/aux.c"]
+  expect destinations_for("C: 1", "old?/C: 1/<a>/b*|\".c", sparse_listing([]))
+    == ["C_ 1/_a_/b___.c"]
+  expect destinations_for("CON", "CON/aux.c", sparse_listing([])) == ["CON/aux.c"]
 }
 
 test "names that are changed to the same one don't share a place" {
@@ -215,20 +213,20 @@ test "names that are changed to the same one are copies if they're in two wanted
 test "a copy gives way to what the borrower has under either name" {
   name = each("x?", "x_", "X:")
   lent = each("A/x?", "A/x_")
-  file = ls_listing([("{each("A", "old/A")}/{name}", 7)])
+  file = sparse_listing([("{each("A", "old/A")}/{name}", 7)])
   expect destinations_for("A", lent, file) == ["A/x_ (5 bytes)"]
   expect destinations_for("A", "{lent}/y", file) == ["A/x_ (folder)/y"]
-  expect destinations_for("A", lent, ls_listing([("A/{name}/y", 7)])) == ["A/x_ (5 bytes)"]
+  expect destinations_for("A", lent, sparse_listing([("A/{name}/y", 7)])) == ["A/x_ (5 bytes)"]
 }
 
 test "a folder that the borrower keeps somewhere else doesn't lend its spelling" {
-  own = ls_listing([("Cursos/C: 1/T: 2/x", 7)])
+  own = sparse_listing([("Cursos/C: 1/T: 2/x", 7)])
   expect destinations_for("C: 1", "C: 1/T: 2/y", own) == ["C_ 1/T_ 2/y"]
   expect destinations_for("C: 1", "C: 1/T: 2/x", own) == ["C_ 1/T_ 2/x (5 bytes)"]
 }
 
 test "a copy goes into the borrower's folder under its original name, and only that is kept" {
-  own = each(ls_listing([("C: 1/T: 2/x", 7)]), listing_by(:ls, [("C: 1/T: 2/x", 7)]))
+  own = each(sparse_listing([("C: 1/T: 2/x", 7)]), listing_by(:ls, [("C: 1/T: 2/x", 7)]))
   folder = each("C: 1", "old/c: 1", "C_ 1")
   expect destinations_for("C: 1", "{folder}/y?", own) == ["C: 1/y_"]
   expect destinations_for("C: 1", "{folder}/{each("t: 2", "T_ 2")}/d?/y", own) == ["C: 1/T: 2/d_/y"]
@@ -242,7 +240,7 @@ test "an empty folder keeps its spelling too" {
 
 test "if the borrower has a folder under several names, the lender's spelling decides" {
   files: List<(Text, Int)> = [("A/d:/x", 7), ("A/d?/x", 7), ("A/d_/e:/x", 7)]
-  own = ls_listing(each(copy files, files.reversed()))
+  own = sparse_listing(each(copy files, files.reversed()))
   (lent, destination) = each(
     ("A/d:/y", "A/d:/y"),
     ("A/d?/y", "A/d?/y"),
@@ -257,19 +255,19 @@ test "if the borrower has a folder under several names, the lender's spelling de
 
 test "the borrower's folder doesn't give way to a file with its other name" {
   (folder, file) = each(("d:", "d_"), ("d_", "d:"))
-  own = ls_listing([("A/{file}", 7), ("A/{folder}/x", 7)])
+  own = sparse_listing([("A/{file}", 7), ("A/{folder}/x", 7)])
   expect destinations_for("A", "A/{folder}/y", own) == ["A/{folder}/y"]
 }
 
 test "a folder that an older plan tagged is still used" {
-  own = ls_listing([("A/d:", 7), ("A/d: (folder)/x", 7)])
+  own = sparse_listing([("A/d:", 7), ("A/d: (folder)/x", 7)])
   expect destinations_for("A", "A/d:/y", own) == ["A/d: (folder)/y"]
 }
 
 // In each case `copy` would have to make the folder, though the listing has one much like it.
 test "a folder's spelling isn't kept on a path that the borrower doesn't have" {
-  expect destinations_for("A", "A/d:/y", ls_listing([("A/x", 7), ("a/d:/x", 7)])) == ["A/d_/y"]
-  expect destinations_for("A", "A/d:/e:/y", ls_listing([("A/D:", 7), ("A/d:/e:/x", 7)]))
+  expect destinations_for("A", "A/d:/y", sparse_listing([("A/x", 7), ("a/d:/x", 7)])) == ["A/d_/y"]
+  expect destinations_for("A", "A/d:/e:/y", sparse_listing([("A/D:", 7), ("A/d:/e:/x", 7)]))
     == ["A/d_ (folder)/e_/y"]
 }
 
@@ -277,8 +275,8 @@ test "no copy gets a name that would make it an unfinished copy" {
   tagged = unfinished_name.replace(".part", " (5 bytes).part")
   (lent, destination) =
     each((copy tagged, tagged), ("{unfinished_name}.", "{unfinished_name} (5 bytes)."))
-  expect destinations_for("A", "A/{lent}", ls_listing([])) == ["A/{destination}"]
-  expect destinations_for("A", "A/{lent}", ls_listing([("A/{destination}", 5)])) == []
+  expect destinations_for("A", "A/{lent}", sparse_listing([])) == ["A/{destination}"]
+  expect destinations_for("A", "A/{lent}", sparse_listing([("A/{destination}", 5)])) == []
 }
 
 // Each of these could be taken for another, as it is or once a plan has renamed it.
@@ -386,7 +384,7 @@ test "a twin whose new name is another file's is that file's twin too" {
 
 test "a file that's listed twice isn't its own twin" {
   files = pair + [("P/c", 5)]
-  twice = Drive.read("ana", ls_listing(files) + helpers.ls_listing_of(each(".", "./"), files))
+  twice = Drive.read("ana", sparse_listing(files) + helpers.ls_listing_of(each(".", "./"), files))
   expect copies_for(["P"], [twice]) == copies_for(["P"], [drive_with("ana", files)])
 }
 

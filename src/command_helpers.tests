@@ -1,5 +1,20 @@
 // What the tests of whole commands share.
-import server/scenarios { CommandResult }
+import server/scenarios { CommandResult, write_file }
+import ./main as drives
+
+const club = embed "../examples/club/"
+pub const mine: [u8] = embed "../examples/mine.txt"
+pub const everyone = "dani.txt ana.txt beto.txt carla.txt"
+pub const dani_warning = "dani's listing is incomplete:\n  it was cut short\n"
+
+// Runs the scene on a simulated machine that has the sample listings.
+pub fn with_club(scene: fn()) {
+  scenarios.run(drives.main, autostart: false, () => {
+    for (name, bytes) in club { write_file(name, bytes) }
+    write_file("mine.txt", mine)
+    scene()
+  })
+}
 
 pub fn refused(message: Str) -> CommandResult {
   CommandResult { exit_code: 2, stderr: "drives: {message}\n" }

@@ -137,3 +137,35 @@ pub const dir_header =
   " El volumen de la unidad E es ANA\n El número de serie del volumen es: 5C1A-90F2\n\n"
 
 pub const unfinished_name = ".drives-b97f1d88370305ac8dd550a89ee4646a-887783d5eccbc8d5.part"
+
+// An English `dir` listing with names that start with spaces, and an unfinished copy.
+pub const spaced_dir = """
+   Volume in drive E is DATA
+   Volume Serial Number is 1A2B-3C4D
+
+   Directory of E:\\
+
+  03/15/2024  02:30 PM    <DIR>          P
+                 0 File(s)              0 bytes
+
+   Directory of E:\\P
+
+  03/15/2024  02:30 PM    <DIR>          .
+  03/15/2024  02:30 PM    <DIR>          ..
+  03/15/2024  02:30 PM    <DIR>           01 Intro
+  03/15/2024  02:30 PM                 7   b.mp4
+  03/15/2024  02:30 PM               300 .drives-df0f3c3059b794c02c85116248961423-9593e274bb45afeb.part
+                 2 File(s)            307 bytes
+
+   Directory of E:\\P\\ 01 Intro
+
+  03/15/2024  02:30 PM    <DIR>          .
+  03/15/2024  02:30 PM    <DIR>          ..
+  03/15/2024  02:30 PM                 5 a.mp4
+                 1 File(s)              5 bytes
+
+       Total Files Listed:
+                 3 File(s)            312 bytes
+                 9 Dir(s)  10,000,000,000 bytes free
+
+  """.replace("\n", "\r\n")

@@ -1,5 +1,5 @@
 // These tests run `drives check` and `drives catalog` on a simulated machine. The other commands'
-// are in plan_command.tests, copying.tests and whole_job.tests.
+// are in plan_command.tests, copying.tests, copying_model.tests and whole_job.tests.
 import server/scenarios { CommandResult, run_command, write_file }
 import ./command_helpers { dani_warning, everyone, mine, refused, with_club }
 import ./helpers { spaced_dir }

@@ -68,7 +68,6 @@ fn Survey.add_lender(edit self, lender: Holdings, drive: Size) {
   claim @extends(old self) and @covers(lender)
 
   for at, folder in lender.listing.folders {
-    invariant @extends(old self)
     invariant every earlier in lender.listing.folders[..at] {
       every file in earlier.files {
         if is_held(earlier.names, file.name) { @covers_file(lender, earlier, file) }
@@ -103,7 +102,6 @@ fn Survey.add_lent_file(edit self, source: Source, name: Str, matches: [Match]) 
   for at in 1..matches.size {
     invariant @extends(old self)
       and @catalog.ids().get(outer) == matches[0].id_for(name, source.size)
-    invariant every found in matches[..at] { @has(found.wish, found.id_for(name, source.size)) }
 
     inner = @add_source(matches[at], name, source)
     if inner != outer and not @brought_by.has(inner) { @brought_by[inner] = outer }
@@ -134,16 +132,10 @@ fn Survey.add_own(edit self, mine: Holdings) {
   claim @extends(old self) and @only_owns(mine)
 
   for folder in mine.listing.folders {
-    invariant @only_owns(mine)
-
     for found in matches_of(folder, mine.wishes) {
       invariant @only_owns(mine)
 
-      for file in held_files(folder) {
-        invariant @only_owns(mine)
-
-        @add_own_file(found, mine.known(folder, file))
-      }
+      for file in held_files(folder) { @add_own_file(found, mine.known(folder, file)) }
     }
   }
 }
